@@ -1,0 +1,28 @@
+// Time as meters report it, in quarter-hours since the start of 1970 in UTC.
+import time
+
+const quarter_hour = 15m
+
+// The years 2000 to 2099. A date outside those comes from a broken clock or is a placeholder.
+pub type Quarter = Int where 1_051_872 <= it <= 4_558_272
+
+pub table BadTime | message: Str {
+  malformed       | "must be a time with its offset, such as 2026-03-24T07:15:00+01:00"
+  off_the_grid    | "must be on a quarter-hour"
+  out_of_range    | "must be in the years 2000 to 2099"
+}
+
+pub fn parse(text: Str) -> Quarter {
+  at = time.parse(text) else fail BadTime.malformed
+  if at.micros() % quarter_hour.micros() != 0 { fail BadTime.off_the_grid }
+  Quarter.of(at.micros() / quarter_hour.micros()) else fail BadTime.out_of_range
+}
+
+pub fn moment(quarter: Int) -> Moment { Moment.epoch() + quarter_hour * quarter }
+
+expect "{moment(parse("2026-03-24T07:15:00+01:00"))}" == "2026-03-24T06:15:00.000Z"
+expect parse("2000-01-01T00:00:00Z") == 1_051_872 and parse("2100-01-01T00:00:00Z") == 4_558_272
+expect parse("2026-03-24T07:15:00") fails :malformed
+expect parse("2026-03-24T07:15:01Z") fails :off_the_grid
+expect parse("1970-01-01T00:00:00Z") fails :out_of_range
+expect parse("9999-12-31T00:00:00Z") fails :out_of_range

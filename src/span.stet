@@ -1,0 +1,62 @@
+// The readings from one running total to the next, and what's wrong with them.
+import ./quarters { Quarter }
+import ./totals { Explanation, Total, Wh }
+
+// There's a reading for each quarter-hour from `start`, which is none if the meter didn't report.
+// The span before a meter's first total has no `opening`, and the one after its last no `closing`.
+pub data Span { start: Quarter, readings: List<Wh?>, opening: Total?, closing: Total? }
+
+pub table Problem | title: Str             | needs_investigation: Bool {
+  missing         | "readings missing"     | false
+  unpinned        | "no total to pin to"   | false
+  another_meter   | "serial changed"       | true
+  total_fell      | "total went down"      | true
+  over_total      | "readings over total"  | true
+  under_total     | "readings under total" | true
+}
+
+// A run of missing readings, `offset` quarter-hours into its span.
+pub data Hole { offset: Size, size: Size }
+
+pub fn Span.end(self) -> Int { @start + @readings.size }
+
+pub fn Span.missing(self) -> Size { @readings.count(reading => reading is none) }
+
+pub fn Span.measured(self) -> Size { @readings.sum(reading => Size(reading else 0)) }
+
+pub fn Span.holes(self) -> List<Hole> {
+  var holes = List<Hole>()
+  for offset, reading in @readings {
+    if reading is not none { continue }
+    if edit holes.last() is some(last) and last.offset + last.size == offset {
+      last.size += 1
+    } else {
+      holes.push(Hole { offset, size: 1 })
+    }
+  }
+
+  holes
+}
+
+pub fn Span.counted(self, explanation: Explanation) -> Size? {
+  totals.counted(try @opening, try @closing, explanation)
+}
+
+// Returns what the estimates have to add up to, or none if the span can't be balanced.
+pub fn Span.left_to_fill(self, explanation: Explanation) -> Size? {
+  left = try Size.of(try @counted(explanation) - @measured())
+  if left > 0 and @missing() == 0 { none } else { left }
+}
+
+// Returns none if the span is complete, and agrees with any totals that it has.
+pub fn Span.problem(self) -> Problem? {
+  (some(opening), some(closing)) = (@opening, @closing)
+    else return if @missing() > 0 { :unpinned } else { none }
+
+  if totals.is_another_meter(opening, closing) { return :another_meter }
+  if closing.wh < opening.wh { return :total_fell }
+  left = closing.wh - opening.wh - @measured()
+  if left < 0 { return :over_total }
+  if @missing() > 0 { return :missing }
+  if left > 0 { :under_total } else { none }
+}
