@@ -1,0 +1,146 @@
+// A span together with the analyst's decision about it. Every estimate that leaves the program
+// comes from here, so this is where the rules about estimates are stated.
+import ./share
+import ./span { Span }
+import ./totals { Explanation, Wh }
+
+pub type Method = flat | shaped
+
+// `estimates` has a value for each missing reading, in order.
+pub data Fill { explanation: Explanation, method: Method, estimates: List<Size> }
+
+pub type Decision = undecided | fill(Fill) | visit
+
+// One quarter-hour of the repaired series.
+pub type Value = real(Wh) | estimate(Size) | missing
+
+pub type State = sound | open | waiting | investigating | filled | explained | visit
+
+// The fill doesn't balance its span.
+pub data Unbalanced {}
+
+pub type Repair { pub readonly span: Span, pub readonly decision: Decision = :undecided }
+  claim if @decision is :fill(fill) { balances(@span, fill) }
+
+pub fn Repair.new(take span: Span) -> Repair { Repair { span } }
+
+pub fn Value.wh(self) -> Size {
+  match self {
+    :real(wh) => wh
+    :estimate(wh) => wh
+    :missing => 0
+  }
+}
+
+spec fn balances(span: Span, fill: Fill) -> Bool {
+  span.opening is some(opening)
+    and span.closing is some(closing)
+    and totals.counted(opening, closing, fill.explanation) is some(counted)
+    and fill.estimates.size == span.readings.count(reading => reading is none)
+    and fill.estimates.sum() + span.readings.sum(reading => Size(reading else 0)) == counted
+}
+
+// Shares what's left of the span's count among its missing readings, by a weight for each.
+// Returns none if the span can't be balanced under that explanation.
+pub fn propose(span: Span, explanation: Explanation, method: Method, weights: [Size]) -> Fill? {
+  require weights.size == span.missing()
+  require weights.is_empty() or weights.any(weight => weight > 0)
+  claim if result is some(fill) { balances(span, fill) }
+
+  // A gap between two totals of one meter can be filled whenever they leave room for it.
+  claim if span.opening is some(opening) and span.closing is some(closing) {
+    if explanation is :as_read and opening.serial == closing.serial and span.readings.has(none) {
+      (result is not none) == (opening.wh + span.measured() <= closing.wh)
+    }
+  }
+
+  left = try span.left_to_fill(explanation)
+  estimates: List<Size> = if weights.is_empty() { [] } else { share.by_weight(left, weights) }
+  Fill { explanation, method, estimates }
+}
+
+pub fn Repair.decide(edit self, take decision: Decision) {
+  claim @span == old @span
+  claim fails == (decision is :fill(fill) and not balances(@span, fill))
+  claim @decision == if succeeds { decision } else { old @decision }
+
+  if decision is :fill(fill) {
+    left = @span.left_to_fill(fill.explanation) else fail Unbalanced {}
+    if fill.estimates.size != @span.missing() { fail Unbalanced {} }
+    if fill.estimates.sum(estimate => i128(estimate)) != left { fail Unbalanced {} }
+  }
+
+  @decision = decision
+}
+
+// Nobody has to send a gap for investigation. It's there until the analyst explains it.
+pub fn Repair.state(self) -> State {
+  claim if @span.opening is some(opening) and @span.closing is some(closing) {
+    if @decision is :undecided and closing.wh < opening.wh + @span.measured() {
+      result is :investigating
+    }
+  }
+
+  match @decision {
+    :fill(fill) => if fill.estimates.is_empty() { :explained } else { :filled }
+    :visit => :visit
+    :undecided => {
+      problem = @span.problem() else return :sound
+      if problem.needs_investigation { return :investigating }
+      if problem is :unpinned { :waiting } else { :open }
+    }
+  }
+}
+
+pub fn Repair.series(self) -> List<Value> {
+  // Real readings come out as they went in. Any other value is a marked estimate if the analyst
+  // chose a fill, and otherwise stays missing.
+  claim result.size == @span.readings.size
+  claim every at, reading in @span.readings {
+    match reading {
+      some(wh) => result[at] == :real(wh)
+      none => if @decision is :fill(_) {
+        result[at] is :estimate(_)
+      } else {
+        result[at] is :missing
+      }
+    }
+  }
+
+  // A filled series adds up to the difference between its totals.
+  claim if @decision is :fill(fill) {
+    @span.opening is some(opening)
+      and @span.closing is some(closing)
+      and result.sum(value => value.wh()) == totals.difference(opening, closing, fill.explanation)
+  }
+
+  // If one meter's total didn't fall, but rose by less than its real readings, nothing is
+  // estimated, whatever the explanation.
+  claim if @span.opening is some(opening) and @span.closing is some(closing) {
+    if opening.serial == closing.serial and 0 <= closing.wh - opening.wh < @span.measured() {
+      every value in result { value is not :estimate(_) }
+    }
+  }
+
+  :fill(fill) = @decision else return @span.readings.map(reading => if reading is some(wh) {
+    Value.real(wh)
+  } else {
+    Value.missing
+  })
+
+  var values = List<Value>(), used = 0
+  for at, reading in @span.readings {
+    invariant values.size == at and used == @span.readings[..at].count(each => each is none)
+    invariant values.sum(value => value.wh())
+      == fill.estimates[..used].sum() + @span.readings[..at].sum(each => Size(each else 0))
+
+    if reading is some(wh) {
+      values.push(:real(wh))
+    } else {
+      values.push(:estimate(fill.estimates[used]))
+      used += 1
+    }
+  }
+
+  values
+}
