@@ -1,0 +1,107 @@
+// Puts one meter's readings and totals in order, and cuts them into spans.
+import ./quarters { Quarter }
+import ./repair { Repair }
+import ./span { Span }
+import ./totals { Total, Wh }
+
+// What was used in the quarter-hour that begins `at`. It's none if the file lists it as missing.
+pub data Reading { at: Quarter, wh: Wh? }
+
+pub data TimedTotal { at: Quarter, total: Total }
+
+// The repairs are in time order, and cover every quarter-hour from the first report to the last.
+pub data Meter { name: Text, repairs: List<Repair> }
+
+// The files give two values for one time. Choosing either would drop a real one.
+pub data Conflict { at: Quarter, kind: ReportKind }
+pub type ReportKind = reading | total
+
+// The reports may be in any order, and may be repeated.
+pub fn Meter.new(name: Str, readings: [Reading], timed_totals: [TimedTotal]) -> Meter {
+  var start = readings.first()?.at
+    else timed_totals.first()?.at
+    else return Meter { name, repairs: [] }
+  var end = Int(start)
+  for reading in readings {
+    (start, end) = (min(start, reading.at), max(end, reading.at + 1))
+  }
+
+  for timed in timed_totals { (start, end) = (min(start, timed.at), max(end, timed.at)) }
+
+  spans = cut(start, lay_out(readings, start, Size(end - start)), in_order(timed_totals))
+  Meter { name, repairs: spans.map(span => Repair.new(span)) }
+}
+
+// Returns the reading for each of `size` quarter-hours from `start`.
+fn lay_out(readings: [Reading], start: Quarter, size: Size) -> List<Wh?> {
+  claim if succeeds {
+    every reading in readings {
+      reading.wh is none or result.get(reading.at - start) == some(reading.wh)
+    }
+  }
+
+  var laid_out = List<Wh?>.filled(size, none)
+  for index, reading in readings {
+    invariant laid_out.size == size
+    invariant every done in readings[..index] {
+      done.wh is none or laid_out.get(done.at - start) == some(done.wh)
+    }
+
+    wh = reading.wh else continue
+    if laid_out[reading.at - start] is some(earlier) and earlier != wh {
+      fail Conflict { at: reading.at, kind: :reading }
+    }
+
+    laid_out[reading.at - start] = wh
+  }
+
+  laid_out
+}
+
+// When a meter is replaced, both may be read at the same time. The old one's total then comes
+// first.
+fn in_order(timed_totals: [TimedTotal]) -> List<TimedTotal> {
+  // The first and last time that each serial number was seen.
+  var service = Map<Text?, (Quarter, Quarter)>()
+  for timed in timed_totals {
+    edit seen = service.get_or_insert(timed.total.serial, (timed.at, timed.at))
+    seen = (min(seen.0, timed.at), max(seen.1, timed.at))
+  }
+
+  var sorted = timed_totals.sorted_by(timed => {
+    (timed.at, service[timed.total.serial], timed.total.serial else "")
+  })
+
+  sorted.dedup()
+  for index in 1..sorted.size {
+    (before, after) = (sorted[index - 1], sorted[index])
+    if before.at == after.at and not totals.is_another_meter(before.total, after.total) {
+      fail Conflict { at: after.at, kind: :total }
+    }
+  }
+
+  sorted
+}
+
+// Cuts the readings that begin at `start` wherever there's a total.
+fn cut(start: Quarter, readings: [Wh?], timed_totals: [TimedTotal]) -> List<Span> {
+  claim result.flat_map(span => span.readings) == readings
+
+  var spans = List<Span>(), done: Size = 0, opening: Total? = none
+  for timed in timed_totals {
+    invariant done <= readings.size and spans.flat_map(span => span.readings) == readings[..done]
+
+    part = readings[done..timed.at - start]
+    if not part.is_empty() {
+      spans.push(Span { start: start + done, readings: part, opening, closing: timed.total })
+    }
+
+    (done, opening) = (done + part.size, timed.total)
+  }
+
+  if done < readings.size {
+    spans.push(Span { start: start + done, readings: readings[done..], opening, closing: none })
+  }
+
+  spans
+}
