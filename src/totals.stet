@@ -9,6 +9,8 @@ pub data Total { wh: Wh, serial: Text? = none }
 // What happened to the counter between two totals.
 pub type Explanation = as_read | rolled_over | replaced(old_final: Wh, new_first: Wh)
 
+pub fn parse_wh(text: Str) -> Wh? { Wh.of(try text.parse_digits(10)) }
+
 const powers_of_ten: List<Int> = List.filled_by(12, digits => 10.pow(digits + 1))
 
 // Returns the count at which a counter that shows `wh` next runs out of digits.

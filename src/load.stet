@@ -1,0 +1,98 @@
+// Reads the two CSV files. A bad row stops the load, since skipping it would drop a real reading.
+import csv
+import io
+import zone
+import ./meter { Meter, Reading, TimedTotal }
+import ./quarters { Quarter }
+import ./totals { Total, Wh }
+
+pub data BadInput { message: Text }
+
+type BadRow { message: Text }
+
+type Reports { readings: List<Reading> = [], totals: List<TimedTotal> = [] }
+
+// Returns the meters in order of name.
+pub fn meters(readings_file: Path, totals_file: Path) -> List<Meter> {
+  var by_meter = Map<Text, Reports>()
+  each_row(readings_file, ["meter", "start", "wh"], row => {
+    by_meter.get_or_insert(meter_name(row), Reports {}).readings.push(read_reading(row))
+  })
+
+  each_row(totals_file, ["meter", "time", "total_wh"], row => {
+    by_meter.get_or_insert(meter_name(row), Reports {}).totals.push(read_total(row))
+  })
+
+  by_meter.keys().sorted().map(name => {
+    reports = by_meter.swap_remove(name) else panic("that's one of the keys")
+    Meter.new(name, reports.readings, reports.totals) catch conflict {
+      at = zone.format("%FT%TZ", quarters.moment(conflict.at))
+      fail BadInput { message: "meter {name} has two different {conflict.kind.name}s for {at}" }
+    }
+  })
+}
+
+fn each_row(path: Path, columns: [Str], handle: fn(csv.LineReader) fails BadRow) {
+  var rows = csv.named_line_reader(',')
+  io.reader(path).each_line(line => use_result(rows.add_line(line), rows, path, columns, handle))
+  use_result(rows.end(), rows, path, columns, handle)
+  check_header(rows, path, columns)
+}
+
+fn use_result(
+  outcome: csv.LineResult,
+  rows: csv.LineReader,
+  path: Path,
+  columns: [Str],
+  handle: fn(csv.LineReader) fails BadRow,
+) {
+  match outcome {
+    :need_input => {}
+    :invalid(kind) => fail bad_line(path, rows.error_line(), "{kind.message()}")
+    :row => handle(rows) catch bad {
+      check_header(rows, path, columns)
+      fail bad_line(path, rows.line, bad.message)
+    }
+  }
+}
+
+fn check_header(rows: csv.LineReader, path: Path, columns: [Str]) {
+  if columns.first_where(column => not rows.names.has(column)) is some(absent) {
+    fail bad_line(path, 1, "there's no column named {absent}")
+  }
+}
+
+fn bad_line(path: Path, line: Int, message: Str) -> BadInput {
+  BadInput { message: "{path.display()}, line {line}: {message}" }
+}
+
+fn cell(row: csv.LineReader, column: Str) -> Str {
+  (row.get(column) else fail BadRow { message: "{column} is missing" }).trim()
+}
+
+fn meter_name(row: csv.LineReader) -> Str {
+  name = cell(row, "meter")
+  if name.is_empty() { fail BadRow { message: "meter can't be blank" } }
+  name
+}
+
+fn quarter(row: csv.LineReader, column: Str) -> Quarter {
+  text = cell(row, column)
+  quarters.parse(text) catch bad { fail BadRow { message: "{column} {bad.message}" } }
+}
+
+fn watt_hours(row: csv.LineReader, column: Str) -> Wh {
+  totals.parse_wh(cell(row, column))
+    else fail BadRow { message: "{column} must be whole watt-hours, from 0 to twelve digits" }
+}
+
+fn read_reading(row: csv.LineReader) -> Reading {
+  at = quarter(row, "start")
+  Reading { at, wh: if cell(row, "wh").is_empty() { none } else { watt_hours(row, "wh") } }
+}
+
+fn read_total(row: csv.LineReader) -> TimedTotal {
+  var total = Total { wh: watt_hours(row, "total_wh") }
+  if row.get("serial") is some(serial) and not serial.is_blank() { total.serial = serial.trim() }
+  TimedTotal { at: quarter(row, "time"), total }
+}

@@ -1,0 +1,54 @@
+import system { FakeDisk }
+
+with Fs, Disk, FileInfo, FileControl = FakeDisk.new()
+
+const no_totals = "meter,time,total_wh\n"
+
+fn load(readings: [u8], timed_totals: [u8]) -> List<Meter> {
+  Fs.files["r.csv"] = copy readings
+  Fs.files["t.csv"] = copy timed_totals
+  meters("r.csv", "t.csv")
+}
+
+fn complaint(readings: Str, timed_totals: Str = no_totals) -> Text {
+  _ = load(readings, timed_totals) catch BadInput(bad) { return bad.message }
+  "it loaded"
+}
+
+test "columns are found by name, and offsets name the same instant" {
+  loaded = load(
+    "\u{feff}wh,meter,start,other\r\n7,B,2026-03-02T01:00:00+01:00,x\r\n,\"A, 2\",2026-03-02T00:00:00Z,\r\n",
+    "meter,time,total_wh,serial\nB,2026-03-02T00:00:00Z,10,S1\nB,2026-03-02T00:30:00Z, 25 ,",
+  )
+  expect loaded.map(each => each.name) == ["A, 2", "B"]
+  expect loaded[0].repairs[0].span.readings == [none]
+  span = loaded[1].repairs[0].span
+  expect span.readings == [7, none]
+  expect span.opening == Total { wh: 10, serial: "S1" } and span.closing == Total { wh: 25 }
+}
+
+test "a reading that isn't whole watt-hours is refused, with its line" {
+  wh = each("-1", "1.5", "x", "1000000000000", "99999999999999999999999")
+  expect complaint("meter,start,wh\n\nA,2026-03-02T00:00:00Z,{wh}\n")
+    == "r.csv, line 3: wh must be whole watt-hours, from 0 to twelve digits"
+}
+
+test "other mistakes say where they are" {
+  expect complaint("") == "r.csv, line 1: there's no column named meter"
+  expect complaint("meter,start,kwh\nA,2026-03-02T00:00:00Z,1")
+    == "r.csv, line 1: there's no column named wh"
+  expect complaint("meter,start,wh\n,2026-03-02T00:00:00Z,1")
+    == "r.csv, line 2: meter can't be blank"
+  expect complaint("meter,start,wh\nA,1").starts_with("r.csv, line 2: ")
+  expect complaint("meter,start,wh\n\"A").starts_with("r.csv, line 2: ")
+  expect complaint("meter,start,wh", no_totals + "A,2026-03-02T00:07:00Z,1")
+    == "t.csv, line 2: time must be on a quarter-hour"
+  expect complaint("meter,start,wh\nA,2026-03-02T00:00:00Z,1\nA,2026-03-02T00:00:00Z,2")
+    == "meter A has two different readings for 2026-03-02T00:00:00Z"
+}
+
+test "a damaged file is loaded or refused, without a panic" (position: u8, byte: u8) {
+  var readings = copy "meter,start,wh\nA,2026-03-02T00:00:00Z,7\n".bytes
+  readings[position % readings.size] = byte
+  _ = load(readings, no_totals) catch _ { [] }
+}
