@@ -1,10 +1,16 @@
 // Time as meters report it, in quarter-hours since the start of 1970 in UTC.
 import time
+import zone { Zone }
 
 const quarter_hour = 15m
 
 // The years 2000 to 2099. A date outside those comes from a broken clock or is a placeholder.
 pub type Quarter = Int where 1_051_872 <= it <= 4_558_272
+
+pub const slots_per_day = 96
+
+// A quarter-hour on the face of a clock, from 00:00 to 23:45.
+pub type Slot = Int where 0 <= it < slots_per_day
 
 pub table BadTime | message: Str {
   malformed       | "must be a time with its offset, such as 2026-03-24T07:15:00+01:00"
@@ -19,6 +25,11 @@ pub fn parse(text: Str) -> Quarter {
 }
 
 pub fn moment(quarter: Int) -> Moment { Moment.epoch() + quarter_hour * quarter }
+
+pub fn on_the_clock(quarter: Int, local: Zone) -> (time.Date, Slot) {
+  wall = local.to_local(moment(quarter))
+  (wall.date, wall.time.hour * 4 + wall.time.minute / 15)
+}
 
 expect "{moment(parse("2026-03-24T07:15:00+01:00"))}" == "2026-03-24T06:15:00.000Z"
 expect parse("2000-01-01T00:00:00Z") == 1_051_872 and parse("2100-01-01T00:00:00Z") == 4_558_272

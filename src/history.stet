@@ -1,0 +1,84 @@
+// Finds the past days that a gap can be compared with, and the customer's usual day from those.
+// People live by the clock on the wall, so days are lined up by local time.
+import time { Date }
+import zone { Zone }
+import ./meter { Meter }
+import ./quarters { Slot, slots_per_day }
+import ./span { Span }
+import ./totals { Wh }
+
+const max_comparable_days = 5
+
+// A day's real readings, one for each slot. Estimates never count as history.
+pub data Day { date: Date, readings: List<Wh?> }
+
+// A day that a gap falls on. `slots` has the slot of each of the gap's missing readings on that
+// day, and `comparable` begins with the most recent day.
+pub data GapDay { date: Date, slots: List<Slot>, comparable: List<Frozen<Day>> = [] }
+
+// Returns the days on which the span has missing readings, or all of its days if it has none.
+pub fn gap_days(meter: Meter, span: Span, local: Zone) -> List<GapDay> {
+  is_complete = span.missing() == 0
+  var days = List<GapDay>()
+  for offset, reading in span.readings {
+    if reading is not none and not is_complete { continue }
+    (date, slot) = quarters.on_the_clock(span.start + offset, local)
+    if days.last()?.date != date { days.push(GapDay { date, slots: [] }) }
+    if reading is none { days[days.size - 1].slots.push(slot) }
+  }
+
+  past = real_days(meter, span.end(), local)
+  for edit day in days {
+    for candidate in reverse past {
+      if day.comparable.size == max_comparable_days { break }
+      if is_comparable(candidate.value, day) { day.comparable.push(candidate) }
+    }
+  }
+
+  days
+}
+
+// Returns the meter's days that have any real reading before `end`, in order.
+fn real_days(meter: Meter, end: Int, local: Zone) -> List<Frozen<Day>> {
+  var days = List<Day>()
+  for repair in meter.repairs {
+    if repair.span.start >= end { break }
+    for offset, reading in repair.span.readings {
+      wh = reading else continue
+      (date, slot) = quarters.on_the_clock(repair.span.start + offset, local)
+      if days.last()?.date != date {
+        days.push(Day { date, readings: List<Wh?>.filled(slots_per_day, none) })
+      }
+
+      // When the clocks go back an hour comes twice, and the later one stands for both.
+      days[days.size - 1].readings[slot] = wh
+    }
+  }
+
+  days.map(day => Frozen.of(day))
+}
+
+fn is_weekend(date: Date) -> Bool { date.weekday() >= 6 }
+
+fn is_comparable(candidate: Day, day: GapDay) -> Bool {
+  candidate.date < day.date
+    and is_weekend(candidate.date) == is_weekend(day.date)
+    and day.slots.all(slot => candidate.readings[slot] is not none)
+}
+
+// Returns the median of the comparable days, so that one odd day doesn't shape the fill.
+pub fn GapDay.usual(self, slot: Slot) -> Size? {
+  seen = @comparable.filter_map(day => day.readings[slot]).sorted()
+  if seen.is_empty() { return none }
+  (Int(seen[(seen.size - 1) / 2]) + seen[seen.size / 2]).ceil_div(2)
+}
+
+// Returns the usual reading for each missing one, or none if a day has nothing to compare with.
+pub fn usual_readings(days: [GapDay]) -> List<Size>? {
+  var usual = List<Size>()
+  for day in days {
+    for slot in day.slots { usual.push(try day.usual(slot)) }
+  }
+
+  usual
+}

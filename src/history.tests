@@ -1,0 +1,57 @@
+import tzdata
+import ./fixtures { quarter }
+import ./meter { Reading }
+
+const berlin: Zone = tzdata.load("Europe/Berlin") else panic("that's a zone")
+
+// The gap days of a meter that has a reading for each quarter-hour of `month` in 2026, which
+// `reading` gives for the local day of the month and the slot.
+fn days_in(month: Int, reading: fn(Int, Slot) -> Wh?) -> List<GapDay> {
+  var readings = List<Reading>()
+  for at in quarter("2026-01-01T00:00:00Z")..quarter("2027-01-01T00:00:00Z") {
+    (date, slot) = quarters.on_the_clock(at, berlin)
+    if date.month == month { readings.push(Reading { at, wh: reading(date.day, slot) }) }
+  }
+
+  one = Meter.new("M", readings, []) catch _ { panic("nothing conflicts") }
+  gap_days(one, one.repairs[0].span, berlin)
+}
+
+fn compared(day: GapDay) -> List<Int> { day.comparable.map(each => Int(each.date.day)) }
+
+// In March 2026 the 2nd is a Monday, and Berlin's clocks go forward on Sunday the 29th.
+test "a weekday is compared with the five weekdays before it, and a weekend with weekends" {
+  days = days_in(3, (day, slot) => if day is 15 | 18 and slot == 30 { none } else { 10 })
+  expect days.map(day => compared(day)) == [[14, 8, 7, 1], [17, 16, 13, 12, 11]]
+}
+
+test "a past day is passed over only if it lacks a reading that the gap needs" {
+  days =
+    days_in(3, (day, slot) => if (day, slot) is (2, 31) | (3, 30) | (4, 30) { none } else { 10 })
+  expect compared(days[2]) == [2]
+}
+
+test "later days are never used, so a gap on the first day has no usual shape" {
+  expect usual_readings(days_in(3, (day, slot) => if day == 2 and slot == 0 { none } else { 10 }))
+    is none
+}
+
+test "the usual reading is the median, which ignores one odd day" {
+  days = days_in(3, (day, slot) => match day {
+    18 if slot is 30 | 31 => none
+    17 => 9000
+    else => day + slot
+  })
+
+  expect usual_readings(days) == [43, 44]
+}
+
+test "seven o'clock is compared with seven o'clock after the clocks go forward" {
+  days = days_in(3, (day, slot) => if day == 30 and slot == 28 { none } else { slot })
+  expect usual_readings(days) == [28]
+}
+
+test "the hour that comes twice when the clocks go back gets its usual readings twice" {
+  days = days_in(10, (day, slot) => if day == 25 and 7 <= slot <= 12 { none } else { slot })
+  expect usual_readings(days) == [7, 8, 9, 10, 11, 8, 9, 10, 11, 12]
+}
