@@ -22,6 +22,8 @@ pub fn Span.end(self) -> Int { @start + @readings.size }
 
 pub fn Span.missing(self) -> Size { @readings.count(reading => reading is none) }
 
+pub fn Span.first_missing(self) -> Size? { @readings.find_where(reading => reading is none) }
+
 pub fn Span.measured(self) -> Size { @readings.sum(reading => Size(reading else 0)) }
 
 pub fn Span.holes(self) -> List<Hole> {
