@@ -1,0 +1,84 @@
+// The gap that the analyst is looking at, and what she's trying on it before she accepts.
+import zone { Zone }
+import ./history { GapDay }
+import ./meter { Meter }
+import ./repair { Decision, Fill, Method, Repair }
+import ./span { Span }
+import ./totals { Explanation }
+
+pub table Refusal | message: Str {
+  unpinned        | "It can't be filled without a total on each side."
+  another_meter   | "These totals are from different meters, so it can't be filled as it is."
+  negative        | "This would need negative consumption, so it can't be filled."
+  no_room         | "The readings fall short of the total, but none is missing."
+  no_history      | "There's no comparable past day to shape a fill by."
+  usually_zero    | "This customer usually uses nothing then, which gives a fill no shape."
+}
+
+pub type Review {
+  // The span as it would be if she accepted what's on offer.
+  pub readonly preview: Repair,
+  pub readonly explanation: Explanation,
+  pub readonly days: List<GapDay>,
+  // The usual reading for each missing one.
+  pub readonly usual: List<Size>?,
+}
+
+// It begins with what has been decided, or else with the best that's on offer.
+pub fn Review.new(meter: Meter, current: Repair, local: Zone) -> Review {
+  days = history.gap_days(meter, current.span, local)
+  usual = history.usual_readings(days)
+  explanation: Explanation = if current.decision is :fill(fill) {
+    fill.explanation
+  } else {
+    :as_read
+  }
+
+  var review = Review { preview: current, explanation, days, usual }
+  if current.decision is :undecided {
+    review.try_explanation(:as_read) catch _ { review.try_visit() }
+  }
+
+  review
+}
+
+// Returns why the span can't be filled under this explanation, or none if it can.
+pub fn obstacle(span: Span, explanation: Explanation) -> Refusal? {
+  if span.left_to_fill(explanation) is not none { return none }
+  (some(opening), some(closing)) = (span.opening, span.closing) else return :unpinned
+  if explanation is :as_read and totals.is_another_meter(opening, closing) { return :another_meter }
+  if span.counted(explanation) is some(wh) and wh > span.measured() { :no_room } else { :negative }
+}
+
+fn Review.weights(self, method: Method) -> List<Size> {
+  match method {
+    :flat => List<Size>.filled(@preview.span.missing(), 1)
+    :shaped => {
+      usual = @usual else fail Refusal.no_history
+      if usual.all(wh => wh == 0) { fail Refusal.usually_zero }
+      usual
+    }
+  }
+}
+
+pub fn Review.offers_shape(self) -> Bool { @usual is some(usual) and usual.any(wh => wh > 0) }
+
+fn Review.try_fill(edit self, explanation: Explanation, method: Method) {
+  if obstacle(@preview.span, explanation) is some(refusal) { fail refusal }
+  fill = repair.propose(@preview.span, explanation, method, @weights(method))
+    else panic("nothing stands in its way")
+  @show(:fill(fill))
+  @explanation = explanation
+}
+
+fn Review.show(edit self, take decision: Decision) {
+  @preview.decide(decision) catch _ { panic("a proposed fill balances") }
+}
+
+pub fn Review.try_method(edit self, method: Method) { @try_fill(@explanation, method) }
+
+pub fn Review.try_explanation(edit self, explanation: Explanation) {
+  @try_fill(explanation, if @offers_shape() { :shaped } else { :flat })
+}
+
+pub fn Review.try_visit(edit self) { @show(:visit) }

@@ -1,0 +1,53 @@
+import ./fixtures { household, span_of }
+
+fn wednesday(meter: Meter) -> Review { Review.new(meter, meter.repairs[2], Zone.new_utc()) }
+
+fn without_history(span: Span) -> Review {
+  only = Repair.new(span)
+  Review.new(Meter { name: "M", repairs: [only] }, only, Zone.new_utc())
+}
+
+fn estimates(review: Review) -> List<Size>? {
+  if review.preview.decision is :fill(fill) { fill.estimates } else { none }
+}
+
+test "the usual shape is offered first, scaled to the totals, and a flat fill is even" {
+  var review = wednesday(household("M", 50_000, 60_200))
+  expect estimates(review) == [600, 200]
+  review.try_method(:flat)
+  expect estimates(review) == [400, 400]
+}
+
+test "with no past day, only a flat fill is offered" {
+  var review = without_history(span_of(0, [none, none], 5))
+  expect estimates(review) == [2, 3]
+  expect review.try_method(:shaped) fails :no_history
+}
+
+test "a usual day of zeros gives no shape" {
+  var readings = List<totals.Wh?>.filled(97, 0)
+  readings[96] = none
+  var review = without_history(span_of(0, readings, 5))
+  expect estimates(review) == [5]
+  expect review.try_method(:shaped) fails :usually_zero
+}
+
+test "a negative gap is offered only a visit" {
+  var review = wednesday(household("M", 50_000, 59_399))
+  expect review.try_method(each(Method.all)) fails :negative
+  expect review.preview.decision == :visit
+}
+
+test "an explanation is kept for the next fill, unless it's refused" {
+  var review = wednesday(household("M", 99_000, 8800))
+  review.try_explanation(:rolled_over)
+  expect review.try_explanation(:replaced(99_100, 0)) fails :negative
+  review.try_method(:flat)
+  expect estimates(review) == [200, 200]
+}
+
+test "each obstacle is named" {
+  expect obstacle(span_of(0, [none], none), :as_read) == :unpinned
+  expect obstacle(span_of(0, [4], 5), :as_read) == :no_room
+  expect obstacle(span_of(9, [none], 5), :as_read) == :negative
+}
