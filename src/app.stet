@@ -1,16 +1,23 @@
 // The queue of gaps, and where the analyst is in it. This knows nothing of the screen or of files.
 import zone { Zone }
 import ./meter { Meter }
-import ./repair { Repair, State }
+import ./repair { Decision, Repair, State }
+import ./review { Review }
 
 // A gap in the queue. Its state is kept here, since working that out reads the whole span.
 pub data Gap { meter_index: Size, repair_index: Size, state: State }
+
+// The outcome of the last key.
+pub type Notice = done(Text) | refused(Text)
 
 pub type App {
   pub readonly meters: List<Meter>,
   pub readonly local: Zone,
   pub readonly queue: List<Gap>,
   pub readonly selected: Size = 0,
+  // This is about the selected gap, so it's none only if the queue is empty.
+  pub readonly review: Review? = none,
+  pub notice: Notice? = none,
 }
 
 pub fn App.new(take meters: List<Meter>, take local: Zone) -> App {
@@ -22,7 +29,9 @@ pub fn App.new(take meters: List<Meter>, take local: Zone) -> App {
     }
   }
 
-  App { meters, local, queue }
+  var app = App { meters, local, queue }
+  if not app.queue.is_empty() { app.select(0) }
+  app
 }
 
 pub fn App.meter(self, row: Size) -> read Meter { @meters[@queue[row].meter_index] }
@@ -35,4 +44,30 @@ pub fn App.select(edit self, row: Size) {
   require row < @queue.size
 
   @selected = row
+  @review = Review.new(@meter(row), @repair(row), @local)
+}
+
+// Goes on to the next gap that has no decision, and round to the top if need be.
+pub fn App.select_next(edit self) {
+  for step in 1..=@queue.size {
+    row = (@selected + step) % @queue.size
+    if @repair(row).decision is :undecided { return @select(row) }
+  }
+
+  @notice = :done("Every gap has a decision.")
+}
+
+// Changes what's on offer for the selected gap, which decides nothing yet.
+pub fn App.try_out(edit self, change: fn(edit Review) fails review.Refusal) {
+  edit current = @review else panic("a gap is selected")
+  change(edit current) catch refusal { @notice = :refused(refusal.message) }
+}
+
+// `decision` has to be one that was offered for the selected gap, or :undecided to reopen it.
+pub fn App.decide(edit self, take decision: Decision) {
+  edit gap = @queue[@selected]
+  edit current = @meters[gap.meter_index].repairs[gap.repair_index]
+  current.decide(decision) catch _ { panic("what's offered balances") }
+  gap.state = current.state()
+  @select(@selected)
 }

@@ -10,6 +10,7 @@ pub table Refusal | message: Str {
   unpinned        | "It can't be filled without a total on each side."
   another_meter   | "These totals are from different meters, so it can't be filled as it is."
   negative        | "This would need negative consumption, so it can't be filled."
+  does_not_fit    | "That explanation doesn't fit these totals."
   no_room         | "The readings fall short of the total, but none is missing."
   no_history      | "There's no comparable past day to shape a fill by."
   usually_zero    | "This customer usually uses nothing then, which gives a fill no shape."
@@ -47,6 +48,7 @@ pub fn obstacle(span: Span, explanation: Explanation) -> Refusal? {
   if span.left_to_fill(explanation) is not none { return none }
   (some(opening), some(closing)) = (span.opening, span.closing) else return :unpinned
   if explanation is :as_read and totals.is_another_meter(opening, closing) { return :another_meter }
+  if explanation is not :as_read and span.counted(explanation) is none { return :does_not_fit }
   if span.counted(explanation) is some(wh) and wh > span.measured() { :no_room } else { :negative }
 }
 

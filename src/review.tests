@@ -48,6 +48,7 @@ test "an explanation is kept for the next fill, unless it's refused" {
 
 test "each obstacle is named" {
   expect obstacle(span_of(0, [none], none), :as_read) == :unpinned
+  expect obstacle(span_of(0, [none], 5), :rolled_over) == :does_not_fit
   expect obstacle(span_of(0, [4], 5), :as_read) == :no_room
   expect obstacle(span_of(9, [none], 5), :as_read) == :negative
 }

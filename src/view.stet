@@ -3,6 +3,7 @@ import extra/term_ui as ui
 import extra/tui { Color, Run, Style }
 import ./app { App }
 import ./repair { State }
+import ./review { Review }
 import ./wording
 
 const queue_columns = [
@@ -22,6 +23,12 @@ table state_color(state: State) -> Color {
 }
 
 pub fn show(edit app: App) {
+  // A notice lasts until the next key.
+  ui.intercept_keys(_ => {
+    app.notice = none
+    false
+  })
+
   summary(app)
   if app.queue.is_empty() {
     ui.text("There are no gaps in {app.meters.size.with_noun("meter", "meters")}.")
@@ -29,12 +36,12 @@ pub fn show(edit app: App) {
   } else {
     queue(edit app)
     ui.separator()
-    facts(app)
-    ui.spacer()
+    details(app)
+    gap_keys(edit app)
   }
 
   if ui.is_pressed(:char('q'), help: "quit") { ui.quit() }
-  ui.key_help()
+  status_line(app)
 }
 
 fn summary(app: App) {
@@ -72,10 +79,69 @@ fn queue_cell(app: App, row: Size, column: Size) {
   }
 }
 
-fn facts(app: App) {
-  span = app.repair(app.selected).span
+fn details(app: App) {
+  current = app.review else panic("a gap is selected")
+  facts(app, current)
+  ui.spacer()
+  choices(current)
+}
+
+fn facts(app: App, current: Review) {
+  span = current.preview.span
   period = "{wording.time(span.start, app.local)} to {wording.time(span.end(), app.local)}"
   ui.label("{app.meter(app.selected).name}, {period}", style: Style { bold: true })
-  ui.label(wording.counter(span, :as_read))
-  ui.label(wording.balance(span, :as_read))
+  ui.label(wording.counter(span, current.explanation))
+  ui.label(wording.balance(span, current.explanation))
+  (verdict, is_warning) = wording.verdict(current)
+  ui.label(verdict, style: Style { color: if is_warning { :red } else { :usual } })
+}
+
+// Lists what can be chosen for this gap, and marks what Enter would accept.
+fn choices(current: Review) {
+  span = current.preview.span
+  decision = current.preview.decision
+  method = if decision is :fill(fill) { some(fill.method) } else { none }
+  var runs = List<Run>()
+  if span.missing() > 0 and span.left_to_fill(current.explanation) is not none {
+    runs.push(choice("f flat", method == :flat))
+    if current.offers_shape() { runs.push(choice("s shaped", method == :shaped)) }
+  }
+
+  runs.push(choice("v visit", decision is :visit))
+  if span.left_to_fill(:rolled_over) is not none {
+    runs.push(choice("r rolled over", decision is :fill(_) and current.explanation is :rolled_over))
+  }
+
+  ui.styled_text(runs, wraps: false)
+}
+
+fn choice(title: Str, is_chosen: Bool) -> Run {
+  Run {
+    text: if is_chosen { "[{title}]" } else { " {title} " },
+    style: Style { reverse: is_chosen },
+  }
+}
+
+fn gap_keys(edit app: App) {
+  if ui.is_pressed(:char('f')) { app.try_out((edit current) => current.try_method(:flat)) }
+  if ui.is_pressed(:char('s')) { app.try_out((edit current) => current.try_method(:shaped)) }
+  if ui.is_pressed(:char('v')) { app.try_out((edit current) => current.try_visit()) }
+  if ui.is_pressed(:char('r')) {
+    app.try_out((edit current) => current.try_explanation(:rolled_over))
+  }
+
+  if ui.is_pressed(:enter, help: "accept") and app.review is some(current) {
+    app.decide(current.preview.decision)
+  }
+
+  if ui.is_pressed(:char('u'), help: "undo") { app.decide(:undecided) }
+  if ui.is_pressed(:char('n'), help: "next") { app.select_next() }
+}
+
+fn status_line(app: App) {
+  match app.notice {
+    none => ui.key_help()
+    some(:done(message)) => ui.text(message, style: Style { color: :green })
+    some(:refused(message)) => ui.text(message, style: Style { color: :red, bold: true })
+  }
 }

@@ -1,7 +1,9 @@
 // A Session runs the view with no terminal.
 import zone { Zone }
-import ./fixtures { street }
+import ./fixtures { household, street }
+import ./totals { Wh }
 
+const up = "\x1b[A"
 const down = "\x1b[B"
 
 fn render(edit session: ui.Session, edit app: App) -> Text {
@@ -13,6 +15,10 @@ fn screen_after(keys: Str) -> Text {
   var app = App.new(street(), Zone.new_utc()), session = ui.Session.new((80, 24))
   session.send_keys(keys)
   render(edit session, edit app)
+}
+
+fn review_of(opening: Wh, closing: Wh) -> Review {
+  App.new([household("M", opening, closing)], Zone.new_utc()).review else panic("it has a gap")
 }
 
 test "the queue lists each gap, and negative ones are already under investigation" {
@@ -27,4 +33,40 @@ test "the arrows select a gap" { expect screen_after(down).contains("= -1 Wh lef
 test "it says so when there are no gaps" {
   var app = App.new([], Zone.new_utc()), session = ui.Session.new((80, 24))
   expect render(edit session, edit app).contains("There are no gaps")
+}
+
+test "trying a fill decides nothing until Enter, and u takes the decision back" {
+  expect screen_after("").contains(" f flat [s shaped] v visit")
+  expect screen_after("f").contains("[f flat]") and screen_after("f").contains("1 open")
+  expect screen_after("f\r").contains("1 filled")
+  expect screen_after("f\r{down}{up}").contains("[f flat]")
+  expect screen_after("f\ru").contains("1 open")
+}
+
+test "a fill is compared with the usual" {
+  expect screen_after("").contains("800 Wh over 2 quarter-hours. The usual is 400 Wh.")
+  expect wording.verdict(review_of(50_000, 60_601)).0.ends_with("Far more than the usual 400 Wh.")
+  expect wording.verdict(review_of(50_000, 59_533)).0.ends_with("Far less than the usual 400 Wh.")
+}
+
+test "no key fills a negative gap, and Enter orders a visit" {
+  screen = screen_after("n{each("f", "s", "r")}\r")
+  expect screen.contains("1 visit") and not screen.contains("1 filled")
+}
+
+test "a refusal is shown until the next key" {
+  expect screen_after("r").contains("doesn't fit these totals")
+  expect not screen_after("rf").contains("doesn't fit these totals")
+}
+
+test "a rollover is offered only where it fits, and lets the gap be filled" {
+  expect not screen_after("n").contains("rolled over")
+  expect screen_after("nn").contains("[v visit] r rolled over")
+  expect screen_after("nnr").contains("99,000 → rolled over → 8,800")
+  expect screen_after("nnr\r").contains("1 investigating  1 filled")
+}
+
+test "n passes over gaps that have a decision" {
+  expect screen_after("\rnnn").contains("Negative, ")
+  expect screen_after("\rn\rn\rn").contains("Every gap has a decision.")
 }

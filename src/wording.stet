@@ -1,6 +1,7 @@
 // The words that explain a gap to the analyst.
 import zone { Zone }
 import ./quarters
+import ./review { Review }
 import ./span { Span }
 import ./totals { Explanation, Total }
 
@@ -31,4 +32,26 @@ pub fn balance(span: Span, explanation: Explanation) -> Text {
   real = span.measured()
   counted = span.counted(explanation) else return "{wh(real)} in real readings"
   "{wh(counted)} counted - {wh(real)} in real readings = {wh(counted - real)} left"
+}
+
+// Compares a fill with what this customer usually uses, and says whether that deserves a warning.
+fn against_usual(left: Size, usual: Size) -> (Text, Bool) {
+  if left > 3 * usual { return ("Far more than the usual {wh(usual)}.", true) }
+  if 3 * left < usual { return ("Far less than the usual {wh(usual)}.", true) }
+  ("The usual is {wh(usual)}.", false)
+}
+
+// Says what filling the gap comes to, or why it can't be filled, and whether that's a warning.
+pub fn verdict(current: Review) -> (Text, Bool) {
+  span = current.preview.span
+  if review.obstacle(span, current.explanation) is some(refusal) { return (refusal.message, true) }
+  if span.missing() == 0 {
+    return ("That accounts for the totals, with nothing to estimate.", false)
+  }
+
+  left = span.left_to_fill(current.explanation) else panic("nothing stands in its way")
+  fill = "{wh(left)} over {span.missing().with_noun("quarter-hour", "quarter-hours")}."
+  usual = current.usual else return ("{fill} There's no usual to compare.", false)
+  (comparison, is_warning) = against_usual(left, usual.sum())
+  ("{fill} {comparison}", is_warning)
 }
