@@ -1,7 +1,8 @@
-// The queue of gaps, and where the analyst is in it. This knows nothing of the screen or of files.
+// The queue of gaps, and where the analyst is in it.
 import zone { Zone }
 import ./meter { Meter }
 import ./repair { Decision, Repair, State }
+import ./replacement_form { Form }
 import ./review { Review }
 
 // A gap in the queue. Its state is kept here, since working that out reads the whole span.
@@ -16,7 +17,8 @@ pub type App {
   pub readonly queue: List<Gap>,
   pub readonly selected: Size = 0,
   // This is about the selected gap, so it's none only if the queue is empty.
-  pub readonly review: Review? = none,
+  pub review: Review? = none,
+  pub form: Form? = none,
   pub notice: Notice? = none,
 }
 

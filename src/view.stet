@@ -3,6 +3,7 @@ import extra/term_ui as ui
 import extra/tui { Color, Run, Style }
 import ./app { App }
 import ./repair { State }
+import ./replacement_form
 import ./review { Review }
 import ./wording
 
@@ -42,6 +43,9 @@ pub fn show(edit app: App) {
 
   if ui.is_pressed(:char('q'), help: "quit") { ui.quit() }
   status_line(app)
+  if edit app.form is some(form) and edit app.review is some(current) and form.show(edit current) {
+    app.form = none
+  }
 }
 
 fn summary(app: App) {
@@ -112,6 +116,11 @@ fn choices(current: Review) {
     runs.push(choice("r rolled over", decision is :fill(_) and current.explanation is :rolled_over))
   }
 
+  if replacement_form.open(current) is not none {
+    is_chosen = decision is :fill(_) and current.explanation is :replaced(_, _)
+    runs.push(choice("m meter replaced", is_chosen))
+  }
+
   ui.styled_text(runs, wraps: false)
 }
 
@@ -128,6 +137,11 @@ fn gap_keys(edit app: App) {
   if ui.is_pressed(:char('v')) { app.try_out((edit current) => current.try_visit()) }
   if ui.is_pressed(:char('r')) {
     app.try_out((edit current) => current.try_explanation(:rolled_over))
+  }
+
+  if ui.is_pressed(:char('m')) and app.review is some(current) {
+    app.form = replacement_form.open(current)
+    if app.form is none { app.notice = :refused(review.Refusal.does_not_fit.message) }
   }
 
   if ui.is_pressed(:enter, help: "accept") and app.review is some(current) {

@@ -70,3 +70,23 @@ test "n passes over gaps that have a decision" {
   expect screen_after("\rnnn").contains("Negative, ")
   expect screen_after("\rn\rn\rn").contains("Every gap has a decision.")
 }
+
+test "a replaced meter's two totals pin the fill" {
+  expect screen_after("nnm").contains("at least 99000 Wh")
+  screen = screen_after("nnm100000\r0\r\r")
+  expect screen.contains("99,000 → 100,000, new meter 0 → 8,800")
+    and screen.contains("= 400 Wh left")
+  expect screen.contains("1 filled")
+}
+
+test "the form stays open for totals that can't be right" {
+  expect screen_after("nnm1e5\r0\r").contains("digits only")
+  expect screen_after("nnm98999\r0\r").contains("old meter can't have run backward")
+  expect screen_after("nnm99000\r8801\r").contains("new meter can't have run backward")
+  expect screen_after("nnm99599\r0\r").contains("at least 99000 Wh")
+  expect not screen_after("nnm\x1b").contains("at least")
+}
+
+test "a replacement can't explain away a total that rose too little" {
+  expect screen_after("nm").contains("doesn't fit these totals")
+}
