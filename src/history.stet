@@ -67,7 +67,7 @@ fn is_comparable(candidate: Day, day: GapDay) -> Bool {
 }
 
 // Returns the median of the comparable days, so that one odd day doesn't shape the fill.
-pub fn GapDay.usual(self, slot: Slot) -> Size? {
+pub fn GapDay.usual(self, slot: Slot) -> Wh? {
   seen = @comparable.filter_map(day => day.readings[slot]).sorted()
   if seen.is_empty() { return none }
   (Int(seen[(seen.size - 1) / 2]) + seen[seen.size / 2]).ceil_div(2)

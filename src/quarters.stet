@@ -21,10 +21,12 @@ pub table BadTime | message: Str {
 pub fn parse(text: Str) -> Quarter {
   at = time.parse(text) else fail BadTime.malformed
   if at.micros() % quarter_hour.micros() != 0 { fail BadTime.off_the_grid }
-  Quarter.of(at.micros() / quarter_hour.micros()) else fail BadTime.out_of_range
+  Quarter.of(containing(at)) else fail BadTime.out_of_range
 }
 
 pub fn moment(quarter: Int) -> Moment { Moment.epoch() + quarter_hour * quarter }
+
+pub fn containing(at: Moment) -> Int { at.micros() / quarter_hour.micros() }
 
 pub fn on_the_clock(quarter: Int, local: Zone) -> (time.Date, Slot) {
   wall = local.to_local(moment(quarter))

@@ -21,6 +21,7 @@ pub type Review {
   pub readonly preview: Repair,
   pub readonly explanation: Explanation,
   pub readonly days: List<GapDay>,
+  pub readonly shown_day: Size = 0,
   // The usual reading for each missing one.
   pub readonly usual: List<Size>?,
 }
@@ -84,3 +85,7 @@ pub fn Review.try_explanation(edit self, explanation: Explanation) {
 }
 
 pub fn Review.try_visit(edit self) { @show(:visit) }
+
+pub fn Review.turn_day(edit self, step: Int) {
+  if 0 <= @shown_day + step < @days.size { @shown_day += step }
+}

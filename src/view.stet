@@ -2,6 +2,7 @@
 import extra/term_ui as ui
 import extra/tui { Color, Run, Style }
 import ./app { App }
+import ./chart { Chart }
 import ./repair { State }
 import ./replacement_form
 import ./review { Review }
@@ -36,7 +37,6 @@ pub fn show(edit app: App) {
     ui.spacer()
   } else {
     queue(edit app)
-    ui.separator()
     details(app)
     gap_keys(edit app)
   }
@@ -86,14 +86,25 @@ fn queue_cell(app: App, row: Size, column: Size) {
 fn details(app: App) {
   current = app.review else panic("a gap is selected")
   facts(app, current)
-  ui.spacer()
+  chart =
+    Chart.new(app.meter(app.selected), current.preview, current.days[current.shown_day], app.local)
+  ui.canvas((edit frame) => chart.draw(edit frame))
   choices(current)
 }
 
 fn facts(app: App, current: Review) {
   span = current.preview.span
   period = "{wording.time(span.start, app.local)} to {wording.time(span.end(), app.local)}"
-  ui.label("{app.meter(app.selected).name}, {period}", style: Style { bold: true })
+  var title = "{app.meter(app.selected).name}, {period}"
+  if current.days.size > 1 {
+    title.add(", day {current.shown_day + 1} of {current.days.size}")
+  }
+
+  ui.canvas(height: :fixed(1), (edit frame) => {
+    frame.put(0, 0, "─".repeat(frame.columns), Style { dim: true })
+    frame.put(0, 0, "{title} ", Style { bold: true })
+  })
+
   ui.label(wording.counter(span, current.explanation))
   ui.label(wording.balance(span, current.explanation))
   (verdict, is_warning) = wording.verdict(current)
@@ -150,6 +161,10 @@ fn gap_keys(edit app: App) {
 
   if ui.is_pressed(:char('u'), help: "undo") { app.decide(:undecided) }
   if ui.is_pressed(:char('n'), help: "next") { app.select_next() }
+  if edit app.review is some(current) and current.days.size > 1 {
+    if ui.is_pressed(:left, help: "earlier") { current.turn_day(-1) }
+    if ui.is_pressed(:right, help: "later") { current.turn_day(1) }
+  }
 }
 
 fn status_line(app: App) {

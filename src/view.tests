@@ -1,6 +1,8 @@
 // A Session runs the view with no terminal.
 import zone { Zone }
-import ./fixtures { household, street }
+import ./fixtures { household, span_of, street }
+import ./meter { Meter }
+import ./repair { Repair }
 import ./totals { Wh }
 
 const up = "\x1b[A"
@@ -89,4 +91,18 @@ test "the form stays open for totals that can't be right" {
 
 test "a replacement can't explain away a total that rose too little" {
   expect screen_after("nm").contains("doesn't fit these totals")
+}
+
+test "the arrows turn through the days of a long gap, and stop at its ends" {
+  long = Repair.new(span_of(0, List<Wh?>.filled(2 * 96, none), 1920))
+  var app = App.new([Meter { name: "M", repairs: [long] }], Zone.new_utc())
+  var session = ui.Session.new((80, 24))
+  session.send_keys("\x1b[D\x1b[C\x1b[C")
+  screen = render(edit session, edit app)
+  expect screen.contains("day 2 of 2") and screen.contains("Tue  3 Mar ██")
+}
+
+test "a screen of any size can be drawn" (columns: u8, rows: u8) {
+  var app = App.new(street(), Zone.new_utc()), session = ui.Session.new((Int(columns), Int(rows)))
+  _ = render(edit session, edit app)
 }

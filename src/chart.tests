@@ -1,0 +1,33 @@
+import ./fixtures { household }
+import ./review { Review }
+
+fn drawing(thursday_total: Wh, size: (Int, Int)) -> List<Text> {
+  meter = household("M", 50_000, thursday_total)
+  current = Review.new(meter, meter.repairs[2], Zone.new_utc())
+  var frame = Frame.new(size)
+  Chart.new(meter, current.preview, current.days[0], Zone.new_utc()).draw(edit frame)
+  frame.text().lines().map(line => Text(line.trim_end()))
+}
+
+test "the fill is drawn above the usual day and the comparable ones, to one scale" {
+  expect drawing(60_200, (72, 8)).join("\n") == """
+               ^ the gap  peak 400 Wh a quarter-hour, 1 day not shown
+                             █
+    Wed  4 Mar ▄▄▄▄▄▄▄▄▄▄▄▄▄▄█▄▄▄▄▄▄▄▄▄▄▄▄▄▄▄▄▄▄▄▄▄▄▄▄▄▄▄▄▄▄▄▄▄       800 Wh
+               00    03    06^   09    12    15    18    21
+
+    Usual      ▄▄▄▄▄▄▄▄▄▄▄▄▄▄█▄▄▄▄▄▄▄▄▄▄▄▄▄▄▄▄▄▄▄▄▄▄▄▄▄▄▄▄▄▄▄▄▄       400 Wh
+
+    Tue  3 Mar ▄▄▄▄▄▄▄▄▄▄▄▄▄▄█▄▄▄▄▄▄▄▄▄▄▄▄▄▄▄▄▄▄▄▄▄▄▄▄▄▄▄▄▄▄▄▄▄       400 Wh
+    """
+}
+
+test "a wide screen has a bar for each quarter-hour" {
+  expect drawing(60_200, (120, 10))[2].contains("▃▃█▆▃▃")
+}
+
+test "a gap that can't be filled is drawn as unknown, and a fill of nothing as zero" {
+  expect drawing(59_399, (120, 10))[2].contains("▆??▆")
+  expect drawing(59_399, (120, 10))[2].ends_with("missing")
+  expect drawing(59_400, (120, 10))[2].contains("▆__▆")
+}
