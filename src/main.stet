@@ -1,4 +1,4 @@
-// metergaps READINGS TOTALS
+// metergaps READINGS TOTALS FOLDER
 //
 // A repair queue for missing electricity readings.
 import cli
@@ -10,6 +10,7 @@ import tzdata
 import zone { Zone }
 import extra/term_ui as ui
 import ./app { App }
+import ./decisions { Decisions }
 import ./load
 import ./view
 
@@ -17,11 +18,12 @@ import ./view
 data Options {
   readings: cli.File,  // a CSV file with the columns meter, start and wh
   totals: cli.File,  // a CSV file with meter, time, total_wh and perhaps serial
+  folder: cli.File,  // where your decisions are kept
   zone: Text?,  // the customers' time zone, such as Europe/Berlin, if it isn't this computer's
 }
 
 Options is cli.Cli {
-  readings as "READINGS", totals as "TOTALS", zone as "--zone NAME"
+  readings as "READINGS", totals as "TOTALS", folder as "FOLDER", zone as "--zone NAME"
 }
 
 // How long the program has to finish after a signal such as SIGTERM.
@@ -38,9 +40,11 @@ fn customers_zone(name: Text?) -> Zone {
 }
 
 // The view edits the app in place, since the readings are too large to copy at each key.
-fn run_on_screen(edit app: App) -> ui.Ending {
+fn run_on_screen(edit app: App, edit saved: Decisions) -> ui.Ending {
   (ending, received) = terminal.full_screen(time_to_stop, screen => with ScreenIo = screen.io() {
-    ui.run_without_undo((edit provider) => with ui.View = edit provider { view.show(edit app) })
+    ui.run_without_undo((edit provider) => with ui.View = edit provider {
+      view.show(edit app, edit saved)
+    })
   }) catch e {
     fail Failure { message: "can't use the terminal: {e}" }
   }
@@ -52,8 +56,24 @@ fn run_on_screen(edit app: App) -> ui.Ending {
 
 fn run(options: Options) -> ui.Ending {
   local = customers_zone(options.zone)
-  var app = App.new(load.meters(options.readings.path(), options.totals.path()), local)
-  run_on_screen(edit app)
+  var meters = load.meters(options.readings.path(), options.totals.path())
+  folder = options.folder.path()
+  io.make_folders(folder)
+
+  // Two sessions would overwrite each other's decisions.
+  _lock = io.lock("{folder}/", 0s) catch io.Error { reason: :busy, .. } {
+    fail Failure { message: "{folder.display()} is open in another session" }
+  }
+
+  var saved = decisions.open(folder)
+  changed = saved.restore(edit meters)
+  var app = App.new(meters, local)
+  if changed > 0 {
+    gaps = changed.with_noun("gap", "gaps")
+    app.notice = :refused("The data has changed for {gaps} that you decided, so decide again.")
+  }
+
+  run_on_screen(edit app, edit saved)
 }
 
 fn main() -> u8 {
@@ -62,6 +82,7 @@ fn main() -> u8 {
     message: Text = match e {
       Failure(failure) => failure.message
       load.BadInput(bad) => bad.message
+      decisions.Damaged(damaged) => damaged.message
       io.Error(problem) => problem.unquoted()
     }
 

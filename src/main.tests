@@ -17,7 +17,7 @@ const totals = """
   B,2026-03-02T00:30:00Z,109
   """
 
-const arguments = "r.csv t.csv --zone Europe/Berlin"
+const arguments = "r.csv t.csv work --zone Europe/Berlin"
 
 fn with_files(scene: fn()) {
   scenarios.run(main, autostart: false, files: [("r.csv", readings), ("t.csv", totals)], scene)
@@ -62,5 +62,36 @@ test "it says why it can't start" with scenarios {
     expect run_command(arguments.replace("r.csv", "t.csv"))
       == refusal("t.csv, line 1: there's no column named start")
     expect run_command(arguments + "x") == refusal("there's no time zone named Europe/Berlinx")
+  })
+}
+
+test "a decision survives a power cut, until the data changes" with scenarios {
+  with_files(() => {
+    press(start_showing("1 open"), "\r", "1 filled")
+    scenarios.power_loss()
+    start_showing("1 filled").signal(:kill)
+
+    scenarios.write_file("r.csv", readings + "\nA,2026-03-02T00:15:00Z,1")
+    press(start_showing("1 open"), "", "The data has changed for 1 gap")
+  })
+}
+
+test "of two sessions that start at once in one folder, one is refused" with scenarios {
+  with_files(() => {
+    both = [
+      start_command(arguments, has_terminal: true),
+      start_command(arguments, has_terminal: true),
+    ]
+    expect becomes_true(5s, () => both.count(process => screen(process).contains("1 open")) == 1)
+    expect becomes_true(5s, () => both.count(process => process.exit_code() == 1) == 1)
+    expect both.any(process => screen(process).contains("work is open in another session"))
+  })
+}
+
+test "a damaged file of decisions is left alone" with scenarios {
+  with_files(() => {
+    scenarios.write_file("work/decisions.json", "shopping list")
+    expect run_command(arguments).stderr.starts_with("metergaps: work/decisions.json is damaged")
+    expect scenarios.read_file("work/decisions.json") == "shopping list"
   })
 }

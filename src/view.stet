@@ -3,7 +3,8 @@ import extra/term_ui as ui
 import extra/tui { Color, Run, Style }
 import ./app { App }
 import ./chart { Chart }
-import ./repair { State }
+import ./decisions { Decisions }
+import ./repair { Decision, State }
 import ./replacement_form
 import ./review { Review }
 import ./wording
@@ -24,7 +25,7 @@ table state_color(state: State) -> Color {
   :filled or :explained or :sound => :green
 }
 
-pub fn show(edit app: App) {
+pub fn show(edit app: App, edit saved: Decisions) {
   // A notice lasts until the next key.
   ui.intercept_keys(_ => {
     app.notice = none
@@ -38,7 +39,7 @@ pub fn show(edit app: App) {
   } else {
     queue(edit app)
     details(app)
-    gap_keys(edit app)
+    gap_keys(edit app, edit saved)
   }
 
   if ui.is_pressed(:char('q'), help: "quit") { ui.quit() }
@@ -89,7 +90,7 @@ fn details(app: App) {
   chart =
     Chart.new(app.meter(app.selected), current.preview, current.days[current.shown_day], app.local)
   ui.canvas((edit frame) => chart.draw(edit frame))
-  choices(current)
+  choices(current, app.repair(app.selected).decision)
 }
 
 fn facts(app: App, current: Review) {
@@ -112,7 +113,7 @@ fn facts(app: App, current: Review) {
 }
 
 // Lists what can be chosen for this gap, and marks what Enter would accept.
-fn choices(current: Review) {
+fn choices(current: Review, accepted: Decision) {
   span = current.preview.span
   decision = current.preview.decision
   method = if decision is :fill(fill) { some(fill.method) } else { none }
@@ -132,6 +133,13 @@ fn choices(current: Review) {
     runs.push(choice("m meter replaced", is_chosen))
   }
 
+  runs.push(
+    if decision == accepted {
+      Run { text: "  saved", style: Style { color: :green } }
+    } else {
+      Run { text: "  not accepted", style: Style { dim: true } }
+    }
+  )
   ui.styled_text(runs, wraps: false)
 }
 
@@ -142,7 +150,19 @@ fn choice(title: Str, is_chosen: Bool) -> Run {
   }
 }
 
-fn gap_keys(edit app: App) {
+fn commit(edit app: App, edit saved: Decisions, decision: Decision) {
+  // The screen shows a decision only once it's on the disk.
+  claim before App.decide(_, shown) { Decisions.record(decision: shown) returned _ }
+
+  saved.record(app.meter(app.selected).name, app.repair(app.selected).span, decision) catch e {
+    app.notice = :refused("Not saved: {e}")
+    return
+  }
+
+  app.decide(decision)
+}
+
+fn gap_keys(edit app: App, edit saved: Decisions) {
   if ui.is_pressed(:char('f')) { app.try_out((edit current) => current.try_method(:flat)) }
   if ui.is_pressed(:char('s')) { app.try_out((edit current) => current.try_method(:shaped)) }
   if ui.is_pressed(:char('v')) { app.try_out((edit current) => current.try_visit()) }
@@ -156,10 +176,10 @@ fn gap_keys(edit app: App) {
   }
 
   if ui.is_pressed(:enter, help: "accept") and app.review is some(current) {
-    app.decide(current.preview.decision)
+    commit(edit app, edit saved, current.preview.decision)
   }
 
-  if ui.is_pressed(:char('u'), help: "undo") { app.decide(:undecided) }
+  if ui.is_pressed(:char('u'), help: "undo") { commit(edit app, edit saved, :undecided) }
   if ui.is_pressed(:char('n'), help: "next") { app.select_next() }
   if edit app.review is some(current) and current.days.size > 1 {
     if ui.is_pressed(:left, help: "earlier") { current.turn_day(-1) }

@@ -1,15 +1,23 @@
 // A Session runs the view with no terminal.
+import io
+import system { FakeDisk }
 import zone { Zone }
 import ./fixtures { household, span_of, street }
 import ./meter { Meter }
 import ./repair { Repair }
 import ./totals { Wh }
 
+with Fs, Disk, FileInfo, FileControl = FakeDisk.new()
+
 const up = "\x1b[A"
 const down = "\x1b[B"
 
 fn render(edit session: ui.Session, edit app: App) -> Text {
-  session.render((edit provider) => with ui.View = edit provider { show(edit app) }).text()
+  io.make_folders("work")
+  var saved = decisions.open("work")
+  session
+    .render((edit provider) => with ui.View = edit provider { show(edit app, edit saved) })
+    .text()
 }
 
 // Returns the text on the screen after these keys are typed.
@@ -105,4 +113,16 @@ test "the arrows turn through the days of a long gap, and stop at its ends" {
 test "a screen of any size can be drawn" (columns: u8, rows: u8) {
   var app = App.new(street(), Zone.new_utc()), session = ui.Session.new((Int(columns), Int(rows)))
   _ = render(edit session, edit app)
+}
+
+test "the screen says whether what it shows has been saved" {
+  expect screen_after("\r").contains("v visit   saved")
+  expect screen_after("\rf").contains("v visit   not accepted")
+}
+
+test "a decision that can't be saved isn't made" {
+  io.make_folders("work")
+  Fs.free_bytes = 0
+  screen = screen_after("\r")
+  expect screen.contains("Not saved") and screen.contains("1 open")
 }

@@ -28,7 +28,7 @@ fn main() {
 
   io.save("r.csv", "meter,start,wh\nA,2026-03-02T00:00:00Z,10\n")
   io.save("t.csv", "meter,time,total_wh\nA,2026-03-02T00:00:00Z,0\nA,2026-03-02T00:45:00Z,15\n")
-  :started(child) = exec.start("{program} r.csv t.csv", options) else panic("it didn't start")
+  :started(child) = exec.start("{program} r.csv t.csv work", options) else panic("it didn't start")
   terminal = Exec.stream(child, :input) else panic("it has no terminal")
   var screen = tui.Pane.new(80, 24, 0)
   wait_for(terminal, edit screen, "1 open")
