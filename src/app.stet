@@ -20,6 +20,7 @@ pub type App {
   pub review: Review? = none,
   pub form: Form? = none,
   pub notice: Notice? = none,
+  pub is_export_behind: Bool = false,
 }
 
 pub fn App.new(take meters: List<Meter>, take local: Zone) -> App {
@@ -71,5 +72,6 @@ pub fn App.decide(edit self, take decision: Decision) {
   edit current = @meters[gap.meter_index].repairs[gap.repair_index]
   current.decide(decision) catch _ { panic("what's offered balances") }
   gap.state = current.state()
+  @is_export_behind = true
   @select(@selected)
 }

@@ -8,7 +8,7 @@ import ./repair { Decision }
 import ./span { Hole, Span }
 import ./totals { Total }
 
-pub const file_name = "decisions.json"
+const file_name = "decisions.json"
 
 data Facts {
   start: Moment,
@@ -27,7 +27,9 @@ Saved is Json { is_saved = true }
 
 pub data Damaged { message: Text }
 
-pub type Decisions { path: Path, saved: Saved }
+pub type Decisions { pub readonly folder: Path, saved: Saved }
+
+fn file_in(folder: Path) -> Path { "{folder}/{file_name}" }
 
 fn facts_of(span: Span) -> Facts {
   Facts {
@@ -41,16 +43,16 @@ fn facts_of(span: Span) -> Facts {
 }
 
 pub fn open(folder: Path) -> Decisions {
-  path: Path = "{folder}/{file_name}"
+  path = file_in(folder)
   contents = io.read(path) catch io.Error { reason: :missing, .. } {
-    return Decisions { path, saved: Saved {} }
+    return Decisions { folder, saved: Saved {} }
   }
 
   saved = json.decode_saved<Saved>(contents) catch e {
     fail Damaged { message: "{path.display()} is damaged: {e}" }
   }
 
-  Decisions { path, saved }
+  Decisions { folder, saved }
 }
 
 // Gives each gap the decision that was made on its present facts. Returns how many gaps are left
@@ -65,7 +67,7 @@ pub fn Decisions.restore(self, edit meters: List<Meter>) -> Size {
       if entries.first_where(entry => entry.facts == facts) is some(entry) {
         repair.decide(entry.decision) catch _ {
           fail Damaged {
-            message: "{@path.display()} is damaged: a fill for meter {meter.name} doesn't add up",
+            message: "{file_in(@folder).display()} is damaged: a fill for meter {meter.name} doesn't add up",
           }
         }
       } else if entries.any(
@@ -88,6 +90,6 @@ pub fn Decisions.record(edit self, meter_name: Str, span: Span, decision: Decisi
   edit entries = updated.by_meter.get_or_insert(meter_name, [])
   entries.retain(entry => entry.facts != facts)
   if decision is not :undecided { entries.push(Entry { facts, decision }) }
-  io.save(@path, json.encode(updated))
+  io.save(file_in(@folder), json.encode(updated))
   @saved = updated
 }

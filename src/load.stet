@@ -2,6 +2,7 @@
 import csv
 import io
 import zone
+import ./export
 import ./meter { Meter, Reading, TimedTotal }
 import ./quarters { Quarter }
 import ./totals { Total, Wh }
@@ -88,7 +89,11 @@ fn watt_hours(row: csv.LineReader, column: Str) -> Wh {
 
 fn read_reading(row: csv.LineReader) -> Reading {
   at = quarter(row, "start")
-  Reading { at, wh: if cell(row, "wh").is_empty() { none } else { watt_hours(row, "wh") } }
+
+  // If an earlier export is loaded, its estimates mustn't pass for real readings.
+  is_estimate = row.get("quality")?.trim() == export.estimated
+  if is_estimate or cell(row, "wh").is_empty() { return Reading { at, wh: none } }
+  Reading { at, wh: watt_hours(row, "wh") }
 }
 
 fn read_total(row: csv.LineReader) -> TimedTotal {

@@ -52,3 +52,11 @@ test "a damaged file is loaded or refused, without a panic" (position: u8, byte:
   readings[position % readings.size] = byte
   _ = load(readings, no_totals) catch _ { [] }
 }
+
+test "an estimate from an earlier export counts as missing" {
+  loaded = load(
+    "meter,start,wh,quality\nA,2026-03-02T00:00:00Z,7,real\nA,2026-03-02T00:15:00Z,8,estimated\n",
+    no_totals,
+  )
+  expect loaded[0].repairs[0].span.readings == [7, none]
+}

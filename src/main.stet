@@ -11,6 +11,7 @@ import zone { Zone }
 import extra/term_ui as ui
 import ./app { App }
 import ./decisions { Decisions }
+import ./export
 import ./load
 import ./view
 
@@ -18,7 +19,7 @@ import ./view
 data Options {
   readings: cli.File,  // a CSV file with the columns meter, start and wh
   totals: cli.File,  // a CSV file with meter, time, total_wh and perhaps serial
-  folder: cli.File,  // where your decisions are kept
+  folder: cli.File,  // where your decisions and the export are kept
   zone: Text?,  // the customers' time zone, such as Europe/Berlin, if it isn't this computer's
 }
 
@@ -54,11 +55,21 @@ fn run_on_screen(edit app: App, edit saved: Decisions) -> ui.Ending {
   ending
 }
 
+fn check_not_exported_over(input: Path, folder: Path) {
+  for name in [export.series_name, export.referrals_name] {
+    if io.is_same_file(input, "{folder}/{name}") {
+      fail Failure { message: "an export would overwrite {input.display()}, so use another folder" }
+    }
+  }
+}
+
 fn run(options: Options) -> ui.Ending {
   local = customers_zone(options.zone)
   var meters = load.meters(options.readings.path(), options.totals.path())
   folder = options.folder.path()
   io.make_folders(folder)
+  check_not_exported_over(options.readings.path(), folder)
+  check_not_exported_over(options.totals.path(), folder)
 
   // Two sessions would overwrite each other's decisions.
   _lock = io.lock("{folder}/", 0s) catch io.Error { reason: :busy, .. } {

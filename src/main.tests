@@ -95,3 +95,42 @@ test "a damaged file of decisions is left alone" with scenarios {
     expect scenarios.read_file("work/decisions.json") == "shopping list"
   })
 }
+
+test "the export marks each estimate, and refers the negative gap unasked" with scenarios {
+  with_files(() => {
+    press(start_showing("1 open"), "\re", "Wrote series.csv")
+    expect scenarios.read_file("work/series.csv") == """
+      meter,start,wh,quality,method,explanation,state
+      A,2026-03-02T01:00:00+01:00,10,real,,,filled
+      A,2026-03-02T01:15:00+01:00,2,estimated,flat,,filled
+      A,2026-03-02T01:30:00+01:00,3,estimated,flat,,filled
+      B,2026-03-02T01:00:00+01:00,10,real,,,investigating
+      B,2026-03-02T01:15:00+01:00,,missing,,,investigating
+
+      """
+    expect scenarios.read_file("work/referrals.csv") == """
+      meter,from,to,action,problem,missing,opening_wh,closing_wh,real_wh
+      B,2026-03-02T01:00:00+01:00,2026-03-02T01:30:00+01:00,investigate,readings over total,1,100,109,10
+
+      """
+  })
+}
+
+test "a visit is referred, and a fill that was only looked at isn't exported" with scenarios {
+  with_files(() => {
+    press(start_showing("1 open"), "v\rfe", "Wrote series.csv")
+    expect scenarios.holds(scenarios.read_file("work/referrals.csv"), ",visit,readings missing,2,")
+    expect scenarios.holds(
+      scenarios.read_file("work/series.csv"),
+      "01:15:00+01:00,,missing,,,visit",
+    )
+  })
+}
+
+test "an input that the export would overwrite is refused" with scenarios {
+  with_files(() => {
+    scenarios.write_file("work/series.csv", readings)
+    expect run_command(arguments.replace("r.csv", "work/series.csv"))
+      == refusal("an export would overwrite work/series.csv, so use another folder")
+  })
+}

@@ -4,6 +4,7 @@ import extra/tui { Color, Run, Style }
 import ./app { App }
 import ./chart { Chart }
 import ./decisions { Decisions }
+import ./export
 import ./repair { Decision, State }
 import ./replacement_form
 import ./review { Review }
@@ -42,6 +43,7 @@ pub fn show(edit app: App, edit saved: Decisions) {
     gap_keys(edit app, edit saved)
   }
 
+  if ui.is_pressed(:char('e'), help: "export") { export_all(edit app, saved.folder) }
   if ui.is_pressed(:char('q'), help: "quit") { ui.quit() }
   status_line(app)
   if edit app.form is some(form) and edit app.review is some(current) and form.show(edit current) {
@@ -55,6 +57,10 @@ fn summary(app: App) {
     count = app.count(state)
     style = Style { color: state_color(state) }
     if count > 0 { runs.push(Run { text: " {count} {state.name} ", style }) }
+  }
+
+  if app.is_export_behind {
+    runs.push(Run { text: " not exported", style: Style { dim: true } })
   }
 
   ui.styled_text(runs, wraps: false)
@@ -160,6 +166,17 @@ fn commit(edit app: App, edit saved: Decisions, decision: Decision) {
   }
 
   app.decide(decision)
+}
+
+fn export_all(edit app: App, folder: Path) {
+  export.save(folder, app.meters, app.local) catch e {
+    app.notice = :refused("Not exported: {e}")
+    return
+  }
+
+  app.is_export_behind = false
+  app.notice =
+    :done("Wrote {export.series_name} and {export.referrals_name} in {folder.display()}.")
 }
 
 fn gap_keys(edit app: App, edit saved: Decisions) {

@@ -126,3 +126,15 @@ test "a decision that can't be saved isn't made" {
   screen = screen_after("\r")
   expect screen.contains("Not saved") and screen.contains("1 open")
 }
+
+test "the screen says when decisions haven't been exported" {
+  expect screen_after("\r").contains("not exported")
+  expect not screen_after("e").contains("not exported")
+  expect not screen_after("\re").contains("not exported")
+}
+
+test "an export that fails says so" {
+  io.make_folders("work/series.csv")
+  screen = screen_after("\re")
+  expect screen.contains("Not exported: ") and screen.contains("not exported")
+}
