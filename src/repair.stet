@@ -81,6 +81,14 @@ pub fn Repair.state(self) -> State {
     }
   }
 
+  // A span stays out of the queue only if it's complete, and adds up to any totals that it has.
+  claim if result is :sound {
+    not @span.readings.has(none)
+      and if @span.opening is some(opening) and @span.closing is some(closing) {
+        opening.wh + @span.measured() == closing.wh
+      }
+  }
+
   match @decision {
     :fill(fill) => if fill.estimates.is_empty() { :explained } else { :filled }
     :visit => :visit
@@ -117,7 +125,9 @@ pub fn Repair.series(self) -> List<Value> {
   // If one meter's total didn't fall, but rose by less than its real readings, nothing is
   // estimated, whatever the explanation.
   claim if @span.opening is some(opening) and @span.closing is some(closing) {
-    if opening.serial == closing.serial and 0 <= closing.wh - opening.wh < @span.measured() {
+    is_one_meter =
+      opening.serial is none or closing.serial is none or opening.serial == closing.serial
+    if is_one_meter and 0 <= closing.wh - opening.wh < @span.measured() {
       every value in result { value is not :estimate(_) }
     }
   }
