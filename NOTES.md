@@ -19,3 +19,28 @@
 4. Every estimate in the export is marked as one.
 5. Nothing is estimated unless the analyst picked it, for the readings and totals as they are now.
 6. A decision that the screen has confirmed is never lost.
+
+## Other rules
+- A gap is everything between two consecutive totals, so all the missing readings there share one
+  remainder and one decision.
+- Complete readings that don't match their totals are under investigation too, even by 1 Wh, and so
+  is a change of serial number. A rollover or a replacement that makes them match exactly settles it.
+- Missing readings before a meter's first total or after its last are `waiting`. They can't be
+  filled, but a visit can be ordered. Complete readings there count as `sound`.
+- A rollover is offered only if the counter went from the top tenth of its range to the bottom tenth.
+- A replacement is offered if the serial number changed or, where one isn't given, if the total fell.
+  If the totals file has both meters' totals for the same time, it needs no explanation.
+- A day's comparable days are the five latest earlier ones of its kind, weekday or weekend, that have
+  real readings at the local times that it lacks. Holidays aren't known.
+- The usual day is the median of those. A shaped fill isn't offered if any day of the gap has no
+  comparable day, or if the usual is zero throughout the gap.
+- A fill of more than three times the usual, or less than a third, gets a warning but is allowed.
+- Accepted estimates are saved as numbers, and don't move when more history is loaded. If the gap's
+  totals, its missing times or the sum of its real readings change, it's open again, even if a visit
+  was ordered, and the program says so when it starts.
+- One session at a time may use a folder.
+- A bad row stops the load, as do two different values for one time. Repeated rows are fine. Times
+  have to be in the years 2000 to 2099, and amounts have at most twelve digits.
+- A row whose `quality` is `estimated` is loaded as missing, so an export can be loaded again.
+- series.csv is for programs, and has meter names exactly as given. referrals.csv is for a
+  spreadsheet, so a name that could run as a formula gets an apostrophe.
