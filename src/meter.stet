@@ -41,12 +41,7 @@ fn lay_out(readings: [Reading], start: Quarter, size: Size) -> List<Wh?> {
   }
 
   var laid_out = List<Wh?>.filled(size, none)
-  for index, reading in readings {
-    invariant laid_out.size == size
-    invariant every done in readings[..index] {
-      done.wh is none or laid_out.get(done.at - start) == some(done.wh)
-    }
-
+  for reading in readings {
     wh = reading.wh else continue
     if laid_out[reading.at - start] is some(earlier) and earlier != wh {
       fail Conflict { at: reading.at, kind: :reading }

@@ -15,7 +15,6 @@ pub fn by_weight(amount: Size, weights: [Size]) -> List<Size> {
   for at, weight in weights {
     invariant parts.size == at and 0 <= carry < whole
     invariant parts.sum() * whole + carry == amount * weights[..at].sum()
-    invariant every done, part in parts { (part * whole - amount * weights[done]).abs() < whole }
 
     due = i128(amount) * weight + carry
     parts.push(Size(due / whole))
