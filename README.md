@@ -49,10 +49,10 @@ The export writes two files in the folder:
 - If the total rose by less than the real readings, or fell, the gap is under investigation until the
   analyst decides something. If it's one meter and the total didn't fall, no explanation lets it be
   filled.
-- It's left out of the queue only if it's complete and adds up.
+- It counts as sound, with nothing to repair, only if it's complete and adds up.
 
 It's also proved that rounding moves an estimate by less than 1 Wh from its exact share, and that
-Enter and `u` change a gap only after the save has succeeded.
+the screen makes a decision only after saving it has succeeded.
 
 **Checked at run time:** a fill is tested against its totals whenever it's accepted or read from the
 folder, and is refused if it doesn't balance. The first proof rests on that test. The fills that the

@@ -27,6 +27,9 @@ table state_color(state: State) -> Color {
 }
 
 pub fn show(edit app: App, edit saved: Decisions) {
+  // The screen shows a decision only once it's on the disk.
+  claim before App.decide(_, shown) { Decisions.record(decision: shown) returned _ }
+
   // A notice lasts until the next key.
   ui.intercept_keys(_ => {
     app.notice = none
@@ -157,9 +160,6 @@ fn choice(title: Str, is_chosen: Bool) -> Run {
 }
 
 fn commit(edit app: App, edit saved: Decisions, decision: Decision) {
-  // The screen shows a decision only once it's on the disk.
-  claim before App.decide(_, shown) { Decisions.record(decision: shown) returned _ }
-
   saved.record(app.meter(app.selected).name, app.repair(app.selected).span, decision) catch e {
     app.notice = :refused("Not saved: {e}")
     return

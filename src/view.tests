@@ -138,3 +138,10 @@ test "an export that fails says so" {
   screen = screen_after("\re")
   expect screen.contains("Not exported: ") and screen.contains("not exported")
 }
+
+test "a meter's name can't send codes to the terminal" {
+  var app = App.new([household("\x1b[2J\x07", 50_000, 60_200)], Zone.new_utc())
+  var session = ui.Session.new((80, 24))
+  screen = render(edit session, edit app)
+  expect not screen.contains("\x1b") and not screen.contains("\x07")
+}
