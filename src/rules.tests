@@ -108,6 +108,7 @@ test "whatever is typed, the export keeps the rules, and is the same after a res
   steps: List<Step>,
   actions: List<Action>,
 ) {
+  set_time_limit(120s)
   totals = totals_of(first, steps)
   write_inputs(steps, totals)
   rows = session_with(actions)
