@@ -54,6 +54,14 @@ pub fn propose(span: Span, explanation: Explanation, method: Method, weights: [S
     }
   }
 
+  // So can any gap, under an explanation that fits its totals and leaves room.
+  claim if span.opening is some(opening) and span.closing is some(closing) {
+    has_room = span.measured() <= totals.difference(opening, closing, explanation)
+    if span.readings.has(none) {
+      (result is not none) == (totals.fits(opening, closing, explanation) and has_room)
+    }
+  }
+
   left = try span.left_to_fill(explanation)
   estimates: List<Size> = if weights.is_empty() { [] } else { share.by_weight(left, weights) }
   Fill { explanation, method, estimates }
@@ -81,11 +89,19 @@ pub fn Repair.state(self) -> State {
     }
   }
 
-  // A span stays out of the queue only if it's complete, and adds up to any totals that it has.
+  // So is a span between two meters' totals, even if their numbers happen to agree.
+  claim if @span.opening is some(opening) and @span.closing is some(closing) {
+    if @decision is :undecided and totals.serial_changed(opening, closing) {
+      result is :investigating
+    }
+  }
+
+  // A span stays out of the queue only if it's complete, and adds up to any totals that it has,
+  // which are one meter's.
   claim if result is :sound {
     not @span.readings.has(none)
       and if @span.opening is some(opening) and @span.closing is some(closing) {
-        opening.wh + @span.measured() == closing.wh
+        opening.wh + @span.measured() == closing.wh and not totals.serial_changed(opening, closing)
       }
   }
 
@@ -129,6 +145,25 @@ pub fn Repair.series(self) -> List<Value> {
       opening.serial is none or closing.serial is none or opening.serial == closing.serial
     if is_one_meter and 0 <= closing.wh - opening.wh < @span.measured() {
       every value in result { value is not :estimate(_) }
+    }
+  }
+
+  // Whatever the totals did, an estimate rests on an explanation that fits them, and under which
+  // the meter counted at least its real readings.
+  claim if result.any(value => value is :estimate(_)) {
+    @decision is :fill(fill)
+      and @span.opening is some(opening)
+      and @span.closing is some(closing)
+      and totals.fits(opening, closing, fill.explanation)
+      and @span.measured() <= totals.difference(opening, closing, fill.explanation)
+  }
+
+  // If the serial numbers show that it's one meter, a fall is filled only as a rollover.
+  claim if @span.opening is some(opening) and @span.closing is some(closing) {
+    if opening.serial is not none and opening.serial == closing.serial and closing.wh < opening.wh {
+      if result.any(value => value is :estimate(_)) {
+        @decision is :fill(fill) and fill.explanation is :rolled_over
+      }
     }
   }
 

@@ -49,9 +49,37 @@ pub spec fn difference(opening: Total, closing: Total, explanation: Explanation)
   }
 }
 
+// Both totals have a serial number, and they differ.
+pub spec fn serial_changed(opening: Total, closing: Total) -> Bool {
+  opening.serial is not none and closing.serial is not none and opening.serial != closing.serial
+}
+
+// When an explanation may be used, as NOTES.md has it. This calls none of the code that decides.
+pub spec fn fits(opening: Total, closing: Total, explanation: Explanation) -> Bool {
+  match explanation {
+    :as_read => not serial_changed(opening, closing) and opening.wh <= closing.wh
+    :rolled_over => not serial_changed(opening, closing) and any range in powers_of_ten {
+      9 * range <= 10 * opening.wh < 10 * range and 10 * closing.wh < range
+    }
+    :replaced(old_final, new_first) => {
+      lacks_serial = opening.serial is none or closing.serial is none
+      (serial_changed(opening, closing) or lacks_serial and closing.wh < opening.wh)
+        and opening.wh <= old_final
+        and new_first <= closing.wh
+    }
+  }
+}
+
 // Returns what was counted from one total to the next, or none if the explanation doesn't fit them.
 pub fn counted(opening: Total, closing: Total, explanation: Explanation) -> Size? {
   claim if result is some(wh) { wh == difference(opening, closing, explanation) }
+  claim (result is not none) == fits(opening, closing, explanation)
+
+  // A rollover never bills a whole counter for a small step back. It comes to something, but less
+  // than a quarter of the fall.
+  claim if explanation is :rolled_over and result is some(wh) {
+    0 < 4 * wh < opening.wh - closing.wh
+  }
 
   // One meter whose total didn't fall has its plain difference, and can't be explained any other
   // way.
