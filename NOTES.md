@@ -29,7 +29,9 @@
   filled, but a visit can be ordered. Complete readings there count as `sound`.
 - A rollover is offered only if the counter went from the top tenth of its range to the bottom tenth.
 - A replacement is offered if the serial number changed or, where one isn't given, if the total fell.
-  If the totals file has both meters' totals for the same time, it needs no explanation.
+  If the totals file has both meters' totals for the same time, it needs no explanation. The old meter
+  is told by the serial numbers at other times. Failing that, it's the one with which the totals on
+  either side fall least often, and then count least.
 - A day's comparable days are the five latest earlier ones of its kind, weekday or weekend, that have
   real readings at the local times that it lacks. Holidays aren't known.
 - The usual day is the median of those. A shaped fill isn't offered if any day of the gap has no

@@ -16,6 +16,13 @@ pub data Meter { name: Text, repairs: List<Repair> }
 pub data Conflict { at: Quarter, kind: ReportKind }
 pub type ReportKind = reading | total
 
+// The first and last time that each serial number was seen.
+type Service = Map<Text?, (Quarter, Quarter)>
+
+// How badly an order for a replacement's two totals fits. The earlier fields matter more.
+data Misfit { serial_changes: Int, is_out_of_service: Bool, falls: Int, counted: Int }
+Misfit is Ordered
+
 // The reports may be in any order, and may be repeated.
 pub fn Meter.new(name: Str, readings: [Reading], timed_totals: [TimedTotal]) -> Meter {
   var start = readings.first()?.at
@@ -56,8 +63,7 @@ fn lay_out(readings: [Reading], start: Quarter, size: Size) -> List<Wh?> {
 // When a meter is replaced, both may be read at the same time. The old one's total then comes
 // first.
 fn in_order(timed_totals: [TimedTotal]) -> List<TimedTotal> {
-  // The first and last time that each serial number was seen.
-  var service = Map<Text?, (Quarter, Quarter)>()
+  var service = Service()
   for timed in timed_totals {
     edit seen = service.get_or_insert(timed.total.serial, (timed.at, timed.at))
     seen = (min(seen.0, timed.at), max(seen.1, timed.at))
@@ -75,7 +81,47 @@ fn in_order(timed_totals: [TimedTotal]) -> List<TimedTotal> {
     }
   }
 
+  put_old_meters_first(edit sorted, service)
   sorted
+}
+
+// Times of service don't tell the old meter from the new if a meter comes back, or if only the
+// replacement has serial numbers. So this also looks at the totals on either side.
+fn put_old_meters_first(edit sorted: List<TimedTotal>, service: Service) {
+  for index in 1..sorted.size {
+    if sorted[index - 1].at != sorted[index].at { continue }
+    (first, second) = (sorted[index - 1].total, sorted[index].total)
+    (earlier, later) = (lone_total(sorted, index - 2), lone_total(sorted, index + 1))
+    as_they_are = misfit(earlier, first, second, later, service)
+    if misfit(earlier, second, first, later, service) < as_they_are {
+      sorted.swap(index - 1, index)
+    }
+  }
+}
+
+// Returns the total at `index`, unless it shares its time, when its own place would be a guess.
+fn lone_total(sorted: [TimedTotal], index: Int) -> Total? {
+  timed = try sorted.get(index)
+  if sorted.get(index - 1)?.at == timed.at or sorted.get(index + 1)?.at == timed.at { return none }
+  timed.total
+}
+
+fn misfit(
+  earlier: Total?,
+  outgoing: Total,
+  incoming: Total,
+  later: Total?,
+  service: Service,
+) -> Misfit {
+  var steps = List<(Total, Total)>()
+  if earlier is some(total) { steps.push((total, outgoing)) }
+  if later is some(total) { steps.push((incoming, total)) }
+  Misfit {
+    serial_changes: steps.count(((from, to)) => totals.is_another_meter(from, to)),
+    is_out_of_service: service[outgoing.serial].1 > service[incoming.serial].0,
+    falls: steps.count(((from, to)) => to.wh < from.wh),
+    counted: steps.sum(((from, to)) => to.wh - from.wh),
+  }
 }
 
 // Cuts the readings that begin at `start` wherever there's a total.
