@@ -23,17 +23,96 @@ type Service = Map<Text?, (Quarter, Quarter)>
 data Misfit { serial_changes: Int, is_out_of_service: Bool, falls: Int, counted: Int }
 Misfit is Ordered
 
+// The span's totals are ones that were reported for its start and its end, and none was reported
+// in between. It lacks one only if it comes before the first total or after the last.
+spec fn has_its_totals(span: Span, timed_totals: [TimedTotal]) -> Bool {
+  end = span.start + span.readings.size
+  (every timed in timed_totals { timed.at <= span.start or end <= timed.at })
+    and match span.opening {
+      some(total) => any timed in timed_totals { timed.at == span.start and timed.total == total }
+      none => every timed in timed_totals { end <= timed.at }
+    }
+    and match span.closing {
+      some(total) => any timed in timed_totals { timed.at == end and timed.total == total }
+      none => every timed in timed_totals { timed.at <= span.start }
+    }
+}
+
+// Each value from `start` on is the reading that was reported for its time, or none if none was.
+spec fn are_as_reported(start: Int, values: [Wh?], readings: [Reading]) -> Bool {
+  (every reading in readings {
+    if reading.wh is not none and start <= reading.at < start + values.size {
+      values[reading.at - start] == reading.wh
+    }
+  })
+    and every offset, value in values {
+      value is none
+        or any reading in readings { reading.at == start + offset and reading.wh == value }
+    }
+}
+
+spec fn readings_conflict(readings: [Reading]) -> Bool {
+  any a in readings {
+    any b in readings {
+      a.at == b.at and a.wh is not none and b.wh is not none and a.wh != b.wh
+    }
+  }
+}
+
+spec fn totals_conflict(timed_totals: [TimedTotal]) -> Bool {
+  any a in timed_totals {
+    any b in timed_totals {
+      a.at == b.at and a.total != b.total and not totals.serial_changed(a.total, b.total)
+    }
+  }
+}
+
 // The reports may be in any order, and may be repeated.
 pub fn Meter.new(name: Str, readings: [Reading], timed_totals: [TimedTotal]) -> Meter {
+  claim if succeeds { result.name == name }
+  claim if succeeds {
+    every repair in result.repairs {
+      repair.decision is :undecided
+        and has_its_totals(repair.span, timed_totals)
+        and are_as_reported(repair.span.start, repair.span.readings, readings)
+    }
+  }
+
+  // Each span begins where the one before it ends, and no report is left outside them.
+  claim if succeeds {
+    every at in 1..result.repairs.size {
+      result.repairs[at].span.start == result.repairs[at - 1].span.end()
+    }
+  }
+
+  claim if succeeds {
+    if result.repairs.first() is some(first) and result.repairs.last() is some(last) {
+      (every reading in readings { first.span.start <= reading.at < last.span.end() })
+        and every timed in timed_totals { first.span.start <= timed.at <= last.span.end() }
+    } else {
+      readings.is_empty() and every timed in timed_totals { timed.at == timed_totals[0].at }
+    }
+  }
+
+  // It refuses reports just when they contradict each other.
+  claim fails == (readings_conflict(readings) or totals_conflict(timed_totals))
+
   var start = readings.first()?.at
     else timed_totals.first()?.at
     else return Meter { name, repairs: [] }
   var end = Int(start)
-  for reading in readings {
+  for index, reading in readings {
+    invariant start <= end and every done in readings[..index] { start <= done.at < end }
+
     (start, end) = (min(start, reading.at), max(end, reading.at + 1))
   }
 
-  for timed in timed_totals { (start, end) = (min(start, timed.at), max(end, timed.at)) }
+  for index, timed in timed_totals {
+    invariant start <= end and every reading in readings { start <= reading.at < end }
+    invariant every done in timed_totals[..index] { start <= done.at <= end }
+
+    (start, end) = (min(start, timed.at), max(end, timed.at))
+  }
 
   spans = cut(start, lay_out(readings, start, Size(end - start)), in_order(timed_totals))
   Meter { name, repairs: spans.map(span => Repair.new(span)) }
@@ -46,6 +125,12 @@ fn lay_out(readings: [Reading], start: Quarter, size: Size) -> List<Wh?> {
       reading.wh is none or result.get(reading.at - start) == some(reading.wh)
     }
   }
+
+  claim if succeeds {
+    result.size == size and are_as_reported(start, result, readings)
+  }
+
+  claim fails == readings_conflict(readings)
 
   var laid_out = List<Wh?>.filled(size, none)
   for reading in readings {
@@ -60,9 +145,25 @@ fn lay_out(readings: [Reading], start: Quarter, size: Size) -> List<Wh?> {
   laid_out
 }
 
+spec fn is_in_time_order(timed_totals: [TimedTotal]) -> Bool {
+  every later in 0..timed_totals.size {
+    every earlier in 0..later { timed_totals[earlier].at <= timed_totals[later].at }
+  }
+}
+
+spec fn have_same_totals(a: [TimedTotal], b: [TimedTotal]) -> Bool {
+  (every timed in a { b.has(timed) }) and every timed in b { a.has(timed) }
+}
+
 // When a meter is replaced, both may be read at the same time. The old one's total then comes
 // first.
 fn in_order(timed_totals: [TimedTotal]) -> List<TimedTotal> {
+  claim if succeeds {
+    is_in_time_order(result) and have_same_totals(result, timed_totals)
+  }
+
+  claim fails == totals_conflict(timed_totals)
+
   var service = Service()
   for timed in timed_totals {
     edit seen = service.get_or_insert(timed.total.serial, (timed.at, timed.at))
@@ -75,10 +176,27 @@ fn in_order(timed_totals: [TimedTotal]) -> List<TimedTotal> {
 
   sorted.dedup()
   for index in 1..sorted.size {
+    invariant every later in 1..index {
+      sorted[later - 1].at != sorted[later].at
+        or totals.serial_changed(sorted[later - 1].total, sorted[later].total)
+    }
+
     (before, after) = (sorted[index - 1], sorted[index])
     if before.at == after.at and not totals.is_another_meter(before.total, after.total) {
       fail Conflict { at: after.at, kind: :total }
     }
+  }
+
+  prove every later in 0..sorted.size {
+    every earlier in 0..later {
+      if sorted[earlier].at == sorted[later].at {
+        totals.serial_changed(sorted[earlier].total, sorted[later].total)
+      }
+    }
+  } by {
+    prove sorted[earlier + 1].at == sorted[later].at and sorted[later - 1].at == sorted[later].at
+    prove totals.serial_changed(sorted[earlier].total, sorted[earlier + 1].total)
+    prove totals.serial_changed(sorted[later - 1].total, sorted[later].total)
   }
 
   put_old_meters_first(edit sorted, service)
@@ -88,7 +206,13 @@ fn in_order(timed_totals: [TimedTotal]) -> List<TimedTotal> {
 // Times of service don't tell the old meter from the new if a meter comes back, or if only the
 // replacement has serial numbers. So this also looks at the totals on either side.
 fn put_old_meters_first(edit sorted: List<TimedTotal>, service: Service) {
+  claim is_permutation(sorted, old sorted)
+  claim every index, timed in sorted { timed.at == (old sorted)[index].at }
+
   for index in 1..sorted.size {
+    invariant is_permutation(sorted, old sorted)
+    invariant every at, timed in sorted { timed.at == (old sorted)[at].at }
+
     if sorted[index - 1].at != sorted[index].at { continue }
     (first, second) = (sorted[index - 1].total, sorted[index].total)
     (earlier, later) = (lone_total(sorted, index - 2), lone_total(sorted, index + 1))
@@ -124,13 +248,46 @@ fn misfit(
   }
 }
 
+// The span has the part of `readings` that's for its own times.
+spec fn is_part(span: Span, start: Int, readings: [Wh?]) -> Bool {
+  from = span.start - start
+  0 <= from <= readings.size - span.readings.size
+    and span.readings == readings[from..from + span.readings.size]
+}
+
+// The spans follow each other from `start` to `end`.
+spec fn run_from(spans: [Span], start: Int, end: Int) -> Bool {
+  if spans.is_empty() { return start == end }
+  last = spans[spans.size - 1]
+  spans[0].start == start and last.start + last.readings.size == end and every at in 1..spans.size {
+    spans[at].start == spans[at - 1].start + spans[at - 1].readings.size
+  }
+}
+
 // Cuts the readings that begin at `start` wherever there's a total.
 fn cut(start: Quarter, readings: [Wh?], timed_totals: [TimedTotal]) -> List<Span> {
+  proved require is_in_time_order(timed_totals)
+  proved require every timed in timed_totals { start <= timed.at <= start + readings.size }
   claim result.flat_map(span => span.readings) == readings
+  claim every span in result {
+    has_its_totals(span, timed_totals) and is_part(span, start, readings)
+  }
+
+  claim run_from(result, start, start + readings.size)
 
   var spans = List<Span>(), done: Size = 0, opening: Total? = none
-  for timed in timed_totals {
+  for index, timed in timed_totals {
     invariant done <= readings.size and spans.flat_map(span => span.readings) == readings[..done]
+    invariant every span in spans {
+      has_its_totals(span, timed_totals) and is_part(span, start, readings)
+    }
+
+    invariant run_from(spans, start, start + done)
+    invariant if index == 0 {
+      done == 0 and opening is none
+    } else {
+      start + done == timed_totals[index - 1].at and opening == timed_totals[index - 1].total
+    }
 
     part = readings[done..timed.at - start]
     if not part.is_empty() {

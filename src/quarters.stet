@@ -19,12 +19,20 @@ pub table BadTime | message: Str {
 }
 
 pub fn parse(text: Str) -> Quarter {
+  claim if succeeds {
+    time.parse(text) is some(at) and at.micros() == result * 900_000_000
+  }
+
   at = time.parse(text) else fail BadTime.malformed
   if at.micros() % quarter_hour.micros() != 0 { fail BadTime.off_the_grid }
   Quarter.of(containing(at)) else fail BadTime.out_of_range
 }
 
-pub fn moment(quarter: Int) -> Moment { Moment.epoch() + quarter_hour * quarter }
+pub fn moment(quarter: Int) -> Moment {
+  claim if 0 <= quarter <= 5_000_000 { result.micros() == quarter * 900_000_000 }
+
+  Moment.epoch() + quarter_hour * quarter
+}
 
 pub fn containing(at: Moment) -> Int { at.micros() / quarter_hour.micros() }
 
