@@ -10,6 +10,8 @@ import ./totals { Explanation, Total }
 pub const series_name = "series.csv"
 pub const referrals_name = "referrals.csv"
 
+const series_header = "meter,start,wh,quality,method,explanation,state\n"
+
 // The mark on every estimate.
 pub const estimated = "estimated"
 
@@ -33,43 +35,122 @@ table referral(state: State) -> Str? {
 
 pub fn save(folder: Path, meters: [Meter], local: Zone) {
   io.save("{folder}/{referrals_name}", referrals(meters, local))
-  io.save_with("{folder}/{series_name}", add => write_series(meters, local, text => add(text)))
+  io.save_with("{folder}/{series_name}", add => {
+    _ = write_series(meters, local, text => add(text))
+  })
 }
 
 fn timestamp(quarter: Int, local: Zone) -> Text {
   local.format("%FT%T%:z", quarters.moment(quarter))
 }
 
-// Passes the file to `add` a piece at a time, since it's as large as the input.
-fn write_series<E>(meters: [Meter], local: Zone, add: fn(Str) fails E) {
-  var out = csv.Writer.for_programs(',', line_ending: :lf)
-  out.write_row(["meter", "start", "wh", "quality", "method", "explanation", "state"])
-  add(out.take_text())
-  for meter in meters {
-    for repair in meter.repairs {
-      write_span(edit out, meter.name, repair, local)
-      add(out.take_text())
-    }
+// The cells that are the same in each of a span's rows.
+data Labels { meter: Text, method: Text, explanation: Text, state: Text }
+
+// The line of series.csv for a value in that quarter-hour.
+spec fn series_line(labels: Labels, quarter: Int, value: Value, local: Zone) -> [u8] {
+  opaque
+  if not Int.min_value() <= quarter <= Int.max_value() { return [] }
+  Labels { meter, method, explanation, state } = labels
+  start = local.format("%FT%T%:z", quarters.moment(quarter))
+  cells: [Text] = match value {
+    :real(wh) => [meter, start, "{wh}", "real", "", explanation, state]
+    :estimate(wh) => [meter, start, "{wh}", "estimated", method, explanation, state]
+    :missing => [meter, start, "", "missing", "", explanation, state]
   }
+
+  csv.format_row(cells, 7, ',') + "\n"
 }
 
-fn write_span(edit out: csv.Writer, meter_name: Str, repair: Repair, local: Zone) {
-  state = repair.state()
+// The lines for values that are a quarter-hour apart.
+spec fn series_lines(labels: Labels, start: Int, values: [Value], local: Zone) -> [u8] {
+  last = values.last() else return []
+  earlier = values[..values.size - 1]
+  series_lines(labels, start, earlier, local)
+    + series_line(labels, start + earlier.size, last, local)
+}
+
+spec fn meter_lines(meter_name: Text, repairs: [Repair], local: Zone) -> [u8] {
+  repairs.flat_map(repair => span_text(meter_name, repair, local))
+}
+
+// Passes the file to `add` a piece at a time, since it's as large as the input. For proofs, it
+// returns all that it passed.
+fn write_series<E>(meters: [Meter], local: Zone, add: fn(Str) fails E) -> ProofOnly<List<u8>> {
+  claim if succeeds {
+    result
+      == series_header + meters.flat_map(meter => meter_lines(meter.name, meter.repairs, local))
+  }
+
+  var written: ProofOnly<List<u8>> = proof_only([])
+  pass_on(series_header, edit written, add)
+  for meter_index, meter in meters {
+    invariant written
+      == series_header
+        + meters[..meter_index].flat_map(done => meter_lines(done.name, done.repairs, local))
+
+    spec earlier = written
+    for index, repair in meter.repairs {
+      invariant written == earlier + meter_lines(meter.name, meter.repairs[..index], local)
+
+      pass_on(span_text(meter.name, repair, local), edit written, add)
+    }
+  }
+
+  written
+}
+
+fn pass_on<E>(text: Str, edit written: ProofOnly<List<u8>>, add: fn(Str) fails E) {
+  add(text)
+  written = proof_only(written + text.bytes)
+}
+
+fn labels_of(meter_name: Str, repair: Repair) -> Labels {
+  claim result.meter == meter_name and result.state == repair.state().name
+
   (method, explanation) = match repair.decision {
     :fill(fill) => (fill.method.name, explanation_name(fill.explanation))
     :undecided | :visit => ("", "")
   }
 
-  for offset, value in repair.series() {
-    out.write_cell(meter_name)
-    out.write_cell(timestamp(repair.span.start + offset, local))
-    out.write_cell(if value is :missing { "" } else { "{value.wh()}" })
-    out.write_cell(quality(value))
-    out.write_cell(if value is :estimate(_) { method } else { "" })
-    out.write_cell(explanation)
-    out.write_cell(state.name)
-    out.end_row()
+  Labels { meter: meter_name, method, explanation, state: repair.state().name }
+}
+
+fn span_text(meter_name: Str, repair: Repair, local: Zone) -> Text {
+  claim result
+    == series_lines(labels_of(meter_name, repair), repair.span.start, repair.series(), local)
+
+  labels = labels_of(meter_name, repair)
+  values = repair.series()
+  var out = csv.Writer.for_programs(',', line_ending: :lf)
+  for offset, value in values {
+    invariant is_plain_csv(out)
+    invariant out.pending_text() == series_lines(labels, repair.span.start, values[..offset], local)
+
+    write_value(edit out, labels, repair.span.start + offset, value, local)
   }
+
+  out.take_text()
+}
+
+spec fn is_plain_csv(out: csv.Writer) -> Bool {
+  not out.escapes_formulas() and out.separator_byte() == ',' and out.row_ending() == :lf
+}
+
+fn write_value(edit out: csv.Writer, labels: Labels, quarter: Int, value: Value, local: Zone) {
+  proved require is_plain_csv(out)
+  claim is_plain_csv(out)
+  claim out.pending_text() == (old out).pending_text() + series_line(labels, quarter, value, local)
+
+  out.write_row([
+    labels.meter,
+    timestamp(quarter, local),
+    if value is :missing { "" } else { "{value.wh()}" },
+    quality(value),
+    if value is :estimate(_) { labels.method } else { "" },
+    labels.explanation,
+    labels.state,
+  ])
 }
 
 fn total_cell(total: Total?) -> Text {
