@@ -4,7 +4,7 @@ import io
 import json { Json }
 import ./meter { Meter }
 import ./quarters
-import ./repair { Decision }
+import ./repair { Decision, Repair }
 import ./span { Hole, Span }
 import ./totals { Total }
 
@@ -42,7 +42,42 @@ fn facts_of(span: Span) -> Facts {
   }
 }
 
+// Two spans have the same facts only if they have the same times, totals, missing readings and sum
+// of real readings. So a decision that was saved for one never comes back for another that differs.
+pub proof fn same_facts_mean_same_gap(a: Span, b: Span) {
+  claim if facts_of(a) returns facts
+      and facts_of(b) returns other
+      and facts == other
+      and a.end() <= 5_000_000 {
+    a.start == b.start
+      and a.readings.size == b.readings.size
+      and a.opening == b.opening
+      and a.closing == b.closing
+      and a.measured() == b.measured()
+      and every at, reading in a.readings { (reading is none) == (b.readings[at] is none) }
+  }
+}
+
+// The decision that's saved for a meter's gap with these facts.
+spec fn Saved.decision_on(self, meter_name: Str, facts: Facts) -> Decision {
+  entries = @by_meter.get(meter_name) else return :undecided
+  entries.first_where(entry => entry.facts == facts)?.decision else :undecided
+}
+
 pub fn open(folder: Path) -> Decisions {
+  // It holds whatever was saved in the file. It starts empty only if there's no file.
+  claim if succeeds {
+    result.folder == folder
+      and ((any io.read(path, _) returned contents {
+        path == file_in(folder) and every saved: Saved {
+          if json.spells(contents, saved) { result.saved == saved }
+        }
+      })
+        or (result.saved.by_meter.is_empty() and any io.read(path, _) failed io.Error(e) {
+          path == file_in(folder) and e.reason is :missing
+        }))
+  }
+
   path = file_in(folder)
   contents = io.read(path) catch io.Error { reason: :missing, .. } {
     return Decisions { folder, saved: Saved {} }
@@ -55,13 +90,44 @@ pub fn open(folder: Path) -> Decisions {
   Decisions { folder, saved }
 }
 
+// The span is as it was loaded. A gap has the decision that's saved for its meter and its facts.
+spec fn Saved.restores(self, meter_name: Str, loaded: Repair, now: Repair) -> Bool {
+  if now.span != loaded.span { return false }
+  if not @by_meter.has(meter_name) or loaded.span.problem() is none { return now == loaded }
+  loaded.decision is not :undecided
+    or now.decision == @decision_on(meter_name, facts_of(loaded.span))
+}
+
+spec fn Saved.restores_meter(self, loaded: Meter, now: Meter) -> Bool {
+  now.name == loaded.name
+    and now.repairs.size == loaded.repairs.size
+    and every at, repair in now.repairs { @restores(now.name, loaded.repairs[at], repair) }
+}
+
 // Gives each gap the decision that was made on its present facts. Returns how many gaps are left
 // without one because their facts have changed.
 pub fn Decisions.restore(self, edit meters: List<Meter>) -> Size {
+  claim meters.size == (old meters).size
+  claim if succeeds {
+    every at, meter in meters { @saved.restores_meter((old meters)[at], meter) }
+  }
+
   var changed: Size = 0
-  for edit meter in meters {
+  for meter_index, edit meter in meters {
+    invariant meters.size == (old meters).size
+    invariant every at in 0..meter_index { @saved.restores_meter((old meters)[at], meters[at]) }
+    invariant every at in meter_index..meters.size { meters[at] == (old meters)[at] }
+
     entries = @saved.by_meter.get(meter.name) else continue
-    for edit repair in meter.repairs {
+    spec loaded = meter
+    for index, edit repair in meter.repairs {
+      invariant meter.name == loaded.name and meter.repairs.size == loaded.repairs.size
+      invariant every at in 0..index {
+        @saved.restores(meter.name, loaded.repairs[at], meter.repairs[at])
+      }
+
+      invariant every at in index..meter.repairs.size { meter.repairs[at] == loaded.repairs[at] }
+
       if repair.span.problem() is none { continue }
       facts = facts_of(repair.span)
       if entries.first_where(entry => entry.facts == facts) is some(entry) {
@@ -83,7 +149,26 @@ pub fn Decisions.restore(self, edit meters: List<Meter>) -> Size {
 
 // The decision is on the disk when this returns. If it fails, it's left out of later saves too.
 pub fn Decisions.record(edit self, meter_name: Str, span: Span, decision: Decision) {
-  claim if succeeds { io.save returned _ }
+  // The file was replaced, durably, by one that has all the decisions.
+  claim if succeeds {
+    last io.save(path, contents, is_durable) returned _
+      and path == file_in(@folder)
+      and is_durable
+      and json.spells(contents, @saved)
+  }
+
+  // This gap now has this decision, and every other gap has the one that it had.
+  claim if succeeds { @saved.decision_on(meter_name, facts_of(span)) == decision }
+  claim every name: Text {
+    every other: Facts {
+      if name != meter_name or other != facts_of(span) {
+        @saved.decision_on(name, other) == (old @saved).decision_on(name, other)
+      }
+    }
+  }
+
+  claim @folder == old @folder
+  claim if fails { identical(@saved, old @saved) }
 
   facts = facts_of(span)
   var updated = @saved

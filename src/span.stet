@@ -26,9 +26,21 @@ pub fn Span.first_missing(self) -> Size? { @readings.find_where(reading => readi
 
 pub fn Span.measured(self) -> Size { @readings.sum(reading => Size(reading else 0)) }
 
+// The holes cover the missing readings, and no others.
+pub spec fn mark_missing(holes: [Hole], readings: [Wh?]) -> Bool {
+  every at, reading in readings {
+    (reading is none) == any hole in holes { hole.offset <= at < hole.offset + hole.size }
+  }
+}
+
 pub fn Span.holes(self) -> List<Hole> {
+  claim mark_missing(result, @readings)
+
   var holes = List<Hole>()
   for offset, reading in @readings {
+    invariant mark_missing(holes, @readings[..offset])
+    invariant every hole in holes { hole.offset + hole.size <= offset }
+
     if reading is not none { continue }
     if edit holes.last() is some(last) and last.offset + last.size == offset {
       last.size += 1
