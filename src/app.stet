@@ -22,11 +22,37 @@ pub type App {
   pub notice: Notice? = none,
   pub is_export_behind: Bool = false,
 }
+  // Nothing but a decision changes a meter or the queue.
+  claim every method except [decide] { @meters == old @meters and @queue == old @queue }
+
+// The queue has each of the meter's first `count` spans that isn't sound, in its present state.
+spec fn lists_gaps(queue: [Gap], meter_index: Int, meter: Meter, count: Int) -> Bool {
+  every at, repair in meter.repairs {
+    if at < count and repair.state() is not :sound {
+      any gap in queue {
+        gap.meter_index == meter_index and gap.repair_index == at and gap.state == repair.state()
+      }
+    }
+  }
+}
 
 pub fn App.new(take meters: List<Meter>, take local: Zone) -> App {
+  claim result.meters == meters
+  claim every at, meter in meters { lists_gaps(result.queue, at, meter, meter.repairs.size) }
+
   var queue = List<Gap>()
   for meter_index, meter in meters {
+    invariant every at in 0..meter_index {
+      lists_gaps(queue, at, meters[at], meters[at].repairs.size)
+    }
+
     for repair_index, repair in meter.repairs {
+      invariant every at in 0..meter_index {
+        lists_gaps(queue, at, meters[at], meters[at].repairs.size)
+      }
+
+      invariant lists_gaps(queue, meter_index, meter, repair_index)
+
       state = repair.state()
       if state is not :sound { queue.push(Gap { meter_index, repair_index, state }) }
     }
@@ -68,6 +94,26 @@ pub fn App.try_out(edit self, change: fn(edit Review) fails review.Refusal) {
 
 // `decision` has to be one that was offered for the selected gap, or :undecided to reopen it.
 pub fn App.decide(edit self, take decision: Decision) {
+  // The selected gap gets the decision. No other does, and no reading or total changes.
+  spec chosen = old @queue[@selected]
+  claim @meters.size == old @meters.size
+  claim every meter_index, meter in @meters {
+    was = (old @meters)[meter_index]
+    meter.name == was.name
+      and meter.repairs.size == was.repairs.size
+      and every at, repair in meter.repairs {
+        is_chosen = meter_index == chosen.meter_index and at == chosen.repair_index
+        repair.span == was.repairs[at].span
+          and repair.decision == if is_chosen { decision } else { was.repairs[at].decision }
+      }
+  }
+
+  // It stays in the queue, with its new state.
+  claim @queue == (old @queue).with_item_at(old @selected, Gap {
+    ..chosen,
+    state: @repair(old @selected).state(),
+  })
+
   edit gap = @queue[@selected]
   edit current = @meters[gap.meter_index].repairs[gap.repair_index]
   current.decide(decision) catch _ { panic("what's offered balances") }

@@ -13,7 +13,16 @@ import ./app { App }
 import ./decisions { Decisions }
 import ./export
 import ./load
+import ./repair
+import ./review
 import ./view
+
+// A span gets a decision only from the file, from the screen once it's saved, or in a preview.
+claim never uses repair.Repair.decide except [Decisions.restore, App.decide, review.Review.show]
+claim never uses App.decide except [view.show]
+
+// Nothing else writes a file, so nothing goes round the claims on saving and exporting.
+claim never uses files except [files.read, io.make_folders, io.lock, Decisions.record, export.save]
 
 // Shows the gaps in quarter-hour meter readings, and fills them to match the running totals.
 data Options {

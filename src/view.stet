@@ -27,8 +27,13 @@ table state_color(state: State) -> Color {
 }
 
 pub fn show(edit app: App, edit saved: Decisions) {
-  // The screen shows a decision only once it's on the disk.
-  claim before App.decide(_, shown) { Decisions.record(decision: shown) returned _ }
+  // The screen shows a decision only once it's on the disk, for that meter and that gap.
+  claim before App.decide(current, shown) {
+    last Decisions.record(_, meter_name, span, decision) returned _
+      and decision == shown
+      and meter_name == current.meter(current.selected).name
+      and span == current.repair(current.selected).span
+  }
 
   // A notice lasts until the next key.
   ui.intercept_keys(_ => {
