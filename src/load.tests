@@ -1,4 +1,6 @@
+import random
 import system { FakeDisk }
+import ./generated { Count, Stretch }
 
 with Fs, Disk, FileInfo, FileControl = FakeDisk.new()
 
@@ -59,4 +61,20 @@ test "an estimate from an earlier export counts as missing" {
     no_totals,
   )
   expect loaded[0].repairs[0].span.readings == [7, none]
+}
+
+test "shuffled rows of several meters, in any offsets, give each meter its own spans" (seed: Int) {
+  set_time_limit(120s)
+  var rng = random.new(seed)
+  everyone = generated.customers(edit rng)
+  generated.write_files(edit rng, everyone)
+  loaded = meters("r.csv", "t.csv").flat_map(meter => meter.repairs.map(repair => Stretch {
+    meter: meter.name,
+    from: repair.span.start - generated.instant(0).seconds() / 900,
+    readings: repair.span.readings.map(reading => reading.map(wh => Int(wh))),
+    opening: repair.span.opening.map(total => Count { wh: total.wh, serial: total.serial }),
+    closing: repair.span.closing.map(total => Count { wh: total.wh, serial: total.serial }),
+  }))
+
+  expect loaded == everyone.flat_map(customer => customer.stretches())
 }
