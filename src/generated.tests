@@ -62,6 +62,22 @@ pub fn customers(edit rng: Rng) -> List<Customer> {
   made
 }
 
+// Changes one thing, or nothing, as a later download of the files might.
+pub fn Customer.revise(edit self, edit rng: Rng) {
+  fresh = any_step(edit rng)
+  at = rng.below(@steps.size)
+  match rng.below(8) {
+    0 => @steps[at].report = if @steps[at].report is :given { :absent } else { :given }
+    1 => @steps[at].misread += 1
+    2 => @steps[at].event = fresh.event
+    3 => @steps[at].has_serial = not @steps[at].has_serial
+    4 => @steps.swap(at, max(at - 1, 0))
+    5 => @steps.push(fresh)
+    6 => @first += 1
+    else => {}
+  }
+}
+
 fn Customer.count(self, wh: Int, meter_number: Int, has_serial: Bool) -> Count {
   is_given = @serials is :complete or @serials is :several and has_serial
 

@@ -1,0 +1,277 @@
+// Runs the program several times on generated files, which change between runs. A plain model
+// follows each key, and says what every row of the export has to be.
+import csv
+import io
+import random { Rng }
+import system { FakeDisk }
+import tzdata
+import zone
+import extra/term_ui as ui
+import ./app { App }
+import ./decisions
+import ./generated { Customer, Stretch, instant, pick }
+import ./load
+import ./view
+
+with Fs, Disk, FileInfo, FileControl = FakeDisk.new()
+
+// The offsets before and after 01:00 UTC on the day of the generated readings.
+table Place | zone_name: Str   | earlier: (Duration, Str) | later: (Duration, Str) {
+  utc       | "UTC"            | (0m, "+00:00")           | (0m, "+00:00")
+  berlin    | "Europe/Berlin"  | (2h, "+02:00")           | (1h, "+01:00")
+  kathmandu | "Asia/Kathmandu" | (345m, "+05:45")         | (345m, "+05:45")
+}
+
+table Key  | typed: Str {
+  up       | "\x1b[A"
+  down     | "\x1b[B"
+  flat     | "f"
+  shaped   | "s"
+  rollover | "r"
+  replaced | "m"
+  visit    | "v"
+  accept   | "\r"
+  undo     | "u"
+}
+
+// At a replacement, the analyst says that the old meter counted this much more, and the new one
+// began at 0.
+const last_count = 12
+
+// `explanation` and `method` are as the export words them.
+type Choice = visit | fill(explanation: Text, method: Text)
+
+// All that a decision rests on: the gap with its real readings blanked to 0, and their sum.
+data Grounds { outline: Stretch, real: Int }
+
+// A fill's estimates are noted when they're first exported, and mustn't move after that.
+data Accepted { choice: Choice, estimates: List<Int>? = none }
+
+data Model {
+  accepted: Map<Grounds, Accepted> = Map(),
+  queue: List<Stretch> = [],
+  selected: Int = 0,
+  preview: Accepted = Accepted { choice: :visit },
+  explanation: Text = "",
+}
+
+fn real(gap: Stretch) -> Int { gap.readings.sum(reading => reading else 0) }
+
+fn missing(gap: Stretch) -> Int { gap.readings.count(reading => reading is none) }
+
+fn grounds(gap: Stretch) -> Grounds {
+  readings = gap.readings.map(reading => reading.map(_ => 0))
+  Grounds { outline: Stretch { ..gap, readings }, real: real(gap) }
+}
+
+// Returns none if NOTES.md doesn't allow that explanation.
+fn counted(gap: Stretch, explanation: Str) -> Int? {
+  (opening, closing) = (try gap.opening, try gap.closing)
+  has_serials = opening.serial is not none and closing.serial is not none
+  is_new_serial = has_serials and opening.serial != closing.serial
+  wraps = opening.wh >= 90 and closing.wh < 10 or opening.wh == 9 and closing.wh == 0
+  match explanation {
+    "" if not is_new_serial => closing.wh - opening.wh
+    "rolled over" if wraps and not is_new_serial =>
+      10.pow("{opening.wh}".size) - opening.wh + closing.wh
+    "meter replaced" if is_new_serial or not has_serials and closing.wh < opening.wh =>
+      last_count + closing.wh
+    else => none
+  }
+}
+
+fn can_fill(gap: Stretch, explanation: Str) -> Bool {
+  counted(gap, explanation) is some(wh) and (wh == real(gap) or wh > real(gap) and missing(gap) > 0)
+}
+
+// Only meter A has a past day.
+fn best_method(gap: Stretch) -> Text {
+  if gap.meter == "A" and missing(gap) > 0 { "shaped" } else { "flat" }
+}
+
+fn undecided_state(gap: Stretch) -> Str {
+  if gap.opening is none or gap.closing is none {
+    return if missing(gap) > 0 { "waiting" } else { "sound" }
+  }
+
+  if not can_fill(gap, "") { return "investigating" }
+  if missing(gap) > 0 { "open" } else { "sound" }
+}
+
+fn Model.state(self, gap: Stretch) -> Str {
+  accepted = @accepted.get(grounds(gap)) else return undecided_state(gap)
+  if accepted.choice is :visit {
+    "visit"
+  } else if missing(gap) > 0 {
+    "filled"
+  } else {
+    "explained"
+  }
+}
+
+fn Model.try_fill(edit self, explanation: Text, method: Str) {
+  gap = @queue[@selected]
+  if can_fill(gap, explanation) and (method == "flat" or best_method(gap) == "shaped") {
+    @preview = Accepted { choice: :fill(explanation, method) }
+    @explanation = explanation
+  }
+}
+
+fn Model.select(edit self, row: Int) {
+  @selected = row
+  (@preview, @explanation) = (Accepted { choice: :visit }, "")
+  accepted = @accepted.get(grounds(@queue[row])) else return @try_fill("", best_method(@queue[row]))
+  @preview = accepted
+  if accepted.choice is :fill(explanation, _) { @explanation = explanation }
+}
+
+// Follows the key, and returns what to type for it.
+fn Model.press(edit self, key: Key) -> List<Text> {
+  gap = @queue[@selected]
+  match key {
+    :up => if @selected > 0 { @select(@selected - 1) }
+    :down => if @selected + 1 < @queue.size { @select(@selected + 1) }
+    :flat | :shaped => @try_fill(@explanation, key.name)
+    :rollover => @try_fill("rolled over", best_method(gap))
+    :replaced => if counted(gap, "meter replaced") is not none and gap.opening is some(opening) {
+      @try_fill("meter replaced", best_method(gap))
+
+      // Ctrl-U clears what was typed the last time, and Escape closes a form that refuses.
+      return ["m\x15{opening.wh + last_count}\r\x150\r", "\x1b"]
+    }
+    :visit => @preview = Accepted { choice: :visit }
+    :accept => {
+      @accepted[grounds(gap)] = @preview
+      @select(@selected)
+    }
+    :undo => {
+      _ = @accepted.swap_remove(grounds(gap))
+      @select(@selected)
+    }
+  }
+
+  [key.typed]
+}
+
+// How many gaps have no decision, but overlap one that was decided on other grounds.
+fn Model.reopened(self) -> Int {
+  @queue.count(
+    gap => not @accepted.has(grounds(gap)) and @accepted.keys().any(was => {
+      was.outline.meter == gap.meter and was.outline.from < gap.to() and gap.from < was.outline.to()
+    })
+  )
+}
+
+fn local_time(at: Int, place: Place) -> Text {
+  (offset, suffix) = if at < 4 { place.earlier } else { place.later }
+  zone.format("%FT%T{suffix}", instant(at) + offset)
+}
+
+// Only a gap whose fill was accepted has estimates, and they make up what its meter counted.
+fn Model.check_rows(edit self, gap: Stretch, rows: [List<Text>], place: Place) {
+  state: Text = @state(gap)
+  choice = @accepted.get(grounds(gap))?.choice
+  explanation = if choice is some(:fill(name, _)) { name } else { "" }
+  var estimates = List<Int>()
+  for offset, reading in gap.readings {
+    var cells: List<Text> = ["", "missing", ""]
+    if reading is some(wh) {
+      cells = ["{wh}", "real", ""]
+    } else if choice is some(:fill(_, method)) {
+      wh = rows[offset][2].parse_digits(10) else panic("an estimate is missing or negative")
+      estimates.push(wh)
+      cells = ["{wh}", "estimated", method]
+    }
+
+    start = local_time(gap.from + offset, place)
+    expect rows[offset] == [gap.meter, start] + cells + [explanation, state]
+  }
+
+  if choice is some(:fill(_, method)) and edit @accepted.get(grounds(gap)) is some(accepted) {
+    expect estimates.sum() + real(gap) == counted(gap, explanation)
+    if method == "flat" {
+      expect (estimates.max() else 0) - (estimates.min() else 0) <= 1
+    }
+
+    if accepted.estimates is some(earlier) { expect estimates == earlier }
+    accepted.estimates = estimates
+  }
+}
+
+fn Model.check_export(edit self, stretches: [Stretch], place: Place) {
+  series = csv.rows(io.read_text("work/series.csv"), ',')
+  expect series.size == 1 + stretches.sum(gap => gap.readings.size)
+  var next = 1
+  for gap in stretches {
+    @check_rows(gap, series[next..next + gap.readings.size], place)
+    next += gap.readings.size
+  }
+
+  var referred = List<List<Text>>()
+  for gap in stretches {
+    if @state(gap) is not "investigating" | "visit" { continue }
+    referred.push([
+      gap.meter,
+      local_time(gap.from, place),
+      local_time(gap.to(), place),
+      if @state(gap) == "visit" { "visit" } else { "investigate" },
+      "{missing(gap)}",
+      gap.opening.map(count => "{count.wh}") else "",
+      gap.closing.map(count => "{count.wh}") else "",
+      "{real(gap)}",
+    ])
+  }
+
+  // The fifth column only words the problem.
+  referrals = csv.rows(io.read_text("work/referrals.csv"), ',')
+  expect referrals[1..].map(row => row[..4] + row[5..]) == referred
+}
+
+// Starts the program's parts as main does, types some keys and exports.
+fn Model.run(edit self, edit rng: Rng, everyone: [Customer], place: Place) {
+  generated.write_files(edit rng, everyone)
+  stretches = everyone.flat_map(customer => customer.stretches())
+  @queue = stretches.filter(gap => undecided_state(gap) != "sound")
+
+  var typed = List<Text>()
+  var meters = load.meters("r.csv", "t.csv"), saved = decisions.open("work")
+  expect saved.restore(edit meters) == @reopened()
+  if not @queue.is_empty() {
+    @select(0)
+    for _ in 0..rng.below(30) {
+      key = pick(edit rng, Key.all[..] + [Key.down, :down, :accept, :accept])
+      typed.append(@press(key))
+    }
+  }
+
+  local = tzdata.load(place.zone_name) else panic("that zone exists")
+  var state = App.new(meters, local), session = ui.Session.new((40, 12))
+  for keys in typed + ["e"] {
+    session.send_keys(keys)
+    _ = session.render((edit provider) => with ui.View = edit provider {
+      view.show(edit state, edit saved)
+    })
+  }
+
+  @check_export(stretches, place)
+}
+
+test "over runs on changing files, the export has just the fills that were accepted for them" (
+  seed: Int,
+  place: Place,
+) {
+  set_time_limit(120s)
+  var rng = random.new(seed), model = Model {}
+  original = generated.customers(edit rng)
+  io.make_folders("work")
+  model.run(edit rng, original, place)
+
+  var everyone = copy original
+  for _ in 0..3 {
+    for edit customer in everyone { customer.revise(edit rng) }
+    model.run(edit rng, everyone, place)
+  }
+
+  // Decisions on the first files were kept, and hold again.
+  model.run(edit rng, original, place)
+}
