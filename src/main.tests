@@ -76,6 +76,43 @@ test "a decision survives a power cut, until the data changes" with scenarios {
   })
 }
 
+test "whatever fails during a save, no decision that the screen confirmed is lost" with scenarios {
+  set_time_limit(120s)
+  with_files(() => {
+    process = start_showing("1 open")
+    press(process, "\r", "1 filled")
+    is_confirmed = simulate(() => {
+      process.type_text("n\r")
+      becomes_true(5s, () => screen(process).contains("1 visit"))
+    })
+
+    scenarios.power_loss()
+    restarted = start_showing("1 filled")
+    if is_confirmed { expect screen(restarted).contains("1 visit") }
+  })
+}
+
+test "whatever fails during an export, series.csv is the old one or the new one" with scenarios {
+  set_time_limit(120s)
+  with_files(() => {
+    process = start_showing("1 open")
+    press(process, "e", "Wrote series.csv")
+    unfilled = scenarios.read_file("work/series.csv")
+    press(process, "\r", "1 filled")
+    is_confirmed = simulate(() => {
+      process.type_text("e")
+      becomes_true(5s, () => screen(process).contains("Wrote series.csv"))
+    })
+
+    scenarios.power_loss()
+    left = scenarios.read_file("work/series.csv")
+    press(start_showing("1 filled"), "e", "Wrote series.csv")
+    filled = scenarios.read_file("work/series.csv")
+    expect filled != unfilled
+    expect left == filled or left == unfilled and not is_confirmed
+  })
+}
+
 test "of two sessions that start at once in one folder, one is refused" with scenarios {
   with_files(() => {
     both = [
