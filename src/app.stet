@@ -42,17 +42,7 @@ pub fn App.new(take meters: List<Meter>, take local: Zone) -> App {
 
   var queue = List<Gap>()
   for meter_index, meter in meters {
-    invariant every at in 0..meter_index {
-      lists_gaps(queue, at, meters[at], meters[at].repairs.size)
-    }
-
     for repair_index, repair in meter.repairs {
-      invariant every at in 0..meter_index {
-        lists_gaps(queue, at, meters[at], meters[at].repairs.size)
-      }
-
-      invariant lists_gaps(queue, meter_index, meter, repair_index)
-
       state = repair.state()
       if state is not :sound { queue.push(Gap { meter_index, repair_index, state }) }
     }

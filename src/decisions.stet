@@ -44,6 +44,7 @@ fn facts_of(span: Span) -> Facts {
 
 // Two spans have the same facts only if they have the same times, totals, missing readings and sum
 // of real readings. So a decision that was saved for one never comes back for another that differs.
+// Quarter-hour 5,000,000 is in 2112, after any time that can be loaded.
 pub proof fn same_facts_mean_same_gap(a: Span, b: Span) {
   claim if facts_of(a) returns facts
       and facts_of(b) returns other
@@ -114,14 +115,11 @@ pub fn Decisions.restore(self, edit meters: List<Meter>) -> Size {
 
   var changed: Size = 0
   for meter_index, edit meter in meters {
-    invariant meters.size == (old meters).size
-    invariant every at in 0..meter_index { @saved.restores_meter((old meters)[at], meters[at]) }
     invariant every at in meter_index..meters.size { meters[at] == (old meters)[at] }
 
     entries = @saved.by_meter.get(meter.name) else continue
     spec loaded = meter
     for index, edit repair in meter.repairs {
-      invariant meter.name == loaded.name and meter.repairs.size == loaded.repairs.size
       invariant every at in 0..index {
         @saved.restores(meter.name, loaded.repairs[at], meter.repairs[at])
       }

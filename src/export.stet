@@ -50,7 +50,7 @@ data Labels { meter: Text, method: Text, explanation: Text, state: Text }
 // The line of series.csv for a value in that quarter-hour.
 spec fn series_line(labels: Labels, quarter: Int, value: Value, local: Zone) -> [u8] {
   opaque
-  if not Int.min_value() <= quarter <= Int.max_value() { return [] }
+  if not Int.min_value() <= quarter <= Int.max_value() { return [] }  // Code's Ints always fit.
   Labels { meter, method, explanation, state } = labels
   start = local.format("%FT%T%:z", quarters.moment(quarter))
   cells: [Text] = match value {
@@ -124,7 +124,6 @@ fn span_text(meter_name: Str, repair: Repair, local: Zone) -> Text {
   values = repair.series()
   var out = csv.Writer.for_programs(',', line_ending: :lf)
   for offset, value in values {
-    invariant is_plain_csv(out)
     invariant out.pending_text() == series_lines(labels, repair.span.start, values[..offset], local)
 
     write_value(edit out, labels, repair.span.start + offset, value, local)

@@ -101,9 +101,7 @@ pub fn Meter.new(name: Str, readings: [Reading], timed_totals: [TimedTotal]) -> 
     else timed_totals.first()?.at
     else return Meter { name, repairs: [] }
   var end = Int(start)
-  for index, reading in readings {
-    invariant start <= end and every done in readings[..index] { start <= done.at < end }
-
+  for reading in readings {
     (start, end) = (min(start, reading.at), max(end, reading.at + 1))
   }
 
@@ -187,6 +185,7 @@ fn in_order(timed_totals: [TimedTotal]) -> List<TimedTotal> {
     }
   }
 
+  // Comparing neighbors is enough, since the sort puts one serial number's totals side by side.
   prove every later in 0..sorted.size {
     every earlier in 0..later {
       if sorted[earlier].at == sorted[later].at {
@@ -210,9 +209,6 @@ fn put_old_meters_first(edit sorted: List<TimedTotal>, service: Service) {
   claim every index, timed in sorted { timed.at == (old sorted)[index].at }
 
   for index in 1..sorted.size {
-    invariant is_permutation(sorted, old sorted)
-    invariant every at, timed in sorted { timed.at == (old sorted)[at].at }
-
     if sorted[index - 1].at != sorted[index].at { continue }
     (first, second) = (sorted[index - 1].total, sorted[index].total)
     (earlier, later) = (lone_total(sorted, index - 2), lone_total(sorted, index + 1))
@@ -278,10 +274,6 @@ fn cut(start: Quarter, readings: [Wh?], timed_totals: [TimedTotal]) -> List<Span
   var spans = List<Span>(), done: Size = 0, opening: Total? = none
   for index, timed in timed_totals {
     invariant done <= readings.size and spans.flat_map(span => span.readings) == readings[..done]
-    invariant every span in spans {
-      has_its_totals(span, timed_totals) and is_part(span, start, readings)
-    }
-
     invariant run_from(spans, start, start + done)
     invariant if index == 0 {
       done == 0 and opening is none

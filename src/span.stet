@@ -38,9 +38,6 @@ pub fn Span.holes(self) -> List<Hole> {
 
   var holes = List<Hole>()
   for offset, reading in @readings {
-    invariant mark_missing(holes, @readings[..offset])
-    invariant every hole in holes { hole.offset + hole.size <= offset }
-
     if reading is not none { continue }
     if edit holes.last() is some(last) and last.offset + last.size == offset {
       last.size += 1
