@@ -9,6 +9,10 @@
   reading is refused when it's loaded.
 - **Where does a counter roll over?** We assume at a power of ten. A binary counter that rolls over
   stays under investigation.
+- **Should a correction that keeps a gap's sum reopen it?** If real readings of 10 and 20 become 20 and
+  10, the accepted fill still balances, and it's kept. Rule 5 could be read as asking for it again.
+- **Can `serial` be blank on only some of a meter's totals?** Only consecutive totals are compared, so
+  in A, blank, B the change is noticed only if the numbers look wrong.
 
 ## Rules that must always hold
 1. The estimates and real readings between two running totals add up to what the meter counted

@@ -41,26 +41,60 @@ The export writes two files in the folder:
 - **referrals.csv** lists the gaps that are under investigation, and the visits that were ordered.
 
 ## How far it's checked
-**Proved,** for the series that's made from the readings between two totals:
+A *span* is the quarter-hours from one of a meter's totals to the next. The proofs are about calls
+that return, so they don't rule out a crash.
+
+**Proved, from a meter's parsed rows to its spans** (src/meter.stet):
+- A span's totals were reported for its start and its end, and none was reported in between. The
+  spans follow each other, and cover every report's time.
+- Each reading is at its own time, and none is dropped or made up.
+- The rows are refused just when they give two values for one time, other than two meters' totals.
+
+Where two meters were read at the same time, which of them is the old one is only tested.
+
+**Proved, for each span** (src/repair.stet, src/totals.stet):
 - Once it's filled, its estimates and real readings add up to the difference between the totals,
-  allowing for the rollover or replacement that was chosen. No estimate is negative.
+  allowing for the rollover or replacement that was chosen. No estimate is negative, and rounding
+  moves one by less than 1 Wh from its exact share.
 - Each real reading comes out unchanged and in its place. Every other value is marked as an estimate
   if a fill was accepted, and is otherwise missing.
-- If the total rose by less than the real readings, or fell, the gap is under investigation until the
-  analyst decides something. If it's one meter and the total didn't fall, no explanation lets it be
-  filled.
-- It counts as sound, with nothing to repair, only if it's complete and adds up.
+- If the total fell, or rose by less than the real readings, or the two totals have different serial
+  numbers, it's under investigation until the analyst decides something.
+- Its missing readings can be filled just when the explanation fits its totals, by the rules in
+  NOTES.md, and leaves room for the real readings. So if one meter's total rose too little, nothing
+  lets it be filled, and if it fell under one serial number, only a rollover can. A rollover counts
+  less than a quarter of the fall.
+- It's left out of the queue only if it's complete and, if it has two totals, they agree with the
+  readings and show no change of serial number.
 
-It's also proved that rounding moves an estimate by less than 1 Wh from its exact share, and that
-the screen makes a decision only after saving it has succeeded.
+Nothing can check the two totals that the analyst types for a replacement, except that neither meter
+ran backward.
+
+**Proved, for decisions** (src/decisions.stet, src/app.stet, src/view.stet):
+- The screen makes a decision only after a durable save of it has succeeded, for that meter and that
+  gap. The decision changes no other gap, and no reading or total.
+- The saved file has that decision, and every other gap's as it was. It reads back as it was written.
+- A gap gets back the decision that was saved for its meter, and only if its times, its totals with
+  their serial numbers, its missing times and the sum of its real readings are all the same.
+
+Which key makes a decision, and that it's the one on the screen, are only tested.
+
+**Proved, for the export** (src/export.stet): the text of series.csv is its header and then one row for
+each value of each span, in order, with that value's meter, time, number and mark, and its span's
+state. The proof stops where the text is handed over to be saved. How a time is spelled in the
+customers' zone, the `method` and `explanation` columns and all of referrals.csv are only tested.
 
 **Checked at run time:** a fill is tested against its totals whenever it's accepted or read from the
-folder, and is refused if it doesn't balance. The first proof rests on that test. The fills that the
-program offers are proved to pass it.
+folder, and is refused if it doesn't balance. The proofs about a filled span rest on that test. The
+fills that the program offers are proved to pass it.
 
-**Only tested:** reading and writing the CSV files, pairing readings with their totals, when a fallen
-total may count as a rollover or a replacement, finding comparable days and the usual shape, the
-screen and its keys, and restoring decisions. Generated sessions check the rules from the input files
-through to the export.
+**Also only tested:** reading the CSV files and grouping their rows by meter, finding comparable days
+and the usual shape, drawing the screen, keeping a second session out, and the code in main that
+joins the proved parts.
+- Generated sessions run from the input files to the export. Those in src/sessions.tests have three
+  meters, three time zones, a clock change, shuffled and repeated rows, serial numbers, and files that
+  change between runs. A model says which gaps may have estimates, and what they add up to.
+- Simulated kills, power cuts and disk faults during a save or an export check that no confirmed
+  decision is lost, and that series.csv is never left half written.
 
 A year of readings for 500 meters loads in about 4 seconds and 430 MB, and exports in about 8.
