@@ -171,3 +171,17 @@ test "an input that the export would overwrite is refused" with scenarios {
       == refusal("an export would overwrite work/series.csv, so use another folder")
   })
 }
+
+test "a u that was typed while the files were loading doesn't undo a decision" with scenarios {
+  with_files(() => {
+    first = start_showing("1 open")
+    press(first, "\r", "1 filled")
+    first.signal(:kill)
+
+    second = start_command(arguments, has_terminal: true)
+    second.type_text("u")
+    press(second, "", "Meter gaps")
+    press(second, "e", "Wrote series.csv")
+    expect screen(second).contains("1 filled")
+  })
+}
