@@ -185,3 +185,27 @@ test "a u that was typed while the files were loading doesn't undo a decision" w
     expect screen(second).contains("1 filled")
   })
 }
+
+test "whatever is typed before the screen appears changes nothing" with scenarios {
+  set_time_limit(120s)
+  with_files(() => {
+    // A has a decision, and B's is open again, which the first screen has to say.
+    first = start_showing("1 open")
+    press(first, "\rn\r", "1 visit")
+    first.signal(:kill)
+    scenarios.write_file("r.csv", readings.replace("B,2026-03-02T00:00:00Z,10", ""))
+    saved = scenarios.read_file("work/decisions.json")
+    untouched = start_showing("The data has changed for 1 gap")
+    first_screen = screen(untouched)
+    untouched.signal(:kill)
+
+    impatient = start_command(arguments, has_terminal: true)
+    key = each("\r", "\n", "\x1b[B", "n", "f", "s", "r", "m", "v", "u", "e", "q", "x")
+    impatient.type_text(each(key, "{key}\r", key.repeat(5000)))
+    press(impatient, "", "Meter gaps")
+    expect not becomes_true(1s, () => screen(impatient) != first_screen)
+    expect impatient.exit_code() is none
+    expect scenarios.read_file("work/decisions.json") == saved
+    expect scenarios.read_file("work/series.csv") is none
+  })
+}
