@@ -44,6 +44,7 @@
 - Accepted estimates are saved as numbers, and don't move when more history is loaded. If the gap's
   totals, its missing times or the sum of its real readings change, it's open again, even if a visit
   was ordered, and the program says so when it starts.
+- Keys that are typed before the first screen appears are ignored.
 - One session at a time may use a folder.
 - A bad row stops the load, as do two different values for one time. Repeated rows are fine. Times
   have to be in the years 2000 to 2099, and amounts have at most twelve digits.

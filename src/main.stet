@@ -5,6 +5,7 @@ import cli
 import io
 import screen_io { ScreenIo }
 import system
+import tasks
 import terminal
 import tzdata
 import zone { Zone }
@@ -39,6 +40,9 @@ Options is cli.Cli {
 // How long the program has to finish after a signal such as SIGTERM.
 const time_to_stop = 5s
 
+// A key that's held down repeats faster than this.
+const pause_in_typing = 100ms
+
 type Failure { message: Text }
 
 fn customers_zone(name: Text?) -> Zone {
@@ -49,9 +53,16 @@ fn customers_zone(name: Text?) -> Zone {
   zone.local(system.time_zone()) catch e { fail Failure { message: "{e}" } }
 }
 
+// Loading can take seconds, and a key that's typed meanwhile would act on a gap that nobody has
+// seen.
+fn discard_early_keys() {
+  while tasks.limit_waits(pause_in_typing, () => ScreenIo.read(4096)) is :bytes(_) {}
+}
+
 // The view edits the app in place, since the readings are too large to copy at each key.
 fn run_on_screen(edit app: App, edit saved: Decisions) -> ui.Ending {
   (ending, received) = terminal.full_screen(time_to_stop, screen => with ScreenIo = screen.io() {
+    discard_early_keys()
     ui.run_without_undo((edit provider) => with ui.View = edit provider {
       view.show(edit app, edit saved)
     })
