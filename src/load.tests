@@ -78,3 +78,14 @@ test "shuffled rows of several meters, in any offsets, give each meter its own s
 
   expect loaded == everyone.flat_map(customer => customer.stretches())
 }
+
+test "a row marked Estimated isn't a real reading" {
+  loaded = load("meter,start,wh,quality\nA,2026-03-02T00:00:00Z,8,Estimated\n", no_totals)
+  expect loaded[0].repairs[0].span.readings == [none]
+}
+
+test "a column named Serial isn't passed over" {
+  replaced = "meter,time,total_wh,Serial\nA,2026-03-02T00:00:00Z,1,X\nA,2026-03-02T00:15:00Z,9000,Y"
+  expect complaint("meter,start,wh", replaced)
+    == "t.csv, line 1: the column \"Serial\" has to be named serial"
+}
