@@ -89,3 +89,25 @@ test "a column named Serial isn't passed over" {
   expect complaint("meter,start,wh", replaced)
     == "t.csv, line 1: the column \"Serial\" has to be named serial"
 }
+
+// Ways that a spreadsheet or a person might write a word.
+fn any_spelling(word: Str) -> Text {
+  capitalized = word.first_bytes(1).upper_ascii() + word.last_bytes(word.size - 1)
+  each(Text(word), capitalized, word.upper_ascii(), " {word}", "{capitalized} ")
+}
+
+test "however a heading or the mark of an estimate is spelled, it's understood or refused" {
+  readings =
+    "meter,start,wh,quality\nA,2026-03-02T00:00:00Z,7,real\nA,2026-03-02T00:15:00Z,8,estimated"
+  counts = "meter,time,total_wh,serial\nA,2026-03-02T00:00:00Z,1,X\nA,2026-03-02T00:30:00Z,90,Y"
+  word = each("meter", "start", "wh", "quality", "estimated", "time", "total_wh", "serial")
+  spelling = any_spelling(word)
+  (other_readings, other_counts) =
+    (readings.replace(word, spelling), counts.replace(word, spelling))
+  refusal = complaint(other_readings, other_counts)
+  if spelling == word or word == "estimated" or refusal == "it loaded" {
+    expect load(other_readings, other_counts) == load(readings, counts)
+  } else {
+    expect refusal.contains("line 1: ") and refusal.ends_with("named {word}")
+  }
+}
