@@ -48,6 +48,9 @@
 - One session at a time may use a folder.
 - A bad row stops the load, as do two different values for one time. Repeated rows are fine. Times
   have to be in the years 2000 to 2099, and amounts have at most twelve digits.
-- A row whose `quality` is `estimated` is loaded as missing, so an export can be loaded again.
+- A row whose `quality` is `estimated`, in any case, is loaded as missing, so an export can be loaded
+  again.
+- Other columns are ignored, but a heading that differs from `quality` or `serial` only in capitals or
+  spaces stops the load.
 - series.csv is for programs, and has meter names exactly as given. referrals.csv is for a
   spreadsheet, so a name that could run as a formula gets an apostrophe.

@@ -11,16 +11,21 @@ pub data BadInput { message: Text }
 
 type BadRow { message: Text }
 
+type Columns { required: List<Text>, optional: Text }
+
+const reading_columns = Columns { required: ["meter", "start", "wh"], optional: "quality" }
+const total_columns = Columns { required: ["meter", "time", "total_wh"], optional: "serial" }
+
 type Reports { readings: List<Reading> = [], totals: List<TimedTotal> = [] }
 
 // Returns the meters in order of name.
 pub fn meters(readings_file: Path, totals_file: Path) -> List<Meter> {
   var by_meter = Map<Text, Reports>()
-  each_row(readings_file, ["meter", "start", "wh"], row => {
+  each_row(readings_file, reading_columns, row => {
     by_meter.get_or_insert(meter_name(row), Reports {}).readings.push(read_reading(row))
   })
 
-  each_row(totals_file, ["meter", "time", "total_wh"], row => {
+  each_row(totals_file, total_columns, row => {
     by_meter.get_or_insert(meter_name(row), Reports {}).totals.push(read_total(row))
   })
 
@@ -33,7 +38,7 @@ pub fn meters(readings_file: Path, totals_file: Path) -> List<Meter> {
   })
 }
 
-fn each_row(path: Path, columns: [Str], handle: fn(csv.LineReader) fails BadRow) {
+fn each_row(path: Path, columns: Columns, handle: fn(csv.LineReader) fails BadRow) {
   var rows = csv.named_line_reader(',')
   io.reader(path).each_line(line => use_result(rows.add_line(line), rows, path, columns, handle))
   use_result(rows.end(), rows, path, columns, handle)
@@ -44,7 +49,7 @@ fn use_result(
   outcome: csv.LineResult,
   rows: csv.LineReader,
   path: Path,
-  columns: [Str],
+  columns: Columns,
   handle: fn(csv.LineReader) fails BadRow,
 ) {
   match outcome {
@@ -57,9 +62,16 @@ fn use_result(
   }
 }
 
-fn check_header(rows: csv.LineReader, path: Path, columns: [Str]) {
-  if columns.first_where(column => not rows.names.has(column)) is some(absent) {
+fn check_header(rows: csv.LineReader, path: Path, columns: Columns) {
+  if columns.required.first_where(column => not rows.names.has(column)) is some(absent) {
     fail bad_line(path, 1, "there's no column named {absent}")
+  }
+
+  // Other columns are ignored, so a slip in this one's name would silently lose what's in it.
+  for name in rows.names {
+    if name != columns.optional and name.trim().equals_no_case_ascii(columns.optional) {
+      fail bad_line(path, 1, "the column \"{name}\" has to be named {columns.optional}")
+    }
   }
 }
 
@@ -91,7 +103,8 @@ fn read_reading(row: csv.LineReader) -> Reading {
   at = quarter(row, "start")
 
   // If an earlier export is loaded, its estimates mustn't pass for real readings.
-  is_estimate = row.get("quality")?.trim() == export.estimated
+  is_estimate =
+    row.get("quality") is some(mark) and mark.trim().equals_no_case_ascii(export.estimated)
   if is_estimate or cell(row, "wh").is_empty() { return Reading { at, wh: none } }
   Reading { at, wh: watt_hours(row, "wh") }
 }
