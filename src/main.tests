@@ -209,3 +209,13 @@ test "whatever is typed before the screen appears changes nothing" with scenario
     expect scenarios.read_file("work/series.csv") is none
   })
 }
+
+test "after a restart, an export that has an undone fill isn't taken for current" with scenarios {
+  with_files(() => {
+    first = start_showing("1 open")
+    press(first, "\re", "Wrote series.csv")
+    press(first, "u", "not exported")
+    first.signal(:kill)
+    expect screen(start_showing("1 open")).contains("not exported")
+  })
+}

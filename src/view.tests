@@ -145,3 +145,11 @@ test "a meter's name can't send codes to the terminal" {
   screen = render(edit session, edit app)
   expect not screen.contains("\x1b") and not screen.contains("\x07")
 }
+
+test "a long queue's counts don't push the reminder to export off the screen" {
+  waiting = Meter { name: "W", repairs: [Repair.new(span_of(0, [none], none))] }
+  meters = List.filled(150, street()).flat_map(three => three) + [waiting]
+  var app = App.new(meters, Zone.new_utc()), session = ui.Session.new((80, 24))
+  session.send_keys("\rn\r")
+  expect render(edit session, edit app).contains("not exported")
+}
