@@ -153,3 +153,48 @@ test "a long queue's counts don't push the reminder to export off the screen" {
   session.send_keys("\rn\r")
   expect render(edit session, edit app).contains("not exported")
 }
+
+type Move = accept | visit | undo | next | export | restart | restart_on_other_files
+
+// Starts the program's parts as main does. `extra` changes what's left for the first gap.
+fn start(extra: Wh) -> App {
+  io.make_folders("work")
+  var meters = street()
+  meters[0] = household("Plain", 50_000, 60_200 + extra)
+  _ = decisions.open("work").restore(edit meters)
+  App.new(meters, Zone.new_utc())
+}
+
+fn exported(folder: Str) -> List<List<u8>?> {
+  [export.series_name, export.referrals_name].map(name => Fs.files.get("{folder}/{name}"))
+}
+
+test "unless the screen says not exported, the export is what e would write now" (
+  moves: List<Move>,
+) {
+  set_time_limit(120s)
+
+  // The screen is narrow, since a long queue's counts leave as little room on a wide one.
+  var extra: Wh = 0, app = start(extra), session = ui.Session.new((40, 12))
+  io.make_folders("fresh")
+  for move in [Move.export] + moves {
+    match move {
+      :accept => session.send_keys("\r")
+      :visit => session.send_keys("v\r")
+      :undo => session.send_keys("u")
+      :next => session.send_keys("n")
+      :export => session.send_keys("e")
+      :restart | :restart_on_other_files => {
+        if move is :restart_on_other_files { extra += 1 }
+        (app, session) = (start(extra), ui.Session.new((40, 12)))
+      }
+    }
+
+    if render(edit session, edit app).contains("not exported") {
+      expect move is not :export
+    } else {
+      export.save("fresh", app.meters, app.local)
+      expect exported("work") == exported("fresh")
+    }
+  }
+}
