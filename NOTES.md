@@ -52,5 +52,6 @@
   again.
 - Other columns are ignored, but a heading that differs from `quality` or `serial` only in capitals or
   spaces stops the load.
+- The screen says `not exported` until this session has exported, and again after each decision.
 - series.csv is for programs, and has meter names exactly as given. referrals.csv is for a
   spreadsheet, so a name that could run as a formula gets an apostrophe.

@@ -20,7 +20,8 @@ pub type App {
   pub review: Review? = none,
   pub form: Form? = none,
   pub notice: Notice? = none,
-  pub is_export_behind: Bool = false,
+  // An earlier session's export may be of other decisions or other files, so it doesn't count.
+  pub is_export_behind: Bool = true,
 }
   // Nothing but a decision changes a meter or the queue.
   claim every method except [decide] { @meters == old @meters and @queue == old @queue }

@@ -61,17 +61,17 @@ pub fn show(edit app: App, edit saved: Decisions) {
 
 fn summary(app: App) {
   var runs: List<Run> = [Run { text: "Meter gaps ", style: Style { bold: true } }]
+  if app.is_export_behind {
+    runs.push(Run { text: " not exported ", style: Style { dim: true } })
+  }
+
   for state in State.all {
     count = app.count(state)
     style = Style { color: state_color(state) }
     if count > 0 { runs.push(Run { text: " {count} {state.name} ", style }) }
   }
 
-  if app.is_export_behind {
-    runs.push(Run { text: " not exported", style: Style { dim: true } })
-  }
-
-  ui.styled_text(runs, wraps: false)
+  ui.styled_text(runs)
 }
 
 fn queue(edit app: App) {
