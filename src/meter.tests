@@ -68,3 +68,10 @@ test "serial numbers at other times choose the old meter, even if the other orde
   expect outline([], known + [total(2, 510, "Z"), total(2, 502, "A")])[1..3]
     == [(1, 501, [none], 510), (2, 502, [none], 520)]
 }
+
+test "a total may be repeated without its serial number" {
+  daily = [total(0, 500), total(1, 505), total(2, 6)]
+  expect outline([], daily + [total(1, 505, "A"), total(1, 0, "B")])
+    == [(0, 500, [none], 505), (1, 0, [none], 6)]
+  expect outline([], daily + [total(1, 504, "A")]) fails Conflict { kind: :total, .. }
+}
