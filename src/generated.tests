@@ -191,6 +191,11 @@ pub fn write_files(edit rng: Rng, everyone: [Customer]) {
           "{count.wh}",
           count.serial else "",
         ])
+
+        // Another system may report the same total, and leave out the serial number.
+        if rng.below(4) == 0 {
+          totals.push([customer.name, with_any_offset(edit rng, mark.at), "{count.wh}", ""])
+        }
       }
     }
   }

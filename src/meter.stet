@@ -59,10 +59,21 @@ spec fn readings_conflict(readings: [Reading]) -> Bool {
   }
 }
 
+// It says nothing new, since another row has the same time and count, and a serial number too.
+spec fn is_echo(timed: TimedTotal, timed_totals: [TimedTotal]) -> Bool {
+  timed.total.serial is none and any other in timed_totals {
+    other.at == timed.at and other.total.wh == timed.total.wh and other.total.serial is not none
+  }
+}
+
 spec fn totals_conflict(timed_totals: [TimedTotal]) -> Bool {
   any a in timed_totals {
     any b in timed_totals {
-      a.at == b.at and a.total != b.total and not totals.serial_changed(a.total, b.total)
+      a.at == b.at
+        and a.total.wh != b.total.wh
+        and not totals.serial_changed(a.total, b.total)
+        and not is_echo(a, timed_totals)
+        and not is_echo(b, timed_totals)
     }
   }
 }
