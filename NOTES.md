@@ -46,8 +46,9 @@
   was ordered, and the program says so when it starts.
 - Keys that are typed before the first screen appears are ignored.
 - One session at a time may use a folder.
-- A bad row stops the load, as do two different values for one time. Repeated rows are fine. Times
-  have to be in the years 2000 to 2099, and amounts have at most twelve digits.
+- A bad row stops the load, as do two different values for one time. Repeated rows are fine, even
+  if one leaves out the serial number. Times have to be in the years 2000 to 2099, and amounts have
+  at most twelve digits.
 - A row whose `quality` is `estimated`, in any case, is loaded as missing, so an export can be loaded
   again.
 - Other columns are ignored, but a heading that differs from `quality` or `serial` only in capitals or

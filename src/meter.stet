@@ -160,15 +160,29 @@ spec fn is_in_time_order(timed_totals: [TimedTotal]) -> Bool {
   }
 }
 
-spec fn have_same_totals(a: [TimedTotal], b: [TimedTotal]) -> Bool {
-  (every timed in a { b.has(timed) }) and every timed in b { a.has(timed) }
+spec fn has_all_but_echoes(kept: [TimedTotal], reported: [TimedTotal]) -> Bool {
+  (every timed in kept { reported.has(timed) and not is_echo(timed, reported) })
+    and every timed in reported { kept.has(timed) or is_echo(timed, reported) }
+}
+
+fn without_echoes(reported: [TimedTotal]) -> List<TimedTotal> {
+  claim has_all_but_echoes(result, reported)
+
+  var with_serial = Set<(Quarter, Wh)>()
+  for timed in reported {
+    if timed.total.serial is not none { with_serial.add((timed.at, timed.total.wh)) }
+  }
+
+  reported.filter(timed => {
+    timed.total.serial is not none or not with_serial.has((timed.at, timed.total.wh))
+  })
 }
 
 // When a meter is replaced, both may be read at the same time. The old one's total then comes
 // first.
 fn in_order(timed_totals: [TimedTotal]) -> List<TimedTotal> {
   claim if succeeds {
-    is_in_time_order(result) and have_same_totals(result, timed_totals)
+    is_in_time_order(result) and has_all_but_echoes(result, timed_totals)
   }
 
   claim fails == totals_conflict(timed_totals)
@@ -179,7 +193,7 @@ fn in_order(timed_totals: [TimedTotal]) -> List<TimedTotal> {
     seen = (min(seen.0, timed.at), max(seen.1, timed.at))
   }
 
-  var sorted = timed_totals.sorted_by(timed => {
+  var sorted = without_echoes(timed_totals).sorted_by(timed => {
     (timed.at, service[timed.total.serial], timed.total.serial else "")
   })
 
