@@ -31,3 +31,7 @@ test "a gap that can't be filled is drawn as unknown, and a fill of nothing as z
   expect drawing(59_399, (120, 10))[2].ends_with("missing")
   expect drawing(59_400, (120, 10))[2].contains("▆__▆")
 }
+
+test "the peak on a narrow screen is a quarter-hour's, and not an average of two" {
+  expect drawing(60_200, (80, 10))[0].contains("peak 600 Wh a quarter-hour")
+}
