@@ -35,3 +35,15 @@ test "a gap that can't be filled is drawn as unknown, and a fill of nothing as z
 test "the peak on a narrow screen is a quarter-hour's, and not an average of two" {
   expect drawing(60_200, (80, 10))[0].contains("peak 600 Wh a quarter-hour")
 }
+
+type Left = Int where 0 <= it <= 5000
+type Columns = Int where 60 <= it <= 200
+
+test "at any width, the peak is the largest value on the days that are drawn" (
+  left: Left,
+  columns: Columns,
+) {
+  // The earlier days peak at 300 Wh, and three quarters of what's left goes to 07:00.
+  peak = max(300, left * 3 / 4)
+  expect drawing(59_400 + left, (columns, 12))[0].contains("peak {peak.with_commas()} Wh")
+}
