@@ -99,13 +99,13 @@ pub fn Chart.draw(self, edit frame: Frame) {
   rows = frame.rows - 2  // The legend and the hours take one each.
   height = (rows / @bands.size).clamp(2, 6)
   shown = @bands.first_items(max(rows / height, 1))
-  bars = shown.map(band => List.filled_by(width, column => band.bar(column, slots_per_bar)))
-  peak = bars.flat_map(row => row.map(bar => bar.wh)).max() else 0
+  peak = shown.flat_map(band => band.points.map(point => point.value.wh())).max() else 0
 
   for index, band in shown {
     bottom = (index + 1) * height + if index == 0 { 0 } else { 1 }
     frame.put(0, bottom, band.label, Style { bold: index == 0 })
-    for column, bar in bars[index] {
+    for column in 0..width {
+      bar = band.bar(column, slots_per_bar)
       draw_bar(edit frame, label_width + column, bottom, height, bar, peak)
     }
 

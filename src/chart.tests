@@ -11,14 +11,14 @@ fn drawing(thursday_total: Wh, size: (Int, Int)) -> List<Text> {
 
 test "the fill is drawn above the usual day and the comparable ones, to one scale" {
   expect drawing(60_200, (72, 8)).join("\n") == """
-               ^ the gap  peak 400 Wh a quarter-hour, 1 day not shown
-                             █
-    Wed  4 Mar ▄▄▄▄▄▄▄▄▄▄▄▄▄▄█▄▄▄▄▄▄▄▄▄▄▄▄▄▄▄▄▄▄▄▄▄▄▄▄▄▄▄▄▄▄▄▄▄       800 Wh
+               ^ the gap  peak 600 Wh a quarter-hour, 1 day not shown
+                             ▃
+    Wed  4 Mar ▃▃▃▃▃▃▃▃▃▃▃▃▃▃█▃▃▃▃▃▃▃▃▃▃▃▃▃▃▃▃▃▃▃▃▃▃▃▃▃▃▃▃▃▃▃▃▃       800 Wh
                00    03    06^   09    12    15    18    21
 
-    Usual      ▄▄▄▄▄▄▄▄▄▄▄▄▄▄█▄▄▄▄▄▄▄▄▄▄▄▄▄▄▄▄▄▄▄▄▄▄▄▄▄▄▄▄▄▄▄▄▄       400 Wh
+    Usual      ▃▃▃▃▃▃▃▃▃▃▃▃▃▃▆▃▃▃▃▃▃▃▃▃▃▃▃▃▃▃▃▃▃▃▃▃▃▃▃▃▃▃▃▃▃▃▃▃       400 Wh
 
-    Tue  3 Mar ▄▄▄▄▄▄▄▄▄▄▄▄▄▄█▄▄▄▄▄▄▄▄▄▄▄▄▄▄▄▄▄▄▄▄▄▄▄▄▄▄▄▄▄▄▄▄▄       400 Wh
+    Tue  3 Mar ▃▃▃▃▃▃▃▃▃▃▃▃▃▃▆▃▃▃▃▃▃▃▃▃▃▃▃▃▃▃▃▃▃▃▃▃▃▃▃▃▃▃▃▃▃▃▃▃       400 Wh
     """
 }
 
