@@ -52,3 +52,11 @@ test "each obstacle is named" {
   expect obstacle(span_of(0, [4], 5), :as_read) == :no_room
   expect obstacle(span_of(9, [none], 5), :as_read) == :negative
 }
+
+test "with nothing missing, a shaped fill isn't refused for what the customer usually uses" {
+  var review = without_history(span_of(995, [5, 5], 5))
+  review.try_explanation(:rolled_over)
+  review.try_method(:shaped) catch refusal {
+    expect refusal.message == "No reading is missing, so there's nothing to shape."
+  }
+}
