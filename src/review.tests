@@ -60,3 +60,34 @@ test "with nothing missing, a shaped fill isn't refused for what the customer us
     expect refusal.message == "No reading is missing, so there's nothing to shape."
   }
 }
+
+type Usage = Int where 0 <= it <= 2
+
+test "the reason for refusing a shaped fill is true of the customer" (
+  usual: Usage?,
+  today: [Usage?; 3],
+) {
+  // Monday has the usual readings, and the counter rolls over at the start of Tuesday.
+  used = today.sum(wh => Int(wh else 0))
+  monday = span_of(none, List<totals.Wh?>.filled(96, usual.map(wh => totals.Wh(wh))), 999)
+  tuesday = Span {
+    ..span_of(999, today.map(reading => reading.map(wh => totals.Wh(wh))), max(used - 1, 0)),
+    start: monday.end(),
+  }
+
+  meter = Meter { name: "M", repairs: [Repair.new(monday), Repair.new(tuesday)] }
+  var review = Review.new(meter, meter.repairs[1], Zone.new_utc())
+  review.try_explanation(:rolled_over) catch refusal {
+    expect refusal is :no_room and used == 0 and not today.has(none)
+    return
+  }
+
+  review.try_method(:shaped) catch refusal {
+    expect (refusal is :usually_zero) == (today.has(none) and usual == 0)
+    expect (refusal is :no_history) == (today.has(none) and usual is none)
+    expect not today.has(none) or usual is none or usual == 0
+    return
+  }
+
+  expect today.has(none) and usual is some(wh) and wh > 0
+}
