@@ -12,6 +12,7 @@ pub table Refusal | message: Str {
   negative        | "This would need negative consumption, so it can't be filled."
   does_not_fit    | "That explanation doesn't fit these totals."
   no_room         | "The readings fall short of the total, but none is missing."
+  nothing_missing | "No reading is missing, so there's nothing to shape."
   no_history      | "There's no comparable past day to shape a fill by."
   usually_zero    | "This customer usually uses nothing then, which gives a fill no shape."
 }
@@ -57,6 +58,7 @@ fn Review.weights(self, method: Method) -> List<Size> {
   match method {
     :flat => List<Size>.filled(@preview.span.missing(), 1)
     :shaped => {
+      if @preview.span.missing() == 0 { fail Refusal.nothing_missing }
       usual = @usual else fail Refusal.no_history
       if usual.all(wh => wh == 0) { fail Refusal.usually_zero }
       usual

@@ -56,9 +56,7 @@ test "each obstacle is named" {
 test "with nothing missing, a shaped fill isn't refused for what the customer usually uses" {
   var review = without_history(span_of(995, [5, 5], 5))
   review.try_explanation(:rolled_over)
-  review.try_method(:shaped) catch refusal {
-    expect refusal.message == "No reading is missing, so there's nothing to shape."
-  }
+  expect review.try_method(:shaped) fails :nothing_missing
 }
 
 type Usage = Int where 0 <= it <= 2
