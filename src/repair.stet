@@ -47,6 +47,13 @@ pub fn propose(span: Span, explanation: Explanation, method: Method, weights: [S
   require weights.is_empty() or weights.any(weight => weight > 0)
   claim if result is some(fill) { balances(span, fill) }
 
+  // It's labeled as was asked, and each estimate is less than 1 Wh away from its exact share.
+  claim if result is some(fill) {
+    fill.explanation == explanation and fill.method == method and every at, wh in fill.estimates {
+      (wh * weights.sum() - fill.estimates.sum() * weights[at]).abs() < weights.sum()
+    }
+  }
+
   // A gap between two totals of one meter can be filled whenever they leave room for it.
   claim if span.opening is some(opening) and span.closing is some(closing) {
     if explanation is :as_read and opening.serial == closing.serial and span.readings.has(none) {
