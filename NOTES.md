@@ -1,6 +1,13 @@
 # Notes
 
 ## Open questions
+- **Can `serial` be blank on only some of a meter's totals?** Only consecutive totals are compared. So
+  100 (A), 9,000 (blank), 9,020 (B) offers an ordinary fill of about 8,900 Wh that may never have been
+  used, and a fall in A, blank, A can be explained as a replacement. The alternative is to investigate
+  every span from A to B, which could be a year of them if serial numbers are rare.
+- **Should the gap after a suspect total be investigated too?** If one total is wrongly 0, the span
+  before it is investigated, but the one after it is `open`, and Enter fills it with the whole counter.
+  There's a warning only if the customer has a usual day.
 - **May a gap whose total went down ever be filled?** SPEC.md says that negative consumption is
   never filled, and also that a rollover or a replaced meter may explain a gap. Such a gap starts
   under investigation. It can be filled only once the analyst picks an explanation under which the
@@ -11,8 +18,17 @@
   stays under investigation.
 - **Should a correction that keeps a gap's sum reopen it?** If real readings of 10 and 20 become 20 and
   10, the accepted fill still balances, and it's kept. Rule 5 could be read as asking for it again.
-- **Can `serial` be blank on only some of a meter's totals?** Only consecutive totals are compared, so
-  in A, blank, B the change is noticed only if the numbers look wrong.
+- **Which total is the old meter's, if only the replacement has serial numbers and both orders fit?**
+  With 500, then 510 and 520 at one time, then 540, we take the order that counts less: 30 Wh and not
+  50. That guess isn't shown. The alternative is to investigate both spans.
+- **Which other values of `quality` aren't real readings?** Only `estimated` is known. A number that's
+  marked `E`, `substituted` or `missing` is exported as `real`. The alternative is to refuse those.
+- **Must a file end with a line break?** It needn't now, so one that's cut inside its last number has
+  15 for 153, as a real reading. Requiring one would catch that, but refuse some whole files.
+- **Is it a gap when a meter falls silent for good?** A meter's series runs from its own first report
+  to its last, so one that stopped weeks before the others isn't in the queue.
+- **Are `Bakery` and `bakery` one meter?** They're two now. If one file has each, all of the totals'
+  period is offered as a gap, and filling it exports that consumption twice.
 
 ## Rules that must always hold
 1. The estimates and real readings between two running totals add up to what the meter counted
@@ -43,7 +59,8 @@
 - A fill of more than three times the usual, or less than a third, gets a warning but is allowed.
 - Accepted estimates are saved as numbers, and don't move when more history is loaded. If the gap's
   totals, its missing times or the sum of its real readings change, it's open again, even if a visit
-  was ordered, and the program says so when it starts.
+  was ordered, and the program says so when it starts. If late readings leave it complete and
+  balanced, it leaves the queue and its decision lapses, with no message.
 - Keys that are typed before the first screen appears are ignored.
 - One session at a time may use a folder.
 - A bad row stops the load, as do two different values for one time. Repeated rows are fine, even
@@ -54,5 +71,5 @@
 - Other columns are ignored, but a heading that differs from `quality` or `serial` only in capitals or
   spaces stops the load.
 - The screen says `not exported` until this session has exported, and again after each decision.
-- series.csv is for programs, and has meter names exactly as given. referrals.csv is for a
-  spreadsheet, so a name that could run as a formula gets an apostrophe.
+- series.csv is for programs, and has meter names as given, less any spaces around them.
+  referrals.csv is for a spreadsheet, so a name that could run as a formula gets an apostrophe.

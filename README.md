@@ -36,8 +36,9 @@ is what was used in the quarter-hour that begins at `start`, and is missing if i
     Bakery,2026-03-02T00:00:00+01:00,61004200,B-0420
 
 The export writes two files in the folder:
-- **series.csv** has a row for every quarter-hour. Its `quality` is `real`, `estimated` or `missing`,
-  and `method`, `explanation` and `state` say what was decided about its gap.
+- **series.csv** has a row for every quarter-hour from each meter's first report to its last. Its
+  `quality` is `real`, `estimated` or `missing`, and `method`, `explanation` and `state` say what was
+  decided about its gap.
 - **referrals.csv** lists the gaps that are under investigation, and the visits that were ordered.
 
 ## How far it's checked
@@ -48,7 +49,7 @@ that return, so they don't rule out a crash.
 - A span's totals were reported for its start and its end, and none was reported in between. The
   spans follow each other, and cover every report's time.
 - Each reading is at its own time, and none is dropped or made up.
-- The rows are refused just when they give two values for one time, other than two meters' totals.
+- The rows are refused just when they give two numbers for one time, other than two meters' totals.
 
 Where two meters were read at the same time, which of them is the old one is only tested.
 
@@ -67,8 +68,9 @@ Where two meters were read at the same time, which of them is the old one is onl
 - It's left out of the queue only if it's complete and, if it has two totals, they agree with the
   readings and show no change of serial number.
 
-Nothing can check the two totals that the analyst types for a replacement, except that neither meter
-ran backward.
+Serial numbers are compared only within a span, so a blank one can hide a change of meter (see
+NOTES.md). Nothing can check the two totals that the analyst types for a replacement, except that
+neither meter ran backward.
 
 **Proved, for decisions** (src/decisions.stet, src/app.stet, src/view.stet):
 - The screen makes a decision only after a durable save of it has succeeded, for that meter and that
@@ -77,7 +79,8 @@ ran backward.
 - A gap gets back the decision that was saved for its meter, and only if its times, its totals with
   their serial numbers, its missing times and the sum of its real readings are all the same.
 
-Which key makes a decision, and that it's the one on the screen, are only tested.
+Which key makes a decision, that it's the one on the screen, and that an intact file is never refused
+as damaged are only tested.
 
 **Proved, for the export** (src/export.stet): the text of series.csv is its header and then one row for
 each value of each span, in order, with that value's meter, time, number and mark, and its span's
@@ -89,8 +92,8 @@ folder, and is refused if it doesn't balance. The proofs about a filled span res
 fills that the program offers are proved to pass it.
 
 **Also only tested:** reading the CSV files and grouping their rows by meter, finding comparable days
-and the usual shape, drawing the screen, keeping a second session out, and the code in main that
-joins the proved parts.
+and the usual shape, drawing the screen, the reminder to export, ignoring keys that are typed during
+the load, keeping a second session out, and the code in main that joins the proved parts.
 - Generated sessions run from the input files to the export. Those in src/sessions.tests have three
   meters, three time zones, a clock change, shuffled and repeated rows, serial numbers, and files that
   change between runs. A model says which gaps may have estimates, and what they add up to.
