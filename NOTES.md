@@ -8,23 +8,8 @@
 - **Should the gap after a suspect total be investigated too?** If one total is wrongly 0, the span
   before it is investigated, but the one after it is `open`, and Enter fills it with the whole counter.
   There's a warning only if the customer has a usual day.
-- **May a gap whose total went down ever be filled?** SPEC.md says that negative consumption is
-  never filled, and also that a rollover or a replaced meter may explain a gap. Such a gap starts
-  under investigation. It can be filled only once the analyst picks an explanation under which the
-  consumption is no longer negative.
-- **Do any customers feed power back?** We assume that the files hold consumption only, so a negative
-  reading is refused when it's loaded.
-- **Where does a counter roll over?** We assume at a power of ten. A binary counter that rolls over
-  stays under investigation.
-- **Should a correction that keeps a gap's sum reopen it?** If real readings of 10 and 20 become 20 and
-  10, the accepted fill still balances, and it's kept. Rule 5 could be read as asking for it again.
-- **Which total is the old meter's, if only the replacement has serial numbers and both orders fit?**
-  With 500, then 510 and 520 at one time, then 540, we take the order that counts less: 30 Wh and not
-  50. That guess isn't shown. The alternative is to investigate both spans.
 - **Which other values of `quality` aren't real readings?** Only `estimated` is known. A number that's
   marked `E`, `substituted` or `missing` is exported as `real`. The alternative is to refuse those.
-- **Must a file end with a line break?** It needn't now, so one that's cut inside its last number has
-  15 for 153, as a real reading. Requiring one would catch that, but refuse some whole files.
 - **Is it a gap when a meter falls silent for good?** A meter's series runs from its own first report
   to its last, so one that stopped weeks before the others isn't in the queue.
 - **Are `Bakery` and `bakery` one meter?** They're two now. If one file has each, all of the totals'
@@ -47,7 +32,10 @@
   is a change of serial number. A rollover or a replacement that makes them match exactly settles it.
 - Missing readings before a meter's first total or after its last are `waiting`. They can't be
   filled, but a visit can be ordered. Complete readings there count as `sound`.
-- A rollover is offered only if the counter went from the top tenth of its range to the bottom tenth.
+- A gap whose total went down is under investigation, and is filled only under an explanation that
+  leaves its consumption non-negative.
+- Counters roll over at a power of ten. A rollover is offered only if the counter went from the top
+  tenth of its range to the bottom tenth.
 - A replacement is offered if the serial number changed or, where one isn't given, if the total fell.
   If the totals file has both meters' totals for the same time, it needs no explanation. The old meter
   is told by the serial numbers at other times. Failing that, it's the one with which the totals on
@@ -60,9 +48,11 @@
 - Accepted estimates are saved as numbers, and don't move when more history is loaded. If the gap's
   totals, its missing times or the sum of its real readings change, it's open again, even if a visit
   was ordered, and the program says so when it starts. If late readings leave it complete and
-  balanced, it leaves the queue and its decision lapses, with no message.
+  balanced, it leaves the queue and its decision lapses, with no message. A correction that keeps the
+  sum keeps the decision.
 - Keys that are typed before the first screen appears are ignored.
 - One session at a time may use a folder.
+- The files hold consumption only, so a negative reading stops the load.
 - A bad row stops the load, as do two different values for one time. Repeated rows are fine, even
   if one leaves out the serial number. Times have to be in the years 2000 to 2099, and amounts have
   at most twelve digits.

@@ -41,6 +41,13 @@ The export writes two files in the folder:
   decided about its gap.
 - **referrals.csv** lists the gaps that are under investigation, and the visits that were ordered.
 
+## Limits
+- If two meters were read at one time and no other serial number tells them apart, which is the old
+  one is a guess that isn't shown. With 500, then 510 and 520 at once, then 540, it takes the order
+  that counts less: 30 Wh and not 50.
+- A file needn't end with a line break, so one that's cut inside its last number isn't noticed. It
+  gives 15 for 153, as a real reading.
+
 ## How far it's checked
 A *span* is the quarter-hours from one of a meter's totals to the next. The proofs are about calls
 that return, so they don't rule out a crash.
