@@ -1,4 +1,5 @@
 // These tests run the real main on a simulated machine.
+import csv
 import extra/tui
 import server/scenarios { CommandResult, HostProcess, becomes_true, run_command, start_command }
 
@@ -217,5 +218,93 @@ test "after a restart, an export that has an undone fill isn't taken for current
     press(first, "u", "not exported")
     first.signal(:kill)
     expect screen(start_showing("1 open")).contains("not exported")
+  })
+}
+
+// Gives meter M a total for each hour from midnight on 2 March 2026, such as "100", or "100 A" with
+// a serial number. Each hour's readings are 5, missing, 5, missing, but four 5s in `complete_hour`.
+fn write_hours(counts: [Str], complete_hour: Int? = none) {
+  var reading_rows = "meter,start,wh\n", total_rows = "meter,time,total_wh,serial\n"
+  for hour, count in counts {
+    (wh, serial) = count.cut(' ')
+    total_rows.add("M,2026-03-02T0{hour}:00:00Z,{wh},{serial else ""}\n")
+  }
+
+  for hour in 0..counts.size - 1 {
+    for minute in 0..60 by 15 {
+      if minute % 30 != 0 and hour != complete_hour { continue }
+      reading_rows.add("M,2026-03-02T0{hour}:{minute.zero_pad(2)}:00Z,5\n")
+    }
+  }
+
+  scenarios.write_file("r.csv", reading_rows)
+  scenarios.write_file("t.csv", total_rows)
+}
+
+// Runs a whole session in UTC, which ends with an export. Returns the screen after the keys.
+fn session(keys: Str) -> Text {
+  process = start_command("r.csv t.csv work --zone UTC", has_terminal: true)
+  press(process, "", "Meter gaps")
+  process.type_text(keys)
+  scenarios.wait(1s)
+  shown = screen(process)
+  press(process, "e", "Wrote series.csv")
+  process.type_text("q")
+  expect process.wait_for_exit(5s) == 0
+  shown
+}
+
+fn exported(name: Str) -> List<List<Text>> {
+  csv.rows(scenarios.read_file("work/{name}") else panic("it wasn't exported"), ',')[1..]
+}
+
+fn estimates() -> List<Text> {
+  exported("series.csv").filter(row => row[3] == "estimated").map(row => row[2])
+}
+
+fn state_by_hour() -> List<Text> {
+  exported("series.csv").filter(row => row[1].contains(":00:00+")).map(row => row[6])
+}
+
+fn referred() -> List<Text> { exported("referrals.csv").map(row => "{row[3]}: {row[4]}") }
+
+test "a blank serial number doesn't hide a new meter" with scenarios {
+  with_files(() => {
+    write_hours(["100 A", "9000", "9020 B"])
+    _ = session("")
+    expect referred() == ["investigate: serial changed", "investigate: serial changed"]
+    _ = session("f\rnf\r")
+    expect estimates() == [] and state_by_hour() == ["visit", "visit"]
+    _ = session("m110\r8990\r\r")
+    expect estimates() == ["5", "5"]
+
+    write_hours(["100 A", "9000", "9020 B"], complete_hour: 1)
+    _ = session("")
+    expect state_by_hour() == ["filled", "sound"]
+  })
+}
+
+test "a blank between two of one serial number counts as that one" with scenarios {
+  with_files(() => {
+    write_hours(["100 A", "20", "40 A"])
+    expect session("").contains("1 open  1 investigating")
+    expect session("m").contains("doesn't fit these totals")
+    _ = session("n\r")
+    expect referred() == ["investigate: total went down"] and estimates() == ["5", "5"]
+  })
+}
+
+test "a fill up to a blank is set aside only if the next serial number differs" with scenarios {
+  with_files(() => {
+    write_hours(["100 A", "120"])
+    _ = session("\r")
+
+    write_hours(["100 A", "120", "140 A"])
+    expect not session("").contains("The data has changed")
+    expect estimates() == ["5", "5"]
+
+    write_hours(["100 A", "120", "140 B"])
+    expect session("").contains("The data has changed for 1 gap ")
+    expect estimates() == [] and state_by_hour() == ["investigating", "investigating"]
   })
 }
