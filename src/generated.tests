@@ -24,8 +24,23 @@ pub data Count { wh: Int, serial: Text? }
 // The totals at one time, which differ only if both meters were read at a replacement.
 data Mark { at: Int, closing: Count, opening: Count }
 
+// Whether two totals in a row are from one meter.
+pub type Meters = unknown | same | different
+
+// What a stretch's totals look like among all of the meter's.
+pub data Judgment { meters: Meters = :unknown }
+
 // Times are in quarter-hours from `instant(0)`.
-pub data Stretch { meter: Text, from: Int, readings: List<Int?>, opening: Count?, closing: Count? }
+pub data Stretch {
+  meter: Text,
+  from: Int,
+  readings: List<Int?>,
+  opening: Count?,
+  closing: Count?,
+  judgment: Judgment = Judgment {},
+}
+
+pub fn Stretch.unjudged(self) -> Stretch { Stretch { ..self, judgment: Judgment {} } }
 
 pub fn Stretch.to(self) -> Int { @from + @readings.size }
 
@@ -113,6 +128,31 @@ fn Customer.marks(self) -> List<Mark> {
   marks
 }
 
+// Each total once, with an old meter's before the new one's.
+fn counts_of(marks: [Mark]) -> List<Count> {
+  var counts = List<Count>()
+  for mark in marks {
+    counts.push(mark.closing)
+    if mark.opening != mark.closing { counts.push(mark.opening) }
+  }
+
+  counts
+}
+
+// Goes by the nearest serial number on each side of the step to `counts[at]`.
+fn meters_up_to(counts: [Count], at: Int) -> Meters {
+  earlier = counts[..at].filter_map(count => count.serial)
+  later = counts[at..].filter_map(count => count.serial)
+  if earlier.is_empty() or later.is_empty() { return :unknown }
+  if earlier.last() == later.first() { :same } else { :different }
+}
+
+// Judges the stretch that begins at `marks[index]`.
+fn judgment_from(marks: [Mark], index: Int) -> Judgment {
+  (counts, closing) = (counts_of(marks), counts_of(marks[..index + 1]).size)
+  Judgment { meters: meters_up_to(counts, closing) }
+}
+
 fn history() -> List<Int?> { List.filled_by(96, offset => some(1 + offset % 5)) }
 
 pub fn Customer.stretches(self) -> List<Stretch> {
@@ -141,6 +181,7 @@ pub fn Customer.stretches(self) -> List<Stretch> {
       readings: readings[mark.at..to],
       opening: mark.opening,
       closing: next?.closing,
+      judgment: judgment_from(marks, index),
     })
   }
 

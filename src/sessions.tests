@@ -61,14 +61,14 @@ fn missing(gap: Stretch) -> Int { gap.readings.count(reading => reading is none)
 
 fn grounds(gap: Stretch) -> Grounds {
   readings = gap.readings.map(reading => reading.map(_ => 0))
-  Grounds { outline: Stretch { ..gap, readings }, real: real(gap) }
+  Grounds { outline: Stretch { ..gap.unjudged(), readings }, real: real(gap) }
 }
 
 // Returns none if NOTES.md doesn't allow that explanation.
 fn counted(gap: Stretch, explanation: Str) -> Int? {
   (opening, closing) = (try gap.opening, try gap.closing)
-  has_serials = opening.serial is not none and closing.serial is not none
-  is_new_serial = has_serials and opening.serial != closing.serial
+  has_serials = gap.judgment.meters is not :unknown
+  is_new_serial = gap.judgment.meters is :different
   wraps = opening.wh >= 90 and closing.wh < 10 or opening.wh == 9 and closing.wh == 0
   match explanation {
     "" if not is_new_serial => closing.wh - opening.wh
@@ -90,16 +90,25 @@ fn best_method(gap: Stretch) -> Text {
 }
 
 fn undecided_state(gap: Stretch) -> Str {
-  if gap.opening is none or gap.closing is none {
-    return if missing(gap) > 0 { "waiting" } else { "sound" }
-  }
+  (some(opening), some(closing)) = (gap.opening, gap.closing)
+    else return if missing(gap) > 0 { "waiting" } else { "sound" }
 
+  has_blank = opening.serial is none or closing.serial is none
+  if has_blank and missing(gap) == 0 and opening.wh + real(gap) == closing.wh { return "sound" }
   if not can_fill(gap, "") { return "investigating" }
   if missing(gap) > 0 { "open" } else { "sound" }
 }
 
+// What was accepted for the gap, unless it's no longer a gap or that's now forbidden.
+fn Model.standing(self, gap: Stretch) -> Accepted? {
+  accepted = try @accepted.get(grounds(gap))
+  if undecided_state(gap) == "sound" { return none }
+  if accepted.choice is :fill(explanation, _) and not can_fill(gap, explanation) { return none }
+  accepted
+}
+
 fn Model.state(self, gap: Stretch) -> Str {
-  accepted = @accepted.get(grounds(gap)) else return undecided_state(gap)
+  accepted = @standing(gap) else return undecided_state(gap)
   if accepted.choice is :visit {
     "visit"
   } else if missing(gap) > 0 {
@@ -120,7 +129,7 @@ fn Model.try_fill(edit self, explanation: Text, method: Str) {
 fn Model.select(edit self, row: Int) {
   @selected = row
   (@preview, @explanation) = (Accepted { choice: :visit }, "")
-  accepted = @accepted.get(grounds(@queue[row])) else return @try_fill("", best_method(@queue[row]))
+  accepted = @standing(@queue[row]) else return @try_fill("", best_method(@queue[row]))
   @preview = accepted
   if accepted.choice is :fill(explanation, _) { @explanation = explanation }
 }
@@ -153,10 +162,10 @@ fn Model.press(edit self, key: Key) -> List<Text> {
   [key.typed]
 }
 
-// How many gaps have no decision, but overlap one that was decided on other grounds.
+// How many gaps have no decision, but overlap one that was decided.
 fn Model.reopened(self) -> Int {
   @queue.count(
-    gap => not @accepted.has(grounds(gap)) and @accepted.keys().any(was => {
+    gap => @standing(gap) is none and @accepted.keys().any(was => {
       was.outline.meter == gap.meter and was.outline.from < gap.to() and gap.from < was.outline.to()
     })
   )
@@ -170,7 +179,7 @@ fn local_time(at: Int, place: Place) -> Text {
 // Only a gap whose fill was accepted has estimates, and they make up what its meter counted.
 fn Model.check_rows(edit self, gap: Stretch, rows: [List<Text>], place: Place) {
   state: Text = @state(gap)
-  choice = @accepted.get(grounds(gap))?.choice
+  choice = @standing(gap)?.choice
   explanation = if choice is some(:fill(name, _)) { name } else { "" }
   var estimates = List<Int>()
   for offset, reading in gap.readings {
