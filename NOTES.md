@@ -1,10 +1,6 @@
 # Notes
 
 ## Open questions
-- **Can `serial` be blank on only some of a meter's totals?** Only consecutive totals are compared. So
-  100 (A), 9,000 (blank), 9,020 (B) offers an ordinary fill of about 8,900 Wh that may never have been
-  used, and a fall in A, blank, A can be explained as a replacement. The alternative is to investigate
-  every span from A to B, which could be a year of them if serial numbers are rare.
 - **Should the gap after a suspect total be investigated too?** If one total is wrongly 0, the span
   before it is investigated, but the one after it is `open`, and Enter fills it with the whole counter.
   There's a warning only if the customer has a usual day.
@@ -24,19 +20,24 @@
 4. Every estimate in the export is marked as one.
 5. Nothing is estimated unless the analyst picked it, for the readings and totals as they are now.
 6. A decision that the screen has confirmed is never lost.
+7. No estimate rests on an unexplained change of serial number, even one that blanks hide.
+8. A fill that the rules here don't forbid is offered.
 
 ## Other rules
 - A gap is everything between two consecutive totals, so all the missing readings there share one
   remainder and one decision.
 - Complete readings that don't match their totals are under investigation too, even by 1 Wh, and so
   is a change of serial number. A rollover or a replacement that makes them match exactly settles it.
+- A blank serial number is judged by the nearest one on each side. If they're the same, it counts as
+  that one. If they differ, every span between them is `serial changed`, except that a complete one
+  that matches its totals is `sound`. A blank before the first or after the last stays unknown.
 - Missing readings before a meter's first total or after its last are `waiting`. They can't be
   filled, but a visit can be ordered. Complete readings there count as `sound`.
 - A gap whose total went down is under investigation, and is filled only under an explanation that
   leaves its consumption non-negative.
 - Counters roll over at a power of ten. A rollover is offered only if the counter went from the top
   tenth of its range to the bottom tenth.
-- A replacement is offered if the serial number changed or, where one isn't given, if the total fell.
+- A replacement is offered if the serial number changed or, where one is unknown, if the total fell.
   If the totals file has both meters' totals for the same time, it needs no explanation. The old meter
   is told by the serial numbers at other times. Failing that, it's the one with which the totals on
   either side fall least often, and then count least.
@@ -50,6 +51,8 @@
   was ordered, and the program says so when it starts. If late readings leave it complete and
   balanced, it leaves the queue and its decision lapses, with no message. A correction that keeps the
   sum keeps the decision.
+- A saved fill or explanation that the totals around its gap now forbid is set aside, and counted in
+  that notice. It stays in the folder until the gap is decided again, and holds if they allow it again.
 - Keys that are typed before the first screen appears are ignored.
 - One session at a time may use a folder.
 - The files hold consumption only, so a negative reading stops the load.

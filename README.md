@@ -75,9 +75,8 @@ Where two meters were read at the same time, which of them is the old one is onl
 - It's left out of the queue only if it's complete and, if it has two totals, they agree with the
   readings and show no change of serial number.
 
-Serial numbers are compared only within a span, so a blank one can hide a change of meter (see
-NOTES.md). Nothing can check the two totals that the analyst types for a replacement, except that
-neither meter ran backward.
+Nothing can check the two totals that the analyst types for a replacement, except that neither meter
+ran backward.
 
 **Proved, for decisions** (src/decisions.stet, src/app.stet, src/view.stet):
 - The screen makes a decision only after a durable save of it has succeeded, for that meter and that

@@ -3,6 +3,7 @@
 import io
 import json { Json }
 import ./meter { Meter }
+import ./neighbors { Context }
 import ./quarters
 import ./repair { Decision, Repair }
 import ./span { Hole, Span }
@@ -91,12 +92,14 @@ pub fn open(folder: Path) -> Decisions {
   Decisions { folder, saved }
 }
 
-// The span is as it was loaded. A gap has the decision that's saved for its meter and its facts.
+// The span is as it was loaded. A gap has the decision that's saved for its meter and its facts,
+// unless that's a fill which the span doesn't allow.
 spec fn Saved.restores(self, meter_name: Str, loaded: Repair, now: Repair) -> Bool {
   if now.span != loaded.span { return false }
   if not @by_meter.has(meter_name) or loaded.span.problem() is none { return now == loaded }
-  loaded.decision is not :undecided
-    or now.decision == @decision_on(meter_name, facts_of(loaded.span))
+  decision = @decision_on(meter_name, facts_of(loaded.span))
+  if decision is :fill(fill) and not repair.balances(loaded.span, fill) { return now == loaded }
+  loaded.decision is not :undecided or now.decision == decision
 }
 
 spec fn Saved.restores_meter(self, loaded: Meter, now: Meter) -> Bool {
@@ -105,8 +108,17 @@ spec fn Saved.restores_meter(self, loaded: Meter, now: Meter) -> Bool {
     and every at, repair in now.repairs { @restores(now.name, loaded.repairs[at], repair) }
 }
 
+// A fill may have been saved when the totals around its span were different. It's damaged only if
+// it fits neither the span alone, nor the span with a new meter behind any blank serial number.
+fn could_have_been_accepted(span: Span, decision: Decision) -> Bool {
+  // No serial number in a file begins with a space.
+  new_meter = Context { serial_before: " old", serial_after: " new" }
+  repair.allows(Span { ..span, context: Context {} }, decision)
+    or repair.allows(Span { ..span, context: new_meter }, decision)
+}
+
 // Gives each gap the decision that was made on its present facts. Returns how many gaps are left
-// without one because their facts have changed.
+// without one because their facts have changed, or because the totals around them now forbid it.
 pub fn Decisions.restore(self, edit meters: List<Meter>) -> Size {
   claim meters.size == (old meters).size
   claim if succeeds {
@@ -130,9 +142,13 @@ pub fn Decisions.restore(self, edit meters: List<Meter>) -> Size {
       facts = facts_of(repair.span)
       if entries.first_where(entry => entry.facts == facts) is some(entry) {
         repair.decide(entry.decision) catch _ {
-          fail Damaged {
-            message: "{file_in(@folder).display()} is damaged: a fill for meter {meter.name} doesn't add up",
+          if not could_have_been_accepted(repair.span, entry.decision) {
+            fail Damaged {
+              message: "{file_in(@folder).display()} is damaged: a fill for meter {meter.name} doesn't add up",
+            }
           }
+
+          changed += 1
         }
       } else if entries.any(
         entry => entry.facts.start < facts.end and facts.start < entry.facts.end

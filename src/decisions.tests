@@ -51,7 +51,12 @@ test "a file that was edited or cut short is refused" {
   saved = io.read_text("work/decisions.json")
   io.save(
     "work/decisions.json",
-    each(saved.replace("[4,6]", "[4,7]"), saved.replace("[4,6]", "[-4,14]"), "\{"),
+    each(
+      saved.replace("[4,6]", "[4,7]"),
+      saved.replace("[4,6]", "[-4,14]"),
+      saved.replace("as_read", "rolled_over"),
+      "\{",
+    ),
   )
   expect restored(gap()) fails Damaged { .. }
 }

@@ -308,3 +308,36 @@ test "a fill up to a blank is set aside only if the next serial number differs" 
     expect estimates() == [] and state_by_hour() == ["investigating", "investigating"]
   })
 }
+
+test "a replacement is set aside if the serial number behind it is corrected" with scenarios {
+  with_files(() => {
+    write_hours(["100 A", "9000", "9020 B"])
+    _ = session("m110\r8990\r\r")
+
+    write_hours(["100 A", "9000", each("9020 A", "9020")])
+    expect session("").contains("The data has changed for 1 gap ")
+    expect estimates() == [] and state_by_hour() == ["open", "open"]
+  })
+}
+
+test "blanks before the first serial number or after the last aren't judged" with scenarios {
+  with_files(() => {
+    write_hours(["100", "20", "40 A", "60", "20"])
+    _ = session("nn\rnm60\r0\r\r")
+    expect state_by_hour() == ["investigating", "open", "filled", "filled"]
+  })
+}
+
+// This was saved by a version that judged each span alone. It has a replacement, two fills and a
+// visit.
+const earlier_decisions: [u8] = embed "golden/decisions.json"
+
+test "an earlier version's visits and allowed fills are kept" with scenarios {
+  with_files(() => {
+    write_hours(["100 A", "20", "40 A", "9000", "9020 B"])
+    scenarios.write_file("work/decisions.json", earlier_decisions)
+    expect session("").contains("The data has changed for 2 gaps")
+    expect state_by_hour() == ["investigating", "filled", "investigating", "visit"]
+    expect estimates() == ["5", "5"]
+  })
+}

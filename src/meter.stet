@@ -1,4 +1,5 @@
 // Puts one meter's readings and totals in order, and cuts them into spans.
+import ./neighbors
 import ./quarters { Quarter }
 import ./repair { Repair }
 import ./span { Span }
@@ -296,6 +297,7 @@ fn cut(start: Quarter, readings: [Wh?], timed_totals: [TimedTotal]) -> List<Span
 
   claim run_from(result, start, start + readings.size)
 
+  contexts = neighbors.contexts(timed_totals.map(timed => timed.total))
   var spans = List<Span>(), done: Size = 0, opening: Total? = none
   for index, timed in timed_totals {
     invariant done <= readings.size and spans.flat_map(span => span.readings) == readings[..done]
@@ -308,7 +310,13 @@ fn cut(start: Quarter, readings: [Wh?], timed_totals: [TimedTotal]) -> List<Span
 
     part = readings[done..timed.at - start]
     if not part.is_empty() {
-      spans.push(Span { start: start + done, readings: part, opening, closing: timed.total })
+      spans.push(Span {
+        start: start + done,
+        readings: part,
+        opening,
+        closing: timed.total,
+        context: contexts[index],
+      })
     }
 
     (done, opening) = (done + part.size, timed.total)

@@ -32,9 +32,8 @@ pub fn Value.wh(self) -> Size {
   }
 }
 
-spec fn balances(span: Span, fill: Fill) -> Bool {
-  span.opening is some(opening)
-    and span.closing is some(closing)
+pub spec fn balances(span: Span, fill: Fill) -> Bool {
+  span.judged_totals() is some((opening, closing))
     and totals.counted(opening, closing, fill.explanation) is some(counted)
     and fill.estimates.size == span.readings.count(reading => reading is none)
     and fill.estimates.sum() + span.readings.sum(reading => Size(reading else 0)) == counted
@@ -55,14 +54,14 @@ pub fn propose(span: Span, explanation: Explanation, method: Method, weights: [S
   }
 
   // A gap between two totals of one meter can be filled whenever they leave room for it.
-  claim if span.opening is some(opening) and span.closing is some(closing) {
+  claim if span.judged_totals() is some((opening, closing)) {
     if explanation is :as_read and opening.serial == closing.serial and span.readings.has(none) {
       (result is not none) == (opening.wh + span.measured() <= closing.wh)
     }
   }
 
   // So can any gap, under an explanation that fits its totals and leaves room.
-  claim if span.opening is some(opening) and span.closing is some(closing) {
+  claim if span.judged_totals() is some((opening, closing)) {
     has_room = span.measured() <= totals.difference(opening, closing, explanation)
     if span.readings.has(none) {
       (result is not none) == (totals.fits(opening, closing, explanation) and has_room)
@@ -74,17 +73,19 @@ pub fn propose(span: Span, explanation: Explanation, method: Method, weights: [S
   Fill { explanation, method, estimates }
 }
 
+pub fn allows(span: Span, decision: Decision) -> Bool {
+  :fill(fill) = decision else return true
+  span.left_to_fill(fill.explanation) is some(left)
+    and fill.estimates.size == span.missing()
+    and fill.estimates.sum(estimate => i128(estimate)) == left
+}
+
 pub fn Repair.decide(edit self, take decision: Decision) {
   claim @span == old @span
   claim fails == (decision is :fill(fill) and not balances(@span, fill))
   claim @decision == if succeeds { decision } else { old @decision }
 
-  if decision is :fill(fill) {
-    left = @span.left_to_fill(fill.explanation) else fail Unbalanced {}
-    if fill.estimates.size != @span.missing() { fail Unbalanced {} }
-    if fill.estimates.sum(estimate => i128(estimate)) != left { fail Unbalanced {} }
-  }
-
+  if not allows(@span, decision) { fail Unbalanced {} }
   @decision = decision
 }
 
@@ -103,8 +104,15 @@ pub fn Repair.state(self) -> State {
     }
   }
 
+  // If blanks hide the change, the span is still never offered as an ordinary gap.
+  claim if @span.judged_totals() is some((opening, closing)) {
+    if @decision is :undecided and totals.serial_changed(opening, closing) {
+      result is :investigating | :sound
+    }
+  }
+
   // A span stays out of the queue only if it's complete, and adds up to any totals that it has,
-  // which are one meter's.
+  // which show no change of serial number.
   claim if result is :sound {
     not @span.readings.has(none)
       and if @span.opening is some(opening) and @span.closing is some(closing) {
@@ -147,7 +155,7 @@ pub fn Repair.series(self) -> List<Value> {
 
   // If one meter's total didn't fall, but rose by less than its real readings, nothing is
   // estimated, whatever the explanation.
-  claim if @span.opening is some(opening) and @span.closing is some(closing) {
+  claim if @span.judged_totals() is some((opening, closing)) {
     is_one_meter =
       opening.serial is none or closing.serial is none or opening.serial == closing.serial
     if is_one_meter and 0 <= closing.wh - opening.wh < @span.measured() {
@@ -159,14 +167,13 @@ pub fn Repair.series(self) -> List<Value> {
   // the meter counted at least its real readings.
   claim if result.any(value => value is :estimate(_)) {
     @decision is :fill(fill)
-      and @span.opening is some(opening)
-      and @span.closing is some(closing)
+      and @span.judged_totals() is some((opening, closing))
       and totals.fits(opening, closing, fill.explanation)
       and @span.measured() <= totals.difference(opening, closing, fill.explanation)
   }
 
   // If the serial numbers show that it's one meter, a fall is filled only as a rollover.
-  claim if @span.opening is some(opening) and @span.closing is some(closing) {
+  claim if @span.judged_totals() is some((opening, closing)) {
     if opening.serial is not none and opening.serial == closing.serial and closing.wh < opening.wh {
       if result.any(value => value is :estimate(_)) {
         @decision is :fill(fill) and fill.explanation is :rolled_over

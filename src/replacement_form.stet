@@ -16,9 +16,9 @@ type Mistake { message: Text }
 
 // Returns none if nothing suggests that this gap's meter was replaced.
 pub fn open(current: Review) -> Form? {
-  span = current.preview.span
-  var form = Form { opening: try span.opening, closing: try span.closing }
-  if not totals.may_be_replaced(form.opening, form.closing) { return none }
+  (opening, closing) = try current.preview.span.judged_totals()
+  if not totals.may_be_replaced(opening, closing) { return none }
+  var form = Form { opening, closing }
   if current.explanation is :replaced(old_final, new_first) {
     (form.old_final, form.new_first) = ("{old_final}", "{new_first}")
   }

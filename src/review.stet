@@ -9,6 +9,7 @@ import ./totals { Explanation }
 pub table Refusal | message: Str {
   unpinned        | "It can't be filled without a total on each side."
   another_meter   | "These totals are from different meters, so it can't be filled as it is."
+  hidden_meter    | "These totals may be from different meters, so it can't be filled as it is."
   negative        | "This would need negative consumption, so it can't be filled."
   does_not_fit    | "That explanation doesn't fit these totals."
   no_room         | "The readings fall short of the total, but none is missing."
@@ -48,7 +49,8 @@ pub fn Review.new(meter: Meter, current: Repair, local: Zone) -> Review {
 // Returns why the span can't be filled under this explanation, or none if it can.
 pub fn obstacle(span: Span, explanation: Explanation) -> Refusal? {
   if span.left_to_fill(explanation) is not none { return none }
-  (some(opening), some(closing)) = (span.opening, span.closing) else return :unpinned
+  (opening, closing) = span.judged_totals() else return :unpinned
+  if explanation is :as_read and span.may_hide_new_meter() { return :hidden_meter }
   if explanation is :as_read and totals.is_another_meter(opening, closing) { return :another_meter }
   if explanation is not :as_read and span.counted(explanation) is none { return :does_not_fit }
   if span.counted(explanation) is some(wh) and wh > span.measured() { :no_room } else { :negative }

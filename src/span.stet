@@ -1,10 +1,18 @@
 // The readings from one running total to the next, and what's wrong with them.
+import ./neighbors { Context }
 import ./quarters { Quarter }
 import ./totals { Explanation, Total, Wh }
 
 // There's a reading for each quarter-hour from `start`, which is none if the meter didn't report.
 // The span before a meter's first total has no `opening`, and the one after its last no `closing`.
-pub data Span { start: Quarter, readings: List<Wh?>, opening: Total?, closing: Total? }
+// Those two are as the file gave them, since a saved decision is found by them.
+pub data Span {
+  start: Quarter,
+  readings: List<Wh?>,
+  opening: Total?,
+  closing: Total?,
+  context: Context = Context {},
+}
 
 pub table Problem | title: Str             | needs_investigation: Bool {
   missing         | "readings missing"     | false
@@ -49,8 +57,25 @@ pub fn Span.holes(self) -> List<Hole> {
   holes
 }
 
+// Returns both totals, with the nearest serial number on its side in place of a blank one.
+pub fn Span.judged_totals(self) -> (Total, Total)? {
+  (opening, closing) = (try @opening, try @closing)
+  (
+    Total { wh: opening.wh, serial: opening.serial else @context.serial_before },
+    Total { wh: closing.wh, serial: closing.serial else @context.serial_after },
+  )
+}
+
+// The serial number changed, but blanks hide whether that was in this span or in one near it.
+pub fn Span.may_hide_new_meter(self) -> Bool {
+  (opening, closing) = @judged_totals() else return false
+  totals.is_another_meter(opening, closing)
+    and (@opening?.serial is none or @closing?.serial is none)
+}
+
 pub fn Span.counted(self, explanation: Explanation) -> Size? {
-  totals.counted(try @opening, try @closing, explanation)
+  (opening, closing) = try @judged_totals()
+  totals.counted(opening, closing, explanation)
 }
 
 // Returns what the estimates have to add up to, or none if the span can't be balanced.
@@ -61,12 +86,15 @@ pub fn Span.left_to_fill(self, explanation: Explanation) -> Size? {
 
 // Returns none if the span is complete, and agrees with any totals that it has.
 pub fn Span.problem(self) -> Problem? {
-  (some(opening), some(closing)) = (@opening, @closing)
-    else return if @missing() > 0 { :unpinned } else { none }
+  (opening, closing) = @judged_totals() else return if @missing() > 0 { :unpinned } else { none }
 
-  if totals.is_another_meter(opening, closing) { return :another_meter }
-  if closing.wh < opening.wh { return :total_fell }
   left = closing.wh - opening.wh - @measured()
+  if totals.is_another_meter(opening, closing) {
+    is_ruled_out = @may_hide_new_meter() and left == 0 and @missing() == 0
+    return if is_ruled_out { none } else { :another_meter }
+  }
+
+  if closing.wh < opening.wh { return :total_fell }
   if left < 0 { return :over_total }
   if @missing() > 0 { return :missing }
   if left > 0 { :under_total } else { none }
