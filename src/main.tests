@@ -341,3 +341,52 @@ test "an earlier version's visits and allowed fills are kept" with scenarios {
     expect estimates() == ["5", "5"]
   })
 }
+
+test "nothing fills or explains a gap at a total that's wrongly 0" with scenarios {
+  with_files(() => {
+    write_hours(["95000000", "0", "0", "95000060", "95000080"])
+    _ = session("nnn\r")
+    expect estimates() == ["5", "5"]
+    expect referred() == [
+      "investigate: total went down",
+      "investigate: readings over total",
+      "investigate: suspect total",
+    ]
+
+    gap = each(0..3)
+    _ = session("n".repeat(gap) + each("f", "s", "r", "m") + "\r")
+    expect estimates() == ["5", "5"] and state_by_hour()[gap] == "visit"
+  })
+}
+
+test "a rollover makes no total suspect" with scenarios {
+  with_files(() => {
+    write_hours(["970", "990", "10", "30"])
+    _ = session("nr\r")
+    expect estimates() == ["5", "5"] and state_by_hour() == ["open", "filled", "open"]
+  })
+}
+
+test "a fill is set aside once a later total makes its own suspect" with scenarios {
+  with_files(() => {
+    write_hours(["100", "900000"])
+    _ = session("\r")
+    expect estimates() == ["449945", "449945"]
+
+    write_hours(["100", "900000", "140"])
+    expect session("").contains("The data has changed for 1 gap ")
+    expect referred() == ["investigate: suspect total", "investigate: total went down"]
+    expect estimates() == []
+  })
+}
+
+test "a visit stands when its total becomes suspect" with scenarios {
+  with_files(() => {
+    write_hours(["100", "900000"])
+    _ = session("v\r")
+
+    write_hours(["100", "900000", "140"])
+    expect not session("").contains("The data has changed")
+    expect referred() == ["visit: suspect total", "investigate: total went down"]
+  })
+}
