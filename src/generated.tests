@@ -9,7 +9,7 @@ import zone
 type Report = given | blank | absent | estimated
 
 // What's known of the counter at the end of a quarter-hour.
-type Event = no_total | total | total_too_high | total_too_low | replaced | replaced_and_both_read
+type Event = no_total | total | total_too_high | total_too_low | total_zero | replaced | replaced_and_both_read
 
 type Serials = complete | several | omitted
 
@@ -28,7 +28,7 @@ data Mark { at: Int, closing: Count, opening: Count }
 pub type Meters = unknown | same | different
 
 // What a stretch's totals look like among all of the meter's.
-pub data Judgment { meters: Meters = :unknown }
+pub data Judgment { meters: Meters = :unknown, has_suspect: Bool = false }
 
 // Times are in quarter-hours from `instant(0)`.
 pub data Stretch {
@@ -117,6 +117,7 @@ fn Customer.marks(self) -> List<Mark> {
       :no_total => continue
       :total_too_high => 3
       :total_too_low => -3
+      :total_zero => -counter
       :total | :replaced | :replaced_and_both_read => 0
     }
 
@@ -147,10 +148,21 @@ fn meters_up_to(counts: [Count], at: Int) -> Meters {
   if earlier.last() == later.first() { :same } else { :different }
 }
 
+fn is_suspect(counts: [Count], at: Int) -> Bool {
+  wh = counts.get(at)?.wh else return false
+  before = counts[..at].find_last_where(count => count.wh != wh) else return false
+  after = at + (counts[at..].find_where(count => count.wh != wh) else return false)
+  for step in before + 1..=after {
+    if meters_up_to(counts, step) is :different { return false }
+  }
+
+  counts[before].wh <= counts[after].wh and not (counts[before].wh <= wh <= counts[after].wh)
+}
+
 // Judges the stretch that begins at `marks[index]`.
 fn judgment_from(marks: [Mark], index: Int) -> Judgment {
   (counts, closing) = (counts_of(marks), counts_of(marks[..index + 1]).size)
-  Judgment { meters: meters_up_to(counts, closing) }
+  Judgment { meters: meters_up_to(counts, closing), has_suspect: is_suspect(counts, closing - 1) or is_suspect(counts, closing) }
 }
 
 fn history() -> List<Int?> { List.filled_by(96, offset => some(1 + offset % 5)) }

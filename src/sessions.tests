@@ -67,6 +67,7 @@ fn grounds(gap: Stretch) -> Grounds {
 // Returns none if NOTES.md doesn't allow that explanation.
 fn counted(gap: Stretch, explanation: Str) -> Int? {
   (opening, closing) = (try gap.opening, try gap.closing)
+  if gap.judgment.has_suspect { return none }
   has_serials = gap.judgment.meters is not :unknown
   is_new_serial = gap.judgment.meters is :different
   wraps = opening.wh >= 90 and closing.wh < 10 or opening.wh == 9 and closing.wh == 0
