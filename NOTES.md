@@ -1,9 +1,6 @@
 # Notes
 
 ## Open questions
-- **Should the gap after a suspect total be investigated too?** If one total is wrongly 0, the span
-  before it is investigated, but the one after it is `open`, and Enter fills it with the whole counter.
-  There's a warning only if the customer has a usual day.
 - **Which other values of `quality` aren't real readings?** Only `estimated` is known. A number that's
   marked `E`, `substituted` or `missing` is exported as `real`. The alternative is to refuse those.
 - **Is it a gap when a meter falls silent for good?** A meter's series runs from its own first report
@@ -20,7 +17,8 @@
 4. Every estimate in the export is marked as one.
 5. Nothing is estimated unless the analyst picked it, for the readings and totals as they are now.
 6. A decision that the screen has confirmed is never lost.
-7. No estimate rests on an unexplained change of serial number, even one that blanks hide.
+7. No estimate rests on a suspect total, or on an unexplained change of serial number, even one that
+   blanks hide.
 8. A fill that the rules here don't forbid is offered.
 
 ## Other rules
@@ -31,6 +29,12 @@
 - A blank serial number is judged by the nearest one on each side. If they're the same, it counts as
   that one. If they differ, every span between them is `serial changed`, except that a complete one
   that matches its totals is `sound`. A blank before the first or after the last stays unknown.
+- A total is suspect if the one before it is no greater than the one after it, and it's below the
+  former or above the latter. Equal totals in a row are judged as one. Totals are never compared across
+  a change of serial number, or across any span, even a sound one, where blanks may hide that change.
+- A span that starts or ends at a suspect total can't be filled or explained, but a visit can be
+  ordered. If it would be `open`, it's `investigating`, with `suspect total`. Other problems keep their
+  names, and a sound span stays so. The screen says which total it is.
 - Missing readings before a meter's first total or after its last are `waiting`. They can't be
   filled, but a visit can be ordered. Complete readings there count as `sound`.
 - A gap whose total went down is under investigation, and is filled only under an explanation that

@@ -42,6 +42,10 @@ The export writes two files in the folder:
 - **referrals.csv** lists the gaps that are under investigation, and the visits that were ordered.
 
 ## Limits
+- A total is *suspect* if its neighbors are in order and it isn't between them, and no gap beside it
+  can be filled. That won't find every wrong total. It misses a meter's first and last, one next to a
+  change of serial number, one that's still between its neighbors, and some that are beside a rollover
+  or another wrong one: after 61,000,000, 0, 20 and 61,000,060, the last gap offers the whole counter.
 - If two meters were read at one time and no other serial number tells them apart, which is the old
   one is a guess that isn't shown. With 500, then 510 and 520 at once, then 540, it takes the order
   that counts less: 30 Wh and not 50.

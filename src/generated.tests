@@ -9,7 +9,14 @@ import zone
 type Report = given | blank | absent | estimated
 
 // What's known of the counter at the end of a quarter-hour.
-type Event = no_total | total | total_too_high | total_too_low | total_zero | replaced | replaced_and_both_read
+type Event =
+  | no_total
+  | total
+  | total_too_high
+  | total_too_low
+  | total_zero
+  | replaced
+  | replaced_and_both_read
 
 type Serials = complete | several | omitted
 
@@ -162,7 +169,10 @@ fn is_suspect(counts: [Count], at: Int) -> Bool {
 // Judges the stretch that begins at `marks[index]`.
 fn judgment_from(marks: [Mark], index: Int) -> Judgment {
   (counts, closing) = (counts_of(marks), counts_of(marks[..index + 1]).size)
-  Judgment { meters: meters_up_to(counts, closing), has_suspect: is_suspect(counts, closing - 1) or is_suspect(counts, closing) }
+  Judgment {
+    meters: meters_up_to(counts, closing),
+    has_suspect: is_suspect(counts, closing - 1) or is_suspect(counts, closing),
+  }
 }
 
 fn history() -> List<Int?> { List.filled_by(96, offset => some(1 + offset % 5)) }

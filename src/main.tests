@@ -390,3 +390,31 @@ test "a visit stands when its total becomes suspect" with scenarios {
     expect referred() == ["visit: suspect total", "investigate: total went down"]
   })
 }
+
+test "the screen says which total is suspect, and that it's why a key is refused" with scenarios {
+  with_files(() => {
+    write_hours(["61000000", "0", "61000040"])
+    expect session("").contains("The closing total, 0 Wh, is suspect")
+    expect session("n").contains("The opening total, 0 Wh, is suspect")
+    expect session(each("f", "s", "r", "m")).contains("suspect total can't be filled or explained")
+
+    write_hours(["100", "0", "900", "140"])
+    expect session("n").contains("Both totals are suspect, 0 Wh and 900 Wh")
+  })
+}
+
+test "totals aren't compared across a change of serial number" with scenarios {
+  with_files(() => {
+    write_hours(["100 A", "900 A", each("140 B", "140"), "160 B"])
+    _ = session("\r")
+    expect estimates() == ["395", "395"]
+  })
+}
+
+test "a sound span stays sound beside a suspect total" with scenarios {
+  with_files(() => {
+    write_hours(["100", "120", "110"], complete_hour: 0)
+    expect session("").contains("The opening total, 120 Wh, is suspect")
+    expect state_by_hour() == ["sound", "investigating"]
+  })
+}

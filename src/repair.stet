@@ -34,6 +34,7 @@ pub fn Value.wh(self) -> Size {
 
 pub spec fn balances(span: Span, fill: Fill) -> Bool {
   span.judged_totals() is some((opening, closing))
+    and not span.context.has_suspect()
     and totals.counted(opening, closing, fill.explanation) is some(counted)
     and fill.estimates.size == span.readings.count(reading => reading is none)
     and fill.estimates.sum() + span.readings.sum(reading => Size(reading else 0)) == counted
@@ -53,10 +54,12 @@ pub fn propose(span: Span, explanation: Explanation, method: Method, weights: [S
     }
   }
 
-  // A gap between two totals of one meter can be filled whenever they leave room for it.
+  // A gap between two totals of one meter can be filled whenever they leave room for it, and
+  // neither is suspect.
   claim if span.judged_totals() is some((opening, closing)) {
     if explanation is :as_read and opening.serial == closing.serial and span.readings.has(none) {
-      (result is not none) == (opening.wh + span.measured() <= closing.wh)
+      (result is not none)
+        == (opening.wh + span.measured() <= closing.wh and not span.context.has_suspect())
     }
   }
 
@@ -64,7 +67,10 @@ pub fn propose(span: Span, explanation: Explanation, method: Method, weights: [S
   claim if span.judged_totals() is some((opening, closing)) {
     has_room = span.measured() <= totals.difference(opening, closing, explanation)
     if span.readings.has(none) {
-      (result is not none) == (totals.fits(opening, closing, explanation) and has_room)
+      (result is not none)
+        == (totals.fits(opening, closing, explanation)
+          and has_room
+          and not span.context.has_suspect())
     }
   }
 
@@ -104,11 +110,10 @@ pub fn Repair.state(self) -> State {
     }
   }
 
-  // If blanks hide the change, the span is still never offered as an ordinary gap.
+  // If blanks hide the change, or a total is suspect, the span is never offered as an ordinary gap.
   claim if @span.judged_totals() is some((opening, closing)) {
-    if @decision is :undecided and totals.serial_changed(opening, closing) {
-      result is :investigating | :sound
-    }
+    is_doubtful = totals.serial_changed(opening, closing) or @span.context.has_suspect()
+    if @decision is :undecided and is_doubtful { result is :investigating | :sound }
   }
 
   // A span stays out of the queue only if it's complete, and adds up to any totals that it has,
@@ -170,6 +175,11 @@ pub fn Repair.series(self) -> List<Value> {
       and @span.judged_totals() is some((opening, closing))
       and totals.fits(opening, closing, fill.explanation)
       and @span.measured() <= totals.difference(opening, closing, fill.explanation)
+  }
+
+  // Nothing is filled or explained at a suspect total.
+  claim if @span.context.is_opening_suspect or @span.context.is_closing_suspect {
+    @decision is not :fill(_)
   }
 
   // If the serial numbers show that it's one meter, a fall is filled only as a rollover.

@@ -14,10 +14,11 @@ pub type Form {
 
 type Mistake { message: Text }
 
-// Returns none if nothing suggests that this gap's meter was replaced.
+// Returns none if nothing suggests that this gap's meter was replaced, or if it can't be explained.
 pub fn open(current: Review) -> Form? {
-  (opening, closing) = try current.preview.span.judged_totals()
-  if not totals.may_be_replaced(opening, closing) { return none }
+  span = current.preview.span
+  (opening, closing) = try span.judged_totals()
+  if span.context.has_suspect() or not totals.may_be_replaced(opening, closing) { return none }
   var form = Form { opening, closing }
   if current.explanation is :replaced(old_final, new_first) {
     (form.old_final, form.new_first) = ("{old_final}", "{new_first}")

@@ -10,6 +10,7 @@ pub table Refusal | message: Str {
   unpinned        | "It can't be filled without a total on each side."
   another_meter   | "These totals are from different meters, so it can't be filled as it is."
   hidden_meter    | "These totals may be from different meters, so it can't be filled as it is."
+  suspect_total   | "A gap with a suspect total can't be filled or explained."
   negative        | "This would need negative consumption, so it can't be filled."
   does_not_fit    | "That explanation doesn't fit these totals."
   no_room         | "The readings fall short of the total, but none is missing."
@@ -50,6 +51,7 @@ pub fn Review.new(meter: Meter, current: Repair, local: Zone) -> Review {
 pub fn obstacle(span: Span, explanation: Explanation) -> Refusal? {
   if span.left_to_fill(explanation) is not none { return none }
   (opening, closing) = span.judged_totals() else return :unpinned
+  if span.context.has_suspect() { return :suspect_total }
   if explanation is :as_read and span.may_hide_new_meter() { return :hidden_meter }
   if explanation is :as_read and totals.is_another_meter(opening, closing) { return :another_meter }
   if explanation is not :as_read and span.counted(explanation) is none { return :does_not_fit }

@@ -94,8 +94,12 @@ fn undecided_state(gap: Stretch) -> Str {
   (some(opening), some(closing)) = (gap.opening, gap.closing)
     else return if missing(gap) > 0 { "waiting" } else { "sound" }
 
-  has_blank = opening.serial is none or closing.serial is none
-  if has_blank and missing(gap) == 0 and opening.wh + real(gap) == closing.wh { return "sound" }
+  shows_no_change =
+    opening.serial is none or closing.serial is none or opening.serial == closing.serial
+  if shows_no_change and missing(gap) == 0 and opening.wh + real(gap) == closing.wh {
+    return "sound"
+  }
+
   if not can_fill(gap, "") { return "investigating" }
   if missing(gap) > 0 { "open" } else { "sound" }
 }

@@ -21,6 +21,7 @@ pub table Problem | title: Str             | needs_investigation: Bool {
   total_fell      | "total went down"      | true
   over_total      | "readings over total"  | true
   under_total     | "readings under total" | true
+  suspect_total   | "suspect total"        | true
 }
 
 // A run of missing readings, `offset` quarter-hours into its span.
@@ -74,6 +75,7 @@ pub fn Span.may_hide_new_meter(self) -> Bool {
 }
 
 pub fn Span.counted(self, explanation: Explanation) -> Size? {
+  if @context.has_suspect() { return none }
   (opening, closing) = try @judged_totals()
   totals.counted(opening, closing, explanation)
 }
@@ -96,6 +98,9 @@ pub fn Span.problem(self) -> Problem? {
 
   if closing.wh < opening.wh { return :total_fell }
   if left < 0 { return :over_total }
-  if @missing() > 0 { return :missing }
+  if @missing() > 0 {
+    return if @context.has_suspect() { :suspect_total } else { :missing }
+  }
+
   if left > 0 { :under_total } else { none }
 }

@@ -23,8 +23,12 @@ pub fn rollover_point(wh: Wh) -> Int {
   powers_of_ten.first_where(power => wh < power) else panic("a Wh has at most twelve digits")
 }
 
+pub fn serials_differ(earlier: Text?, later: Text?) -> Bool {
+  earlier is some(before) and later is some(after) and before != after
+}
+
 pub fn is_another_meter(opening: Total, closing: Total) -> Bool {
-  opening.serial is some(before) and closing.serial is some(after) and before != after
+  serials_differ(opening.serial, closing.serial)
 }
 
 // Any fall could be called a rollover, and would then bill nearly a whole counter. So the counter

@@ -194,7 +194,11 @@ fn gap_keys(edit app: App, edit saved: Decisions) {
 
   if ui.is_pressed(:char('m')) and app.review is some(current) {
     app.form = replacement_form.open(current)
-    if app.form is none { app.notice = :refused(review.Refusal.does_not_fit.message) }
+    if app.form is none {
+      has_suspect = current.preview.span.context.has_suspect()
+      refusal: review.Refusal = if has_suspect { :suspect_total } else { :does_not_fit }
+      app.notice = :refused(refusal.message)
+    }
   }
 
   if ui.is_pressed(:enter, help: "accept") and app.review is some(current) {

@@ -41,9 +41,21 @@ fn against_usual(left: Size, usual: Size) -> (Text, Bool) {
   ("The usual is {wh(usual)}.", false)
 }
 
+// This has a line to itself, since long serial numbers could push it off the line of totals.
+fn suspicion(span: Span) -> Text? {
+  (opening, closing) = (wh(try span.opening?.wh), wh(try span.closing?.wh))
+  match (span.context.is_opening_suspect, span.context.is_closing_suspect) {
+    (true, true) => "Both totals are suspect, {opening} and {closing}"
+    (true, false) => "The opening total, {opening}, is suspect"
+    (false, true) => "The closing total, {closing}, is suspect"
+    (false, false) => none
+  }
+}
+
 // Says what filling the gap comes to, or why it can't be filled, and whether that's a warning.
 pub fn verdict(current: Review) -> (Text, Bool) {
   span = current.preview.span
+  if suspicion(span) is some(which) { return ("{which}, so it can't be filled.", true) }
   if review.obstacle(span, current.explanation) is some(refusal) { return (refusal.message, true) }
   if span.missing() == 0 {
     return ("That accounts for the totals, with nothing to estimate.", false)
