@@ -111,3 +111,14 @@ test "however a heading or the mark of an estimate is spelled, it's understood o
     expect refusal.contains("line 1: ") and refusal.ends_with("named {word}")
   }
 }
+
+// A file whose line 3 has that number and mark.
+fn marked(wh: Str, mark: Str) -> Text {
+  "meter,start,wh,quality\nA,2026-03-02T00:00:00Z,7,\nA,2026-03-02T00:15:00Z,{wh},{mark}\n"
+}
+
+test "a number that's marked E or missing is refused" {
+  mark = each("E", "missing")
+  expect complaint(marked("5", mark))
+    == "r.csv, line 3: a number's quality must be blank, real or estimated, not \"{mark}\""
+}
