@@ -122,3 +122,21 @@ test "a number that's marked E or missing is refused" {
   expect complaint(marked("5", mark))
     == "r.csv, line 3: a number's quality must be blank, real or estimated, not \"{mark}\""
 }
+
+test "a number is real or an estimate by its mark, however that's spelled" {
+  (word, expected): (Str, Wh?) = each((" ", some(5)), ("real", some(5)), ("estimated", none))
+  expect load(marked("5", any_spelling(word)), no_totals)[0].repairs[0].span.readings[1] == expected
+}
+
+type MarkByte = u8 where '-' <= it <= 'z'
+
+test "any other mark is refused on a number, and is missing on a blank" (
+  first: MarkByte,
+  rest: List<MarkByte>,
+) {
+  mark = each("", "real", "estimated") + concat([[first], rest]).utf8_lossy()
+  expect load(marked("", mark), no_totals)[0].repairs[0].span.readings == [7, none]
+  if mark.lower_ascii() is "real" | "estimated" { return }
+  refusal = complaint(marked("5", mark))
+  expect refusal.starts_with("r.csv, line 3: ") and refusal.contains("\"{mark}\"")
+}
