@@ -1,8 +1,6 @@
 # Notes
 
 ## Open questions
-- **Which other values of `quality` aren't real readings?** Only `estimated` is known. A number that's
-  marked `E`, `substituted` or `missing` is exported as `real`. The alternative is to refuse those.
 - **Is it a gap when a meter falls silent for good?** A meter's series runs from its own first report
   to its last, so one that stopped weeks before the others isn't in the queue.
 - **Are `Bakery` and `bakery` one meter?** They're two now. If one file has each, all of the totals'
@@ -64,7 +62,8 @@
   if one leaves out the serial number. Times have to be in the years 2000 to 2099, and amounts have
   at most twelve digits.
 - A row whose `quality` is `estimated`, in any case, is loaded as missing, so an export can be loaded
-  again.
+  again. A number with any mark but that, `real` or a blank stops the load. A row with a blank `wh` is
+  missing, whatever its mark.
 - Other columns are ignored, but a heading that differs from `quality` or `serial` only in capitals or
   spaces stops the load.
 - The screen says `not exported` until this session has exported, and again after each decision.

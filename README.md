@@ -27,7 +27,8 @@ Dock Street's meter was replaced: press `m`, and type 7500000 and 0, each follow
 ## Files
 The inputs are CSV, with rows in any order. Times are on a quarter-hour and have an offset. A reading
 is what was used in the quarter-hour that begins at `start`, and is missing if its row is absent or
-`wh` is blank. The `serial` column is optional.
+`wh` is blank. The `serial` column is optional, and so is a reading's `quality`. On a row with a
+number, that has to be blank, `real`, or `estimated`, which is loaded as missing.
 
     meter,start,wh
     Bakery,2026-03-02T00:00:00+01:00,153

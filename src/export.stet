@@ -12,11 +12,12 @@ pub const referrals_name = "referrals.csv"
 
 const series_header = "meter,start,wh,quality,method,explanation,state\n"
 
-// The mark on every estimate.
+// The marks on every real reading and every estimate.
+pub const real = "real"
 pub const estimated = "estimated"
 
 table quality(value: Value) -> Str {
-  :real(_)     => "real"
+  :real(_)     => real
   :estimate(_) => estimated
   :missing     => "missing"
 }

@@ -103,9 +103,13 @@ fn read_reading(row: csv.LineReader) -> Reading {
   at = quarter(row, "start")
 
   // If an earlier export is loaded, its estimates mustn't pass for real readings.
-  is_estimate =
-    row.get("quality") is some(mark) and mark.trim().equals_no_case_ascii(export.estimated)
+  mark = (row.get("quality") else "").trim()
+  is_estimate = mark.equals_no_case_ascii(export.estimated)
   if is_estimate or cell(row, "wh").is_empty() { return Reading { at, wh: none } }
+  if not mark.is_empty() and not mark.equals_no_case_ascii(export.real) {
+    fail BadRow { message: "a number's quality must be blank, real or estimated, not \"{mark}\"" }
+  }
+
   Reading { at, wh: watt_hours(row, "wh") }
 }
 
