@@ -140,3 +140,10 @@ test "any other mark is refused on a number, and is missing on a blank" (
   refusal = complaint(marked("5", mark))
   expect refusal.starts_with("r.csv, line 3: ") and refusal.contains("\"{mark}\"")
 }
+
+test "readings for Bakery and totals for bakery are refused" {
+  expect complaint(
+    "meter,start,wh\nBakery,2026-03-02T00:00:00Z,5",
+    no_totals + "bakery,2026-03-02T00:00:00Z,100",
+  ) == "the meter names \"Bakery\" and \"bakery\" differ only in capitals"
+}
