@@ -147,3 +147,29 @@ test "readings for Bakery and totals for bakery are refused" {
     no_totals + "bakery,2026-03-02T00:00:00Z,100",
   ) == "the meter names \"Bakery\" and \"bakery\" differ only in capitals"
 }
+
+test "two names are refused, in either file or both, just if they differ only in A to Z" {
+  // Each name has a number, which it shares with its other spellings.
+  names: List<(Text, Int)> = [
+    ("az", 1),
+    ("Az", 1),
+    ("aZ", 1),
+    ("b", 2),
+    ("é", 3),
+    ("É", 4),
+    ("@", 5),
+    ("`", 6),
+  ]
+  ((one, its_number), (other, other_number)) = (each(names), each(names))
+  rows = [one, "Between", other].map(name => "{name},2026-03-02T00:00:00Z,5\n")
+  in_readings = each(0..=3)
+  refusal = complaint(
+    "meter,start,wh\n" + rows[..in_readings].join(""),
+    no_totals + rows[in_readings..].join(""),
+  )
+  if one != other and its_number == other_number {
+    expect refusal.contains("\"{one}\"") and refusal.contains("\"{other}\"")
+  } else {
+    expect refusal == "it loaded"
+  }
+}
