@@ -3,8 +3,6 @@
 ## Open questions
 - **Is it a gap when a meter falls silent for good?** A meter's series runs from its own first report
   to its last, so one that stopped weeks before the others isn't in the queue.
-- **Are `Bakery` and `bakery` one meter?** They're two now. If one file has each, all of the totals'
-  period is offered as a gap, and filling it exports that consumption twice.
 
 ## Rules that must always hold
 1. The estimates and real readings between two running totals add up to what the meter counted
@@ -64,6 +62,7 @@
 - A row whose `quality` is `estimated`, in any case, is loaded as missing, so an export can be loaded
   again. A number with any mark but that, `real` or a blank stops the load. A row with a blank `wh` is
   missing, whatever its mark.
+- Two meter names that differ only in the capitals A to Z stop the load, in one file or across both.
 - Other columns are ignored, but a heading that differs from `quality` or `serial` only in capitals or
   spaces stops the load.
 - The screen says `not exported` until this session has exported, and again after each decision.

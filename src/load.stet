@@ -29,13 +29,28 @@ pub fn meters(readings_file: Path, totals_file: Path) -> List<Meter> {
     by_meter.get_or_insert(meter_name(row), Reports {}).totals.push(read_total(row))
   })
 
-  by_meter.keys().sorted().map(name => {
+  names = by_meter.keys().sorted()
+  check_capitals(names)
+  names.map(name => {
     reports = by_meter.swap_remove(name) else panic("that's one of the keys")
     Meter.new(name, reports.readings, reports.totals) catch conflict {
       at = zone.format("%FT%TZ", quarters.moment(conflict.at))
       fail BadInput { message: "meter {name} has two different {conflict.kind.name}s for {at}" }
     }
   })
+}
+
+// If one meter were loaded under two spellings, a fill could count its consumption twice.
+fn check_capitals(names: [Text]) {
+  var spellings = Map<Text, Text>()
+  for name in names {
+    first = spellings.get_or_insert(name.lower_ascii(), name)
+    if first != name {
+      fail BadInput {
+        message: "the meter names \"{first}\" and \"{name}\" differ only in capitals",
+      }
+    }
+  }
 }
 
 fn each_row(path: Path, columns: Columns, handle: fn(csv.LineReader) fails BadRow) {
