@@ -418,3 +418,39 @@ test "a sound span stays sound beside a suspect total" with scenarios {
     expect state_by_hour() == ["sound", "investigating"]
   })
 }
+
+fn add_reading(row: Str) {
+  scenarios.write_file(
+    "r.csv",
+    "{scenarios.read_file("r.csv") else panic("it was written")}{row}\n",
+  )
+}
+
+test "a meter that has been silent for a day is queued, and its visit lasts" with scenarios {
+  with_files(() => {
+    write_hours(["100", "120"], complete_hour: 0)
+    add_reading("N,2026-03-03T00:45:00Z,5")
+    shown = session("")
+    expect shown.contains("1 waiting") and shown.contains("96 fell silent")
+
+    _ = session("v\r")
+    expect referred() == ["visit: fell silent"]
+    rows = exported("series.csv").filter(row => row[0] == "M")
+    expect rows.map(row => row[3])
+      == List<Text>.filled(4, "real") + List<Text>.filled(96, "missing")
+    expect rows[99][1] == "2026-03-03T00:45:00+00:00"
+
+    add_reading("N,2026-03-09T00:00:00Z,5")
+    expect not session("").contains("The data has changed")
+    expect exported("series.csv").filter(row => row[0] == "M") == rows
+    expect referred() == ["visit: fell silent"]
+  })
+}
+
+test "a meter that has been silent for less than a day isn't queued" with scenarios {
+  with_files(() => {
+    write_hours(["100", "120"], complete_hour: 0)
+    add_reading("N,2026-03-03T00:30:00Z,5")
+    expect session("").contains("There are no gaps in 2 meters")
+  })
+}
