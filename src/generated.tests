@@ -24,7 +24,14 @@ type Serials = complete | several | omitted
 data Step { used: Int, report: Report, misread: Int, event: Event, has_serial: Bool }
 
 // Its counter has two digits. If it has history, that's a day of readings before the first total.
-pub data Customer { name: Text, has_history: Bool, serials: Serials, first: Int, steps: List<Step> }
+pub data Customer {
+  name: Text,
+  start: Int = 0,
+  has_history: Bool,
+  serials: Serials,
+  first: Int,
+  steps: List<Step>,
+}
 
 pub data Count { wh: Int, serial: Text? }
 
@@ -70,7 +77,8 @@ fn any_step(edit rng: Rng) -> Step {
   }
 }
 
-// They're in order of name. The last two begin as twins, so only the name tells their gaps apart.
+// They're in order of name. B and C begin as twins, so only the name tells their gaps apart. If
+// there's a D, it starts a day later, so that the others may or may not have fallen silent.
 pub fn customers(edit rng: Rng) -> List<Customer> {
   var made = ["A", "B, \"rear\""].map(name => Customer {
     name,
@@ -81,6 +89,7 @@ pub fn customers(edit rng: Rng) -> List<Customer> {
   })
 
   made.push(Customer { ..made[1], name: "C" })
+  if rng.below(3) == 0 { made.push(Customer { ..made[1], name: "D", start: 96 }) }
   made
 }
 
@@ -177,9 +186,25 @@ fn judgment_from(marks: [Mark], index: Int) -> Judgment {
 
 fn history() -> List<Int?> { List.filled_by(96, offset => some(1 + offset % 5)) }
 
-pub fn Customer.stretches(self) -> List<Stretch> {
-  readings =
+// How many quarter-hours its rows cover, from its first total.
+fn Customer.reported(self) -> Int {
+  1
+    + (@steps.find_last_where(step => step.report is not :absent or step.event is not :no_total)
+      else -1)
+}
+
+pub fn stretches_of(everyone: [Customer]) -> List<Stretch> {
+  everyone.flat_map(customer => {
+    end = customer.start + customer.reported()
+    customer.stretches(everyone.any(other => other.start + other.reported() - end >= 96))
+  })
+}
+
+fn Customer.stretches(self, is_silent: Bool) -> List<Stretch> {
+  var readings =
     @steps.map(step => if step.report is :given { some(step.used + step.misread) } else { none })
+  readings.truncate(@reported())
+  if is_silent { readings.grow_by(96, none) }
   marks = @marks()
   var found = List<Stretch>()
   if @has_history {
@@ -192,14 +217,13 @@ pub fn Customer.stretches(self) -> List<Stretch> {
     })
   }
 
-  last_listed = @steps.find_last_where(step => step.report is not :absent) else -1
   for index, mark in marks {
     next = marks.get(index + 1)
-    to = next?.at else last_listed + 1
+    to = next?.at else readings.size
     if to <= mark.at { continue }
     found.push(Stretch {
       meter: @name,
-      from: mark.at,
+      from: @start + mark.at,
       readings: readings[mark.at..to],
       opening: mark.opening,
       closing: next?.closing,
@@ -243,21 +267,26 @@ pub fn write_files(edit rng: Rng, everyone: [Customer]) {
         :absent => continue
       }
 
-      readings.push([customer.name, with_any_offset(edit rng, at), wh, quality])
+      readings.push([customer.name, with_any_offset(edit rng, customer.start + at), wh, quality])
     }
 
     for mark in customer.marks() {
       for count in [mark.closing, mark.opening] {
         totals.push([
           customer.name,
-          with_any_offset(edit rng, mark.at),
+          with_any_offset(edit rng, customer.start + mark.at),
           "{count.wh}",
           count.serial else "",
         ])
 
         // Another system may report the same total, and leave out the serial number.
         if rng.below(4) == 0 {
-          totals.push([customer.name, with_any_offset(edit rng, mark.at), "{count.wh}", ""])
+          totals.push([
+            customer.name,
+            with_any_offset(edit rng, customer.start + mark.at),
+            "{count.wh}",
+            "",
+          ])
         }
       }
     }

@@ -76,7 +76,7 @@ test "shuffled rows of several meters, in any offsets, give each meter its own s
     closing: repair.span.closing.map(total => Count { wh: total.wh, serial: total.serial }),
   }))
 
-  expect loaded == everyone.flat_map(customer => customer.stretches()).map(gap => gap.unjudged())
+  expect loaded == generated.stretches_of(everyone).map(gap => gap.unjudged())
 }
 
 test "a row marked Estimated isn't a real reading" {

@@ -244,7 +244,7 @@ fn Model.check_export(edit self, stretches: [Stretch], place: Place) {
 // Starts the program's parts as main does, types some keys and exports.
 fn Model.run(edit self, edit rng: Rng, everyone: [Customer], place: Place) {
   generated.write_files(edit rng, everyone)
-  stretches = everyone.flat_map(customer => customer.stretches())
+  stretches = generated.stretches_of(everyone)
   @queue = stretches.filter(gap => undecided_state(gap) != "sound")
 
   var typed = List<Text>()
