@@ -1,8 +1,12 @@
 # Notes
 
 ## Open questions
-- **Is it a gap when a meter falls silent for good?** A meter's series runs from its own first report
-  to its last, so one that stopped weeks before the others isn't in the queue.
+- **Should a visit outlast its meter's falling silent?** If one was ordered for a `waiting` gap after
+  the last total, the silent day changes that gap's missing times. So it's set aside with the usual
+  notice, and has to be ordered again, once. That goes for a visit that an earlier version saved, too.
+- **Is a row with no real reading a report?** A blank or `estimated` row counts as one, so a meter that
+  sends only those has `no total to pin to`, and not `fell silent`. And if an export is loaded again, a
+  meter that's still a day behind gets a second silent day.
 
 ## Rules that must always hold
 1. The estimates and real readings between two running totals add up to what the meter counted
@@ -33,6 +37,9 @@
   names, and a sound span stays so. The screen says which total it is.
 - Missing readings before a meter's first total or after its last are `waiting`. They can't be
   filled, but a visit can be ordered. Complete readings there count as `sound`.
+- If a meter's reports end 24 hours or more before the latest end of any meter's, its series goes on
+  for exactly 96 missing quarter-hours, even if all it sent was one total. They belong to the span after
+  its last total, or to its only span. That gap is `waiting`, with `fell silent`.
 - A gap whose total went down is under investigation, and is filled only under an explanation that
   leaves its consumption non-negative.
 - Counters roll over at a power of ten. A rollover is offered only if the counter went from the top

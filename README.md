@@ -37,9 +37,9 @@ number, that has to be blank, `real`, or `estimated`, which is loaded as missing
     Bakery,2026-03-02T00:00:00+01:00,61004200,B-0420
 
 The export writes two files in the folder:
-- **series.csv** has a row for every quarter-hour from each meter's first report to its last. Its
-  `quality` is `real`, `estimated` or `missing`, and `method`, `explanation` and `state` say what was
-  decided about its gap.
+- **series.csv** has a row for every quarter-hour from each meter's first report to its last, and for
+  one more day if it fell silent. Its `quality` is `real`, `estimated` or `missing`, and `method`,
+  `explanation` and `state` say what was decided about its gap.
 - **referrals.csv** lists the gaps that are under investigation, and the visits that were ordered.
 
 ## Limits
@@ -47,6 +47,8 @@ The export writes two files in the folder:
   can be filled. That won't find every wrong total. It misses a meter's first and last, one next to a
   change of serial number, one that's still between its neighbors, and some that are beside a rollover
   or another wrong one: after 61,000,000, 0, 20 and 61,000,060, the last gap offers the whole counter.
+- A meter is queued as `fell silent` if its reports end 24 hours or more before the latest of any
+  meter's. Only its first silent day is listed, and a closed account looks the same.
 - If two meters were read at one time and no other serial number tells them apart, which is the old
   one is a guess that isn't shown. With 500, then 510 and 520 at once, then 540, it takes the order
   that counts less: 30 Wh and not 50.

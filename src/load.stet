@@ -18,6 +18,8 @@ const total_columns = Columns { required: ["meter", "time", "total_wh"], optiona
 
 type Reports { readings: List<Reading> = [], totals: List<TimedTotal> = [] }
 
+fn Reports.end(self) -> Int? { (try meter.period(@readings, @totals)).1 }
+
 // Returns the meters in order of name.
 pub fn meters(readings_file: Path, totals_file: Path) -> List<Meter> {
   var by_meter = Map<Text, Reports>()
@@ -31,9 +33,10 @@ pub fn meters(readings_file: Path, totals_file: Path) -> List<Meter> {
 
   names = by_meter.keys().sorted()
   check_capitals(names)
+  latest_end = by_meter.filter_map((_, reports) => reports.end()).max()
   names.map(name => {
     reports = by_meter.swap_remove(name) else panic("that's one of the keys")
-    Meter.new(name, reports.readings, reports.totals) catch conflict {
+    Meter.new(name, reports.readings, reports.totals, latest_end) catch conflict {
       at = zone.format("%FT%TZ", quarters.moment(conflict.at))
       fail BadInput { message: "meter {name} has two different {conflict.kind.name}s for {at}" }
     }

@@ -173,3 +173,13 @@ test "two names are refused, in either file or both, just if they differ only in
     expect refusal == "it loaded"
   }
 }
+
+test "a meter falls silent whether it has only readings or only one total" {
+  loaded = load(
+    "meter,start,wh\nA,2099-12-30T23:45:00Z,7",
+    no_totals + "B,2099-12-31T00:00:00Z,100\nC,2100-01-01T00:00:00Z,100",
+  )
+  spans =
+    loaded.map(one => one.repairs.map(repair => (repair.span.readings.size, repair.span.problem())))
+  expect spans == [[(97, :fell_silent)], [(96, :fell_silent)], []]
+}

@@ -454,3 +454,28 @@ test "a meter that has been silent for less than a day isn't queued" with scenar
     expect session("").contains("There are no gaps in 2 meters")
   })
 }
+
+test "a waiting gap is to be decided again once its meter falls silent" with scenarios {
+  with_files(() => {
+    write_hours(["100", "120"], complete_hour: 0)
+    add_reading("M,2026-03-02T01:15:00Z,5")
+    _ = session("v\r")
+
+    add_reading("N,2026-03-09T00:00:00Z,5")
+    shown = session("")
+    expect shown.contains("The data has changed for 1 gap ") and shown.contains("97 fell silent")
+  })
+}
+
+test "an export with real, estimated and silent rows loads again" with scenarios {
+  with_files(() => {
+    write_hours(["100", "120"])
+    add_reading("N,2026-03-03T00:45:00Z,5")
+    expect session("\r").contains("fell silent") and estimates() == ["5", "5"]
+    series = scenarios.read_file("work/series.csv") else panic("it was exported")
+
+    scenarios.write_file("r.csv", series)
+    _ = session("")
+    expect scenarios.read_file("work/series.csv") == series
+  })
+}

@@ -5,6 +5,9 @@ import ./repair { Repair }
 import ./span { Span }
 import ./totals { Total, Wh }
 
+// A meter is queued once it has been silent for this many quarter-hours, and only those are listed.
+const silent_day = 96
+
 // What was used in the quarter-hour that begins `at`. It's none if the file lists it as missing.
 pub data Reading { at: Quarter, wh: Wh? }
 
@@ -79,8 +82,32 @@ spec fn totals_conflict(timed_totals: [TimedTotal]) -> Bool {
   }
 }
 
-// The reports may be in any order, and may be repeated.
-pub fn Meter.new(name: Str, readings: [Reading], timed_totals: [TimedTotal]) -> Meter {
+// Returns when the first report starts and the last one ends, or none if there are no reports.
+pub fn period(readings: [Reading], timed_totals: [TimedTotal]) -> (Quarter, Int)? {
+  var start = readings.first()?.at else timed_totals.first()?.at else return none
+  var end = Int(start)
+  for reading in readings {
+    (start, end) = (min(start, reading.at), max(end, reading.at + 1))
+  }
+
+  for index, timed in timed_totals {
+    invariant start <= end and every reading in readings { start <= reading.at < end }
+    invariant every done in timed_totals[..index] { start <= done.at <= end }
+
+    (start, end) = (min(start, timed.at), max(end, timed.at))
+  }
+
+  (start, end)
+}
+
+// The reports may be in any order, and may be repeated. `latest_end` is the latest end of any
+// meter's reports.
+pub fn Meter.new(
+  name: Str,
+  readings: [Reading],
+  timed_totals: [TimedTotal],
+  latest_end: Int? = none,
+) -> Meter {
   claim if succeeds { result.name == name }
   claim if succeeds {
     every repair in result.repairs {
@@ -109,22 +136,10 @@ pub fn Meter.new(name: Str, readings: [Reading], timed_totals: [TimedTotal]) -> 
   // It refuses reports just when they contradict each other.
   claim fails == (readings_conflict(readings) or totals_conflict(timed_totals))
 
-  var start = readings.first()?.at
-    else timed_totals.first()?.at
-    else return Meter { name, repairs: [] }
-  var end = Int(start)
-  for reading in readings {
-    (start, end) = (min(start, reading.at), max(end, reading.at + 1))
-  }
-
-  for index, timed in timed_totals {
-    invariant start <= end and every reading in readings { start <= reading.at < end }
-    invariant every done in timed_totals[..index] { start <= done.at <= end }
-
-    (start, end) = (min(start, timed.at), max(end, timed.at))
-  }
-
-  spans = cut(start, lay_out(readings, start, Size(end - start)), in_order(timed_totals))
+  (start, end) = period(readings, timed_totals) else return Meter { name, repairs: [] }
+  fell_silent = latest_end is some(latest) and end + silent_day <= latest
+  size = Size(end - start + if fell_silent { silent_day } else { 0 })
+  spans = cut(start, lay_out(readings, start, size), in_order(timed_totals), fell_silent)
   Meter { name, repairs: spans.map(span => Repair.new(span)) }
 }
 
@@ -287,7 +302,12 @@ spec fn run_from(spans: [Span], start: Int, end: Int) -> Bool {
 }
 
 // Cuts the readings that begin at `start` wherever there's a total.
-fn cut(start: Quarter, readings: [Wh?], timed_totals: [TimedTotal]) -> List<Span> {
+fn cut(
+  start: Quarter,
+  readings: [Wh?],
+  timed_totals: [TimedTotal],
+  fell_silent: Bool,
+) -> List<Span> {
   proved require is_in_time_order(timed_totals)
   proved require every timed in timed_totals { start <= timed.at <= start + readings.size }
   claim result.flat_map(span => span.readings) == readings
@@ -323,7 +343,13 @@ fn cut(start: Quarter, readings: [Wh?], timed_totals: [TimedTotal]) -> List<Span
   }
 
   if done < readings.size {
-    spans.push(Span { start: start + done, readings: readings[done..], opening, closing: none })
+    spans.push(Span {
+      start: start + done,
+      readings: readings[done..],
+      opening,
+      closing: none,
+      fell_silent,
+    })
   }
 
   spans

@@ -131,7 +131,7 @@ pub fn Repair.state(self) -> State {
     :undecided => {
       problem = @span.problem() else return :sound
       if problem.needs_investigation { return :investigating }
-      if problem is :unpinned { :waiting } else { :open }
+      if problem is :unpinned | :fell_silent { :waiting } else { :open }
     }
   }
 }

@@ -12,11 +12,14 @@ pub data Span {
   opening: Total?,
   closing: Total?,
   context: Context = Context {},
+  // It ends with the first day after the meter's last report.
+  fell_silent: Bool = false,
 }
 
 pub table Problem | title: Str             | needs_investigation: Bool {
   missing         | "readings missing"     | false
   unpinned        | "no total to pin to"   | false
+  fell_silent     | "fell silent"          | false
   another_meter   | "serial changed"       | true
   total_fell      | "total went down"      | true
   over_total      | "readings over total"  | true
@@ -88,7 +91,10 @@ pub fn Span.left_to_fill(self, explanation: Explanation) -> Size? {
 
 // Returns none if the span is complete, and agrees with any totals that it has.
 pub fn Span.problem(self) -> Problem? {
-  (opening, closing) = @judged_totals() else return if @missing() > 0 { :unpinned } else { none }
+  (opening, closing) = @judged_totals() else {
+    if @missing() == 0 { return none }
+    return if @fell_silent { :fell_silent } else { :unpinned }
+  }
 
   left = closing.wh - opening.wh - @measured()
   if totals.is_another_meter(opening, closing) {
