@@ -59,10 +59,12 @@ The export writes two files in the folder:
 A *span* is the quarter-hours from one of a meter's totals to the next. The proofs are about calls
 that return, so they don't rule out a crash.
 
-**Proved, from a meter's parsed rows to its spans** (src/meter.stet):
+**Proved, from a meter's parsed rows to its spans** (src/meter.stet, src/neighbors.stet):
 - A span's totals were reported for its start and its end, and none was reported in between. The
   spans follow each other, and cover every report's time.
 - Each reading is at its own time, and none is dropped or made up.
+- Each span between two totals has the nearest serial number on each side, and its totals are marked
+  as suspect just when the rule in NOTES.md says so. None is if the counter never goes down.
 - The rows are refused just when they give two numbers for one time, other than two meters' totals.
 
 Where two meters were read at the same time, which of them is the old one is only tested.
@@ -75,12 +77,15 @@ Where two meters were read at the same time, which of them is the old one is onl
   if a fill was accepted, and is otherwise missing.
 - If the total fell, or rose by less than the real readings, or the two totals have different serial
   numbers, it's under investigation until the analyst decides something.
-- Its missing readings can be filled just when the explanation fits its totals, by the rules in
-  NOTES.md, and leaves room for the real readings. So if one meter's total rose too little, nothing
+- It's never filled or explained if a total is suspect. Across a change of serial number, even one
+  that blanks hide, only a replacement fills it.
+- Otherwise its missing readings can be filled just when the explanation fits its totals, by the rules
+  in NOTES.md, and leaves room for the real readings. So if one meter's total rose too little, nothing
   lets it be filled, and if it fell under one serial number, only a rollover can. A rollover counts
   less than a quarter of the fall.
+- It's `open` just when it's undecided, and has missing readings that need no explanation to be filled.
 - It's left out of the queue only if it's complete and, if it has two totals, they agree with the
-  readings and show no change of serial number.
+  readings and don't have two different serial numbers of their own.
 
 Nothing can check the two totals that the analyst types for a replacement, except that neither meter
 ran backward.
@@ -90,10 +95,11 @@ ran backward.
   gap. The decision changes no other gap, and no reading or total.
 - The saved file has that decision, and every other gap's as it was. It reads back as it was written.
 - A gap gets back the decision that was saved for its meter, and only if its times, its totals with
-  their serial numbers, its missing times and the sum of its real readings are all the same.
+  their serial numbers, its missing times and the sum of its real readings are all the same. A fill
+  that the gap no longer allows is left out.
 
-Which key makes a decision, that it's the one on the screen, and that an intact file is never refused
-as damaged are only tested.
+Which key makes a decision, that it's the one on the screen, the count of decisions that were set
+aside, and that an intact file is never refused as damaged are only tested.
 
 **Proved, for the export** (src/export.stet): the text of series.csv is its header and then one row for
 each value of each span, in order, with that value's meter, time, number and mark, and its span's
@@ -104,12 +110,14 @@ customers' zone, the `method` and `explanation` columns and all of referrals.csv
 folder, and is refused if it doesn't balance. The proofs about a filled span rest on that test. The
 fills that the program offers are proved to pass it.
 
-**Also only tested:** reading the CSV files and grouping their rows by meter, finding comparable days
-and the usual shape, drawing the screen, the reminder to export, ignoring keys that are typed during
-the load, keeping a second session out, and the code in main that joins the proved parts.
-- Generated sessions run from the input files to the export. Those in src/sessions.tests have three
-  meters, three time zones, a clock change, shuffled and repeated rows, serial numbers, and files that
-  change between runs. A model says which gaps may have estimates, and what they add up to.
+**Also only tested:** reading the CSV files, refusing unknown marks and names that differ in capitals,
+grouping the rows by meter, naming each gap's problem, finding comparable days and the usual shape,
+drawing the screen, the reminder to export, ignoring keys that are typed during the load, keeping a
+second session out, and the code in main that joins the proved parts.
+- Generated sessions run from the input files to the export. Those in src/sessions.tests have up to
+  four meters, three time zones, a clock change, shuffled and repeated rows, blank serial numbers, wrong
+  totals, silent meters, and files that change between runs. A model says which gaps may have
+  estimates, and what they add up to.
 - Simulated kills, power cuts and disk faults during a save or an export check that no confirmed
   decision is lost, and that series.csv is never left half written.
 

@@ -42,6 +42,16 @@ spec fn has_its_totals(span: Span, timed_totals: [TimedTotal]) -> Bool {
     }
 }
 
+// If the span has two totals, they're consecutive in `ordered`, and are judged among all of those.
+spec fn has_its_context(span: Span, ordered: [TimedTotal]) -> Bool {
+  span.opening is none or span.closing is none or any at in 1..ordered.size {
+    ordered[at - 1].at == span.start < ordered[at].at
+      and span.opening == ordered[at - 1].total
+      and span.closing == ordered[at].total
+      and neighbors.describes(span.context, ordered.map(timed => timed.total), at)
+  }
+}
+
 // Each value from `start` on is the reading that was reported for its time, or none if none was.
 spec fn are_as_reported(start: Int, values: [Wh?], readings: [Reading]) -> Bool {
   (every reading in readings {
@@ -115,6 +125,10 @@ pub fn Meter.new(
         and has_its_totals(repair.span, timed_totals)
         and are_as_reported(repair.span.start, repair.span.readings, readings)
     }
+  }
+
+  claim if succeeds and in_order(timed_totals) returns ordered {
+    every repair in result.repairs { has_its_context(repair.span, ordered) }
   }
 
   // Each span begins where the one before it ends, and no report is left outside them.
@@ -315,6 +329,7 @@ fn cut(
     has_its_totals(span, timed_totals) and is_part(span, start, readings)
   }
 
+  claim every span in result { has_its_context(span, timed_totals) }
   claim run_from(result, start, start + readings.size)
 
   contexts = neighbors.contexts(timed_totals.map(timed => timed.total))

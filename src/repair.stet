@@ -21,6 +21,16 @@ pub data Unbalanced {}
 
 pub type Repair { pub readonly span: Span, pub readonly decision: Decision = :undecided }
   claim if @decision is :fill(fill) { balances(@span, fill) }
+  // Nothing is filled or explained at a suspect total.
+  claim if @span.context.is_opening_suspect or @span.context.is_closing_suspect {
+    @decision is not :fill(_)
+  }
+  // Only a replacement fills across a change of serial number, even one that blanks hide.
+  claim if @decision is :fill(fill) and fill.explanation is not :replaced(_, _) {
+    before = @span.opening?.serial else @span.context.serial_before
+    after = @span.closing?.serial else @span.context.serial_after
+    before is none or after is none or before == after
+  }
 
 pub fn Repair.new(take span: Span) -> Repair { Repair { span } }
 
@@ -116,6 +126,15 @@ pub fn Repair.state(self) -> State {
     if @decision is :undecided and is_doubtful { result is :investigating | :sound }
   }
 
+  // It's open just when it has missing readings and nothing forbids an ordinary fill.
+  claim (result is :open)
+    == (@decision is :undecided
+      and @span.readings.has(none)
+      and not @span.context.has_suspect()
+      and @span.judged_totals() is some((opening, closing))
+      and not totals.serial_changed(opening, closing)
+      and opening.wh + @span.measured() <= closing.wh)
+
   // A span stays out of the queue only if it's complete, and adds up to any totals that it has,
   // which show no change of serial number.
   claim if result is :sound {
@@ -175,11 +194,6 @@ pub fn Repair.series(self) -> List<Value> {
       and @span.judged_totals() is some((opening, closing))
       and totals.fits(opening, closing, fill.explanation)
       and @span.measured() <= totals.difference(opening, closing, fill.explanation)
-  }
-
-  // Nothing is filled or explained at a suspect total.
-  claim if @span.context.is_opening_suspect or @span.context.is_closing_suspect {
-    @decision is not :fill(_)
   }
 
   // If the serial numbers show that it's one meter, a fall is filled only as a rollover.
