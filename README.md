@@ -62,12 +62,14 @@ that return, so they don't rule out a crash.
 **Proved, from a meter's parsed rows to its spans** (src/meter.stet, src/neighbors.stet):
 - A span's totals were reported for its start and its end, and none was reported in between. The
   spans follow each other, and cover every report's time.
+- The last span ends with the reports, or exactly 24 hours later if the meter fell silent.
 - Each reading is at its own time, and none is dropped or made up.
 - Each span between two totals has the nearest serial number on each side, and its totals are marked
   as suspect just when the rule in NOTES.md says so. None is if the counter never goes down.
 - The rows are refused just when they give two numbers for one time, other than two meters' totals.
 
-Where two meters were read at the same time, which of them is the old one is only tested.
+Where two meters were read at the same time, which of them is the old one is only tested. So is finding
+the latest end of any meter's reports.
 
 **Proved, for each span** (src/repair.stet, src/totals.stet):
 - Once it's filled, its estimates and real readings add up to the difference between the totals,

@@ -65,6 +65,16 @@ spec fn are_as_reported(start: Int, values: [Wh?], readings: [Reading]) -> Bool 
     }
 }
 
+spec fn reports_end_by(end: Int, readings: [Reading], timed_totals: [TimedTotal]) -> Bool {
+  (every reading in readings { reading.at < end })
+    and every timed in timed_totals { timed.at <= end }
+}
+
+spec fn reports_end_at(end: Int, readings: [Reading], timed_totals: [TimedTotal]) -> Bool {
+  reports_end_by(end, readings, timed_totals)
+    and not reports_end_by(end - 1, readings, timed_totals)
+}
+
 spec fn readings_conflict(readings: [Reading]) -> Bool {
   any a in readings {
     any b in readings {
@@ -94,6 +104,14 @@ spec fn totals_conflict(timed_totals: [TimedTotal]) -> Bool {
 
 // Returns when the first report starts and the last one ends, or none if there are no reports.
 pub fn period(readings: [Reading], timed_totals: [TimedTotal]) -> (Quarter, Int)? {
+  claim (result is none) == (readings.is_empty() and timed_totals.is_empty())
+  claim if result is some((start, end)) {
+    start <= end
+      and reports_end_at(end, readings, timed_totals)
+      and (every reading in readings { start <= reading.at })
+      and every timed in timed_totals { start <= timed.at }
+  }
+
   var start = readings.first()?.at else timed_totals.first()?.at else return none
   var end = Int(start)
   for reading in readings {
@@ -144,6 +162,23 @@ pub fn Meter.new(
         and every timed in timed_totals { first.span.start <= timed.at <= last.span.end() }
     } else {
       readings.is_empty() and every timed in timed_totals { timed.at == timed_totals[0].at }
+    }
+  }
+
+  // The series ends with its reports, unless those end 24 hours or more before the latest. Then it
+  // goes on for just 24 hours, in a last span that's marked as silent.
+  claim if succeeds and readings.size + timed_totals.size > 0 {
+    is_silent =
+      latest_end is some(latest) and reports_end_by(latest - 24 * 4, readings, timed_totals)
+    if result.repairs.last() is some(last) {
+      last.span.fell_silent == is_silent
+        and reports_end_at(
+          last.span.end() - if is_silent { 24 * 4 } else { 0 },
+          readings,
+          timed_totals,
+        )
+    } else {
+      not is_silent
     }
   }
 
@@ -331,6 +366,7 @@ fn cut(
 
   claim every span in result { has_its_context(span, timed_totals) }
   claim run_from(result, start, start + readings.size)
+  claim every span in result { span.fell_silent == (fell_silent and span.closing is none) }
 
   contexts = neighbors.contexts(timed_totals.map(timed => timed.total))
   var spans = List<Span>(), done: Size = 0, opening: Total? = none
