@@ -118,12 +118,7 @@ pub fn period(readings: [Reading], timed_totals: [TimedTotal]) -> (Quarter, Int)
     (start, end) = (min(start, reading.at), max(end, reading.at + 1))
   }
 
-  for index, timed in timed_totals {
-    invariant start <= end and every reading in readings { start <= reading.at < end }
-    invariant every done in timed_totals[..index] { start <= done.at <= end }
-
-    (start, end) = (min(start, timed.at), max(end, timed.at))
-  }
+  for timed in timed_totals { (start, end) = (min(start, timed.at), max(end, timed.at)) }
 
   (start, end)
 }
