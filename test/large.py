@@ -1,7 +1,8 @@
 #!/usr/bin/env python3
 """Runs the built program on a year of readings, across both clock changes, and checks its export.
 
-One meter is silent for decades, as when its clock is reset. Set METERS for a larger run.
+One meter is silent for decades, as when its clock is reset, and then falls silent for good.
+Set METERS for a larger run.
 """
 import csv
 import fcntl
@@ -61,7 +62,7 @@ def run_program():
     try:
         press(terminal, b"", b"quit")
         press(terminal, b"\rn" * ACCEPTED + b"r", b"doesn't fit")
-        press(terminal, b"\x1b[F\r", b"saved")
+        press(terminal, b"\x1b[F\x1b[A\r", b"saved")
         press(terminal, b"e", b"Wrote")
         os.write(terminal, b"q")
         while child.poll() is None:
@@ -74,8 +75,13 @@ def run_program():
 
 def check_export():
     exported, filled, silent, count = {}, set(), 0, 0
+    silent_day = []
     with open("work/series.csv") as series:
         for row in csv.DictReader(series):
+            if row["meter"] == "Silent" and row["state"] == "waiting":
+                assert row["quality"] == "missing"
+                silent_day.append(datetime.fromisoformat(row["start"]))
+                continue
             if row["meter"] == "Silent":
                 assert row["quality"] == "estimated"
                 silent += int(row["wh"])
@@ -93,6 +99,7 @@ def check_export():
                 filled.add(day)
 
     assert count == METERS * QUARTERS and len(filled) == ACCEPTED and silent == 999999999999
+    assert silent_day == [START + timedelta(minutes=15 * q) for q in range(96)]
     for meter, day in filled:
         assert exported[meter, day] == sum(used(meter, q) for q in range(day * 96, day * 96 + 96))
 
