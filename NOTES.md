@@ -1,12 +1,7 @@
 # Notes
 
 ## Open questions
-- **Should a visit outlast its meter's falling silent?** If one was ordered for a `waiting` gap after
-  the last total, the silent day changes that gap's missing times. So it's set aside with the usual
-  notice, and has to be ordered again, once. That goes for a visit that an earlier version saved, too.
-- **Is a row with no real reading a report?** A blank or `estimated` row counts as one, so a meter that
-  sends only those has `no total to pin to`, and not `fell silent`. And if an export is loaded again, a
-  meter that's still a day behind gets a second silent day.
+There are none.
 
 ## Rules that must always hold
 1. The estimates and real readings between two running totals add up to what the meter counted
@@ -15,11 +10,16 @@
 3. A gap that would need negative consumption is sent for investigation and never filled, and no
    estimate is negative.
 4. Every estimate in the export is marked as one.
-5. Nothing is estimated unless the analyst picked it, for the readings and totals as they are now.
+5. Nothing is estimated unless the analyst picked it, by hand or in a batch, for the readings and
+   totals as they are now.
 6. A decision that the screen has confirmed is never lost.
 7. No estimate rests on a suspect total, or on an unexplained change of serial number, even one that
    blanks hide.
 8. A fill that the rules here don't forbid is offered.
+9. A batch fills exactly the routine gaps that the screen counted, each with the numbers that `s` and
+   Enter would give it, and changes no other gap.
+10. A batch is saved or undone whole or not at all, even if the power fails.
+11. Undoing a batch never changes a decision made by hand.
 
 ## Other rules
 - A gap is everything between two consecutive totals, so all the missing readings there share one
@@ -40,6 +40,9 @@
 - If a meter's reports end 24 hours or more before the latest end of any meter's, its series goes on
   for exactly 96 missing quarter-hours, even if all it sent was one total. They belong to the span after
   its last total, or to its only span. That gap is `waiting`, with `fell silent`.
+- A visit on a `waiting` gap after the last total is set aside when its meter falls silent, with the
+  usual notice, since the silent day changes that gap's missing times.
+- A blank or `estimated` row counts as a report.
 - A gap whose total went down is under investigation, and is filled only under an explanation that
   leaves its consumption non-negative.
 - Counters roll over at a power of ten. A rollover is offered only if the counter went from the top
@@ -60,6 +63,28 @@
   sum keeps the decision.
 - A saved fill or explanation that the totals around its gap now forbid is set aside, and counted in
   that notice. It stays in the folder until the gap is decided again, and holds if they allow it again.
+- The list can be narrowed to one state, and to the meters whose names contain some text, ignoring the
+  capitals A to Z. The two apply together. `/` starts empty each time, and spaces in its text count.
+  The counts by state and the export cover every gap, listed or not.
+- The list is worked out afresh only when the narrowing changes, or a batch is accepted or undone, so a
+  gap that's decided by hand stays listed until then. Entering the same text again is no change.
+- The selection stays if it's still listed, and otherwise goes to the first, as it does after an empty
+  list. Moving and `n` keep to the list. With an empty list, keys for a single gap do nothing.
+- A batch's limit is from 1 to 9999 missing readings, and starts at 8 each time. A listed `open` gap is
+  routine, unless it's left out for the first of these that applies:
+  1. `changed`: it was counted in this start's notice of changed data, even if it has been decided and
+     reopened since.
+  2. `too long`: it has more missing readings than the limit.
+  3. `no usual`: no shaped fill is offered.
+  4. `unusual`: its fill gets a warning.
+- A batch with a bad limit or no routine gap is refused with the reason, and the question stays. If its
+  save fails, the screen says so and nothing is filled.
+- `U` undoes the fills in force of the latest batch that has any, listed or not, even after a restart.
+  Saved fills that are set aside, or whose gaps aren't in today's files, stay in their batch. A gap
+  that has been accepted or undone by hand has left its batch, even if the fill is the same.
+- While `/`, `a` or `U` is asking, Escape only cancels the question, and no key acts on the queue.
+- Every row of a decided gap, even a real reading's or a visit's, has `batch` or `hand` in series.csv's
+  `decided`. What was saved before there were batches is `hand`.
 - Keys that are typed before the first screen appears are ignored.
 - One session at a time may use a folder.
 - The files hold consumption only, so a negative reading stops the load.
@@ -72,6 +97,7 @@
 - Two meter names that differ only in the capitals A to Z stop the load, in one file or across both.
 - Other columns are ignored, but a heading that differs from `quality` or `serial` only in capitals or
   spaces stops the load.
-- The screen says `not exported` until this session has exported, and again after each decision.
+- The screen says `not exported` until this session has exported, and again after each decision, and
+  each batch that's accepted or undone.
 - series.csv is for programs, and has meter names as given, less any spaces around them.
   referrals.csv is for a spreadsheet, so a name that could run as a formula gets an apostrophe.
