@@ -1,6 +1,7 @@
 // The queue of gaps, and where the analyst is in it.
 import zone { Zone }
 import ./meter { Meter }
+import ./narrowing { Narrowing }
 import ./repair { Decision, Repair, State }
 import ./replacement_form { Form }
 import ./review { Review }
@@ -15,8 +16,12 @@ pub type App {
   pub readonly meters: List<Meter>,
   pub readonly local: Zone,
   pub readonly queue: List<Gap>,
+  pub readonly narrowing: Narrowing = Narrowing {},
+  // The rows of the queue that the narrowing let through when the list was last worked out.
+  pub readonly listed: List<Size> = [],
+  // A row of the queue, which means nothing while the list is empty.
   pub readonly selected: Size = 0,
-  // This is about the selected gap, so it's none only if the queue is empty.
+  // This is about the selected gap, so it's none only if the list is empty.
   pub review: Review? = none,
   pub form: Form? = none,
   pub notice: Notice? = none,
@@ -50,7 +55,7 @@ pub fn App.new(take meters: List<Meter>, take local: Zone) -> App {
   }
 
   var app = App { meters, local, queue }
-  if not app.queue.is_empty() { app.select(0) }
+  app.list_afresh()
   app
 }
 
@@ -67,14 +72,36 @@ pub fn App.select(edit self, row: Size) {
   @review = Review.new(@meter(row), @repair(row), @local)
 }
 
-// Goes on to the next gap that has no decision, and round to the top if need be.
+// Returns where the selected gap is in the list.
+pub fn App.position(self) -> Size { @listed.find(@selected) else panic("a gap is selected") }
+
+// Goes on to the next listed gap that has no decision, and round to the top if need be.
 pub fn App.select_next(edit self) {
-  for step in 1..=@queue.size {
-    row = (@selected + step) % @queue.size
+  position = @position()
+  for step in 1..=@listed.size {
+    row = @listed[(position + step) % @listed.size]
     if @repair(row).decision is :undecided { return @select(row) }
   }
 
-  @notice = :done("Every gap has a decision.")
+  gap = if @narrowing.is_clear() { "gap" } else { "listed gap" }
+  @notice = :done("Every {gap} has a decision.")
+}
+
+pub fn App.narrow(edit self, take narrowing: Narrowing) {
+  if narrowing == @narrowing { return }
+  @narrowing = narrowing
+  @list_afresh()
+}
+
+fn App.list_afresh(edit self) {
+  var listed = List<Size>()
+  for row, gap in @queue {
+    if @narrowing.admits(gap.state) { listed.push(row) }
+  }
+
+  is_selection_kept = not @listed.is_empty() and listed.has(@selected)
+  @listed = listed
+  if @listed.is_empty() { @review = none } else if not is_selection_kept { @select(@listed[0]) }
 }
 
 // Changes what's on offer for the selected gap, which decides nothing yet.

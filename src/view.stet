@@ -5,6 +5,7 @@ import ./app { App }
 import ./chart { Chart }
 import ./decisions { Decisions }
 import ./export
+import ./narrowing { Narrowing }
 import ./repair { Decision, State }
 import ./replacement_form
 import ./review { Review }
@@ -42,8 +43,12 @@ pub fn show(edit app: App, edit saved: Decisions) {
   })
 
   summary(app)
+  listing(app)
   if app.queue.is_empty() {
     ui.text("There are no gaps in {app.meters.size.with_noun("meter", "meters")}.")
+    ui.spacer()
+  } else if app.listed.is_empty() {
+    ui.text("No gaps match, so the list is empty.")
     ui.spacer()
   } else {
     queue(edit app)
@@ -51,6 +56,7 @@ pub fn show(edit app: App, edit saved: Decisions) {
     gap_keys(edit app, edit saved)
   }
 
+  list_keys(edit app)
   if ui.is_pressed(:char('e'), help: "export") { export_all(edit app, saved.folder) }
   if ui.is_pressed(:char('q'), help: "quit") { ui.quit() }
   status_line(app)
@@ -74,16 +80,22 @@ fn summary(app: App) {
   ui.styled_text(runs)
 }
 
+fn listing(app: App) {
+  gaps = app.queue.size.with_noun("gap", "gaps")
+  style = if app.narrowing.is_clear() { Style { dim: true } } else { Style { color: :cyan } }
+  ui.label("{app.listed.size} of {gaps} listed: {app.narrowing.description()}", style: style)
+}
+
 fn queue(edit app: App) {
-  selected = ui.table_list(
+  position = ui.table_list(
     "queue",
     queue_columns,
-    app.queue.size,
-    app.selected,
+    app.listed.size,
+    app.position(),
     height: :percent(21),
-    (row, column) => queue_cell(app, row, column),
+    (at, column) => queue_cell(app, app.listed[at], column),
   )
-  if selected != app.selected { app.select(selected) }
+  if app.listed[position] != app.selected { app.select(app.listed[position]) }
 }
 
 fn queue_cell(app: App, row: Size, column: Size) {
@@ -210,6 +222,13 @@ fn gap_keys(edit app: App, edit saved: Decisions) {
   if edit app.review is some(current) and current.days.size > 1 {
     if ui.is_pressed(:left, help: "earlier") { current.turn_day(-1) }
     if ui.is_pressed(:right, help: "later") { current.turn_day(1) }
+  }
+}
+
+fn list_keys(edit app: App) {
+  if ui.is_pressed(:char('t'), help: "state") { app.narrow(app.narrowing.with_next_state()) }
+  if not app.narrowing.is_clear() and ui.is_pressed(:escape, help: "list all") {
+    app.narrow(Narrowing {})
   }
 }
 

@@ -154,6 +154,63 @@ test "a long queue's counts don't push the reminder to export off the screen" {
   expect render(edit session, edit app).contains("not exported")
 }
 
+test "t turns through the states, and round again" {
+  listings = [
+    "3 of 3 gaps listed: all states",
+    "1 of 3 gaps listed: open",
+    "2 of 3 gaps listed: investigating",
+    "0 of 3 gaps listed: waiting",
+    "0 of 3 gaps listed: filled",
+    "0 of 3 gaps listed: explained",
+    "0 of 3 gaps listed: visit",
+  ]
+  presses = each(0..9)
+  screen = screen_after("t".repeat(presses))
+  expect screen.contains(listings[presses % 7]) and screen.contains("1 open  2 investigating")
+}
+
+test "the selection stays if it's still listed, and otherwise goes to the first" {
+  expect screen_after("tt{down}\x1b").contains("Fell, ")
+  expect screen_after("{down}{down}t").contains("Plain, ")
+  expect screen_after("tt{down}t\x1b").contains("Plain, ")
+  expect screen_after("ft").contains("[f flat]")
+}
+
+test "moving and n keep to the list" {
+  expect screen_after("tt{each(up, "nn", "\x1b[F\x1b[H")}").contains("Negative, ")
+  expect screen_after("t{each(down, "n", "\x1b[F")}").contains("Plain, ")
+  expect screen_after("t\rn").contains("Every listed gap has a decision.")
+  expect screen_after("{"t".repeat(9)}{down}").contains("Fell, ")
+}
+
+test "a gap that's decided by hand stays listed until the narrowing changes" {
+  expect screen_after("t\r").contains("1 of 3 gaps listed: open")
+  expect screen_after("t\r{"t".repeat(7)}").contains("0 of 3 gaps listed: open")
+}
+
+test "an empty list says so, and keys for a single gap do nothing" {
+  empty = screen_after("\rttt")
+  expect empty.contains("the list is empty") and empty.contains("1 filled")
+  saved = Fs.files.get("work/decisions.json")
+  expect screen_after("\rttt{each("\r", "u", "n", "f", "s", "v\r", "r", "m", down)}") == empty
+  expect Fs.files.get("work/decisions.json") == saved
+}
+
+test "Escape closes the form for a replacement, and leaves the narrowing" {
+  screen = screen_after("ttnm\x1b")
+  expect screen.contains("listed: investigating") and not screen.contains("at least")
+}
+
+test "a narrowing far down a long queue shows its selected gap" {
+  var meters = List.filled_by(30, at => household("M{at}", 50_000, 60_200))
+  meters.push(household("Last", 50_000, 59_399))
+  var app = App.new(meters, Zone.new_utc()), session = ui.Session.new((80, 24))
+  for (keys, name) in [("\x1b[F", "Last"), ("t", "M0"), ("t", "Last"), ("\x1b", "Last")] {
+    session.send_keys(keys)
+    expect render(edit session, edit app).lines().any(line => line.starts_with("{name} "))
+  }
+}
+
 type Move = accept | visit | undo | next | export | restart | restart_on_other_files
 
 // Starts the program's parts as main does. `extra` changes what's left for the first gap.
