@@ -2,6 +2,7 @@
 import zone { Zone }
 import ./meter { Meter }
 import ./narrowing { Narrowing }
+import ./question { Question }
 import ./repair { Decision, Repair, State }
 import ./replacement_form { Form }
 import ./review { Review }
@@ -24,6 +25,7 @@ pub type App {
   // This is about the selected gap, so it's none only if the list is empty.
   pub review: Review? = none,
   pub form: Form? = none,
+  pub question: Question? = none,
   pub notice: Notice? = none,
   // An earlier session's export may be of other decisions or other files, so it doesn't count.
   pub is_export_behind: Bool = true,
@@ -96,7 +98,7 @@ pub fn App.narrow(edit self, take narrowing: Narrowing) {
 fn App.list_afresh(edit self) {
   var listed = List<Size>()
   for row, gap in @queue {
-    if @narrowing.admits(gap.state) { listed.push(row) }
+    if @narrowing.admits(@meter(row).name, gap.state) { listed.push(row) }
   }
 
   is_selection_kept = not @listed.is_empty() and listed.has(@selected)

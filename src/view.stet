@@ -63,6 +63,8 @@ pub fn show(edit app: App, edit saved: Decisions) {
   if edit app.form is some(form) and edit app.review is some(current) and form.show(edit current) {
     app.form = none
   }
+
+  ask(edit app)
 }
 
 fn summary(app: App) {
@@ -227,8 +229,20 @@ fn gap_keys(edit app: App, edit saved: Decisions) {
 
 fn list_keys(edit app: App) {
   if ui.is_pressed(:char('t'), help: "state") { app.narrow(app.narrowing.with_next_state()) }
+  if ui.is_pressed(:char('/'), help: "name") { app.question = :name("") }
   if not app.narrowing.is_clear() and ui.is_pressed(:escape, help: "list all") {
     app.narrow(Narrowing {})
+  }
+}
+
+fn ask(edit app: App) {
+  edit asking = app.question else return
+  answer = asking.ask()
+  if answer is :pending { return }
+  answered = app.question.take() else panic("it was just asked")
+  if answer is :canceled { return }
+  match answered {
+    :name(text) => app.narrow(Narrowing { ..app.narrowing, text })
   }
 }
 

@@ -211,6 +211,38 @@ test "a narrowing far down a long queue shows its selected gap" {
   }
 }
 
+test "/ lists the meters whose names contain the text, whatever its capitals" {
+  screen = screen_after("/{each("A", "a")}\r")
+  expect screen.contains("2 of 3 gaps listed: all states, names with")
+    and not screen.contains("Fell")
+  expect screen_after("/fELL\r").contains("Fell, ")
+  expect screen_after("/fell \r").contains("0 of 3 gaps listed")
+  expect screen_after("/fell\r/\r").contains("3 of 3 gaps listed: all states, all meters")
+}
+
+test "only the capitals A to Z are ignored" {
+  expect Narrowing { text: "MüHLE" }.admits("Alte Mühle", :open)
+  expect not Narrowing { text: "MÜHLE" }.admits("Alte Mühle", :open)
+}
+
+test "the state and the text apply together, and Escape clears both" {
+  keys = each("tt/a\r", "/a\rtt")
+  screen = screen_after(keys)
+  expect screen.contains("1 of 3 gaps listed: investigating, names with \"a\"")
+  expect screen.contains("Negative, ")
+  expect screen_after("{keys}\x1b").contains("3 of 3 gaps listed: all states, all meters")
+}
+
+test "the same text again doesn't change the list, but another does" {
+  expect screen_after("t/a\r\r/a\r").contains("1 of 3 gaps listed")
+  expect screen_after("t/a\r\r/ai\r").contains("0 of 3 gaps listed")
+}
+
+test "while / is asking, no key acts on the queue, and Escape only cancels" {
+  typed = each("", "u", "e", "q", "n", "t", "f", down, "\t{down}", "\x1b[6~")
+  expect screen_after("/a\r\r/{typed}\x1b") == screen_after("/a\r\r")
+}
+
 type Move = accept | visit | undo | next | export | restart | restart_on_other_files
 
 // Starts the program's parts as main does. `extra` changes what's left for the first gap.
