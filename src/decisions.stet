@@ -2,10 +2,10 @@
 // so that what's exported later is just what the analyst saw and accepted.
 import io
 import json { Json }
-import ./meter { Meter }
+import ./meter { Change, Meter }
 import ./neighbors { Context }
 import ./quarters
-import ./repair { Decision, Repair }
+import ./repair { BatchNumber, Decision, Repair }
 import ./span { Hole, Span }
 import ./totals { Total }
 
@@ -20,7 +20,7 @@ data Facts {
   holes: List<Hole>,
 }
 
-data Entry { facts: Facts, decision: Decision }
+data Entry { facts: Facts, decision: Decision, batch: BatchNumber? = none }
 
 // This keeps decisions about gaps that aren't in today's files, too.
 data Saved { by_meter: Map<Text, List<Entry>> = Map() }
@@ -141,7 +141,7 @@ pub fn Decisions.restore(self, edit meters: List<Meter>) -> Size {
       if repair.span.problem() is none { continue }
       facts = facts_of(repair.span)
       if entries.first_where(entry => entry.facts == facts) is some(entry) {
-        repair.decide(entry.decision) catch _ {
+        repair.decide(entry.decision, entry.batch) catch _ {
           if not could_have_been_accepted(repair.span, entry.decision) {
             fail Damaged {
               message: "{file_in(@folder).display()} is damaged: a fill for meter {meter.name} doesn't add up",
@@ -184,11 +184,42 @@ pub fn Decisions.record(edit self, meter_name: Str, span: Span, decision: Decisi
   claim @folder == old @folder
   claim if fails { identical(@saved, old @saved) }
 
-  facts = facts_of(span)
   var updated = @saved
-  edit entries = updated.by_meter.get_or_insert(meter_name, [])
-  entries.retain(entry => entry.facts != facts)
-  if decision is not :undecided { entries.push(Entry { facts, decision }) }
+  updated.put(meter_name, Entry { facts: facts_of(span), decision, batch: none })
+  @save(updated)
+}
+
+// Like `record`, for many gaps. They go in one save, so the file has all of them or none.
+pub fn Decisions.record_all(edit self, meters: [Meter], changes: [Change]) {
+  var updated = @saved
+  for change in changes {
+    meter = meters[change.place.meter_index]
+    facts = facts_of(meter.repairs[change.place.repair_index].span)
+    updated.put(meter.name, Entry { facts, decision: change.decision, batch: change.batch })
+  }
+
+  @save(updated)
+}
+
+fn Saved.put(edit self, meter_name: Str, take entry: Entry) {
+  edit entries = @by_meter.get_or_insert(meter_name, [])
+  entries.retain(other => other.facts != entry.facts)
+  if entry.decision is not :undecided { entries.push(entry) }
+}
+
+fn Decisions.save(edit self, take updated: Saved) {
   io.save(file_in(@folder), json.encode(updated))
   @saved = updated
+}
+
+// Fills that are set aside count too, since they may come back, and mustn't join a later batch.
+pub fn Decisions.next_batch(self) -> BatchNumber {
+  var latest: BatchNumber = 0
+  for _, entries in @saved.by_meter {
+    for entry in entries {
+      if entry.batch is some(number) { latest = max(latest, number) }
+    }
+  }
+
+  latest + 1
 }

@@ -1,5 +1,6 @@
 import system { FakeDisk }
 import ./fixtures { span_of }
+import ./meter { Place }
 import ./repair { Fill, Repair }
 
 with Fs, Disk, FileInfo, FileControl = FakeDisk.new()
@@ -59,4 +60,35 @@ test "a file that was edited or cut short is refused" {
     ),
   )
   expect restored(gap()) fails Damaged { .. }
+}
+
+fn three_meters() -> List<Meter> {
+  ["L", "M", "N"].map(name => Meter { name, repairs: [Repair.new(gap())] })
+}
+
+fn record_batch(meter_indexes: [Size]) {
+  io.make_folders("work")
+  var decisions = open("work")
+  batch = decisions.next_batch()
+  changes = meter_indexes.map(meter_index => Change {
+    place: Place { meter_index, repair_index: 0 },
+    decision: fill,
+    batch,
+  })
+
+  decisions.record_all(three_meters(), changes)
+}
+
+fn restored_batches() -> List<BatchNumber?> {
+  var meters = three_meters()
+  _ = open("work").restore(edit meters)
+  meters.map(meter => meter.repairs[0].batch)
+}
+
+test "each fill comes back with its batch, until it's decided by hand" {
+  record_batch([0, 1])
+  record_batch([2])
+  expect restored(gap()) == (fill, 0) and restored_batches() == [1, 1, 2]
+  record("M", each(fill, :visit, :undecided))
+  expect restored_batches() == [1, none, 2]
 }

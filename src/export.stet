@@ -10,7 +10,7 @@ import ./totals { Explanation, Total }
 pub const series_name = "series.csv"
 pub const referrals_name = "referrals.csv"
 
-const series_header = "meter,start,wh,quality,method,explanation,state\n"
+const series_header = "meter,start,wh,quality,method,explanation,state,decided\n"
 
 // The marks on every real reading and every estimate.
 pub const real = "real"
@@ -46,21 +46,21 @@ fn timestamp(quarter: Int, local: Zone) -> Text {
 }
 
 // The cells that are the same in each of a span's rows.
-data Labels { meter: Text, method: Text, explanation: Text, state: Text }
+data Labels { meter: Text, method: Text, explanation: Text, state: Text, decided: Text }
 
 // The line of series.csv for a value in that quarter-hour.
 spec fn series_line(labels: Labels, quarter: Int, value: Value, local: Zone) -> [u8] {
   opaque
   if not Int.min_value() <= quarter <= Int.max_value() { return [] }  // Code's Ints always fit.
-  Labels { meter, method, explanation, state } = labels
+  Labels { meter, method, explanation, state, decided } = labels
   start = local.format("%FT%T%:z", quarters.moment(quarter))
   cells: [Text] = match value {
-    :real(wh) => [meter, start, "{wh}", "real", "", explanation, state]
-    :estimate(wh) => [meter, start, "{wh}", "estimated", method, explanation, state]
-    :missing => [meter, start, "", "missing", "", explanation, state]
+    :real(wh) => [meter, start, "{wh}", "real", "", explanation, state, decided]
+    :estimate(wh) => [meter, start, "{wh}", "estimated", method, explanation, state, decided]
+    :missing => [meter, start, "", "missing", "", explanation, state, decided]
   }
 
-  csv.format_row(cells, 7, ',') + "\n"
+  csv.format_row(cells, 8, ',') + "\n"
 }
 
 // The lines for values that are a quarter-hour apart.
@@ -106,6 +106,11 @@ fn pass_on<E>(text: Str, edit written: ProofOnly<List<u8>>, add: fn(Str) fails E
   written = proof_only(written + text.bytes)
 }
 
+fn decided_by(repair: Repair) -> Str {
+  if repair.decision is :undecided { return "" }
+  if repair.batch is none { "hand" } else { "batch" }
+}
+
 fn labels_of(meter_name: Str, repair: Repair) -> Labels {
   claim result.meter == meter_name and result.state == repair.state().name
 
@@ -114,7 +119,13 @@ fn labels_of(meter_name: Str, repair: Repair) -> Labels {
     :undecided | :visit => ("", "")
   }
 
-  Labels { meter: meter_name, method, explanation, state: repair.state().name }
+  Labels {
+    meter: meter_name,
+    method,
+    explanation,
+    state: repair.state().name,
+    decided: decided_by(repair),
+  }
 }
 
 fn span_text(meter_name: Str, repair: Repair, local: Zone) -> Text {
@@ -150,6 +161,7 @@ fn write_value(edit out: csv.Writer, labels: Labels, quarter: Int, value: Value,
     if value is :estimate(_) { labels.method } else { "" },
     labels.explanation,
     labels.state,
+    labels.decided,
   ])
 }
 

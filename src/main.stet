@@ -23,7 +23,14 @@ claim never uses repair.Repair.decide except [Decisions.restore, App.decide, rev
 claim never uses App.decide except [view.show]
 
 // Nothing else writes a file, so nothing goes round the claims on saving and exporting.
-claim never uses files except [files.read, io.make_folders, io.lock, Decisions.record, export.save]
+claim never uses files except [
+  files.read,
+  io.make_folders,
+  io.lock,
+  Decisions.record,
+  Decisions.record_all,
+  export.save,
+]
 
 // Shows the gaps in quarter-hour meter readings, and fills them to match the running totals.
 data Options {

@@ -138,12 +138,12 @@ test "the export marks each estimate, and refers the negative gap unasked" with 
   with_files(() => {
     press(start_showing("1 open"), "\re", "Wrote series.csv")
     expect scenarios.read_file("work/series.csv") == """
-      meter,start,wh,quality,method,explanation,state
-      A,2026-03-02T01:00:00+01:00,10,real,,,filled
-      A,2026-03-02T01:15:00+01:00,2,estimated,flat,,filled
-      A,2026-03-02T01:30:00+01:00,3,estimated,flat,,filled
-      B,2026-03-02T01:00:00+01:00,10,real,,,investigating
-      B,2026-03-02T01:15:00+01:00,,missing,,,investigating
+      meter,start,wh,quality,method,explanation,state,decided
+      A,2026-03-02T01:00:00+01:00,10,real,,,filled,hand
+      A,2026-03-02T01:15:00+01:00,2,estimated,flat,,filled,hand
+      A,2026-03-02T01:30:00+01:00,3,estimated,flat,,filled,hand
+      B,2026-03-02T01:00:00+01:00,10,real,,,investigating,
+      B,2026-03-02T01:15:00+01:00,,missing,,,investigating,
 
       """
     expect scenarios.read_file("work/referrals.csv") == """
@@ -160,7 +160,7 @@ test "a visit is referred, and a fill that was only looked at isn't exported" wi
     expect scenarios.holds(scenarios.read_file("work/referrals.csv"), ",visit,readings missing,2,")
     expect scenarios.holds(
       scenarios.read_file("work/series.csv"),
-      "01:15:00+01:00,,missing,,,visit",
+      "01:15:00+01:00,,missing,,,visit,hand",
     )
   })
 }
@@ -338,6 +338,8 @@ test "an earlier version's visits and allowed fills are kept" with scenarios {
     scenarios.write_file("work/decisions.json", earlier_decisions)
     expect session("").contains("The data has changed for 2 gaps")
     expect state_by_hour() == ["investigating", "filled", "investigating", "visit"]
+    expect exported("series.csv").map(row => row[7]).chunks(4).map(hour => hour[0])
+      == ["", "hand", "", "hand"]
     expect estimates() == ["5", "5"]
   })
 }

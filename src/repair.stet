@@ -19,7 +19,15 @@ pub type State = sound | open | waiting | investigating | filled | explained | v
 // The fill doesn't balance its span.
 pub data Unbalanced {}
 
-pub type Repair { pub readonly span: Span, pub readonly decision: Decision = :undecided }
+// Gaps that were filled together share a number, and a later batch has a higher one.
+pub type BatchNumber = Size
+
+pub type Repair {
+  pub readonly span: Span,
+  pub readonly decision: Decision = :undecided,
+  // It's none unless the decision came from a batch.
+  pub readonly batch: BatchNumber? = none,
+}
   claim if @decision is :fill(fill) { balances(@span, fill) }
   // Nothing is filled or explained at a suspect total.
   claim if @span.context.is_opening_suspect or @span.context.is_closing_suspect {
@@ -96,13 +104,14 @@ pub fn allows(span: Span, decision: Decision) -> Bool {
     and fill.estimates.sum(estimate => i128(estimate)) == left
 }
 
-pub fn Repair.decide(edit self, take decision: Decision) {
+pub fn Repair.decide(edit self, take decision: Decision, batch: BatchNumber? = none) {
   claim @span == old @span
   claim fails == (decision is :fill(fill) and not balances(@span, fill))
   claim @decision == if succeeds { decision } else { old @decision }
 
   if not allows(@span, decision) { fail Unbalanced {} }
   @decision = decision
+  @batch = batch
 }
 
 // Nobody has to send a gap for investigation. It's there until the analyst explains it.

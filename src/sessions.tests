@@ -186,6 +186,7 @@ fn Model.check_rows(edit self, gap: Stretch, rows: [List<Text>], place: Place) {
   state: Text = @state(gap)
   choice = @standing(gap)?.choice
   explanation = if choice is some(:fill(name, _)) { name } else { "" }
+  decided: Text = if choice is none { "" } else { "hand" }
   var estimates = List<Int>()
   for offset, reading in gap.readings {
     var cells: List<Text> = ["", "missing", ""]
@@ -198,7 +199,7 @@ fn Model.check_rows(edit self, gap: Stretch, rows: [List<Text>], place: Place) {
     }
 
     start = local_time(gap.from + offset, place)
-    expect rows[offset] == [gap.meter, start] + cells + [explanation, state]
+    expect rows[offset] == [gap.meter, start] + cells + [explanation, state, decided]
   }
 
   if choice is some(:fill(_, method)) and edit @accepted.get(grounds(gap)) is some(accepted) {
