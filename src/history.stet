@@ -17,7 +17,8 @@ pub data Day { date: Date, readings: List<Wh?> }
 pub data GapDay { date: Date, slots: List<Slot>, comparable: List<Frozen<Day>> = [] }
 
 // Returns the days on which the span has missing readings, or all of its days if it has none.
-pub fn gap_days(meter: Meter, span: Span, local: Zone) -> List<GapDay> {
+// `past` is its meter's `real_days`, up to the span's end or any later time.
+pub fn gap_days(past: [Frozen<Day>], span: Span, local: Zone) -> List<GapDay> {
   is_complete = span.missing() == 0
   var days = List<GapDay>()
   for offset, reading in span.readings {
@@ -27,7 +28,6 @@ pub fn gap_days(meter: Meter, span: Span, local: Zone) -> List<GapDay> {
     if reading is none { days[days.size - 1].slots.push(slot) }
   }
 
-  past = real_days(meter, span.end(), local)
   for edit day in days {
     for candidate in reverse past {
       if day.comparable.size == max_comparable_days { break }
@@ -39,7 +39,7 @@ pub fn gap_days(meter: Meter, span: Span, local: Zone) -> List<GapDay> {
 }
 
 // Returns the meter's days that have any real reading before `end`, in order.
-fn real_days(meter: Meter, end: Int, local: Zone) -> List<Frozen<Day>> {
+pub fn real_days(meter: Meter, end: Int, local: Zone) -> List<Frozen<Day>> {
   var days = List<Day>()
   for repair in meter.repairs {
     if repair.span.start >= end { break }

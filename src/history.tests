@@ -14,7 +14,8 @@ fn days_in(month: Int, reading: fn(Int, Slot) -> Wh?) -> List<GapDay> {
   }
 
   one = Meter.new("M", readings, []) catch _ { panic("nothing conflicts") }
-  gap_days(one, one.repairs[0].span, berlin)
+  only = one.repairs[0].span
+  gap_days(real_days(one, only.end(), berlin), only, berlin)
 }
 
 fn compared(day: GapDay) -> List<Int> { day.comparable.map(each => Int(each.date.day)) }

@@ -1,6 +1,6 @@
 // The gap that the analyst is looking at, and what she's trying on it before she accepts.
 import zone { Zone }
-import ./history { GapDay }
+import ./history { Day, GapDay }
 import ./meter { Meter }
 import ./repair { Decision, Fill, Method, Repair }
 import ./span { Span }
@@ -31,7 +31,11 @@ pub type Review {
 
 // It begins with what has been decided, or else with the best that's on offer.
 pub fn Review.new(meter: Meter, current: Repair, local: Zone) -> Review {
-  days = history.gap_days(meter, current.span, local)
+  Review.with_past(history.real_days(meter, current.span.end(), local), current, local)
+}
+
+pub fn Review.with_past(past: [Frozen<Day>], current: Repair, local: Zone) -> Review {
+  days = history.gap_days(past, current.span, local)
   usual = history.usual_readings(days)
   explanation: Explanation = if current.decision is :fill(fill) {
     fill.explanation
