@@ -1,6 +1,7 @@
 // The queue of gaps, and where the analyst is in it.
 import zone { Zone }
-import ./meter { Meter }
+import ./batch { Candidate }
+import ./meter { Change, Meter, Place }
 import ./narrowing { Narrowing }
 import ./question { Question }
 import ./repair { Decision, Repair, State }
@@ -10,6 +11,10 @@ import ./review { Review }
 // A gap in the queue. Its state is kept here, since working that out reads the whole span.
 pub data Gap { meter_index: Size, repair_index: Size, state: State }
 
+pub fn Gap.place(self) -> Place {
+  Place { meter_index: @meter_index, repair_index: @repair_index }
+}
+
 // The outcome of the last key.
 pub type Notice = done(Text) | refused(Text)
 
@@ -17,6 +22,8 @@ pub type App {
   pub readonly meters: List<Meter>,
   pub readonly local: Zone,
   pub readonly queue: List<Gap>,
+  // The gaps that this start's notice of changed data counted.
+  pub readonly changed: Set<Place>,
   pub readonly narrowing: Narrowing = Narrowing {},
   // The rows of the queue that the narrowing let through when the list was last worked out.
   pub readonly listed: List<Size> = [],
@@ -31,7 +38,7 @@ pub type App {
   pub is_export_behind: Bool = true,
 }
   // Nothing but a decision changes a meter or the queue.
-  claim every method except [decide] { @meters == old @meters and @queue == old @queue }
+  claim every method except [decide, decide_all] { @meters == old @meters and @queue == old @queue }
 
 // The queue has each of the meter's first `count` spans that isn't sound, in its present state.
 spec fn lists_gaps(queue: [Gap], meter_index: Int, meter: Meter, count: Int) -> Bool {
@@ -44,7 +51,11 @@ spec fn lists_gaps(queue: [Gap], meter_index: Int, meter: Meter, count: Int) -> 
   }
 }
 
-pub fn App.new(take meters: List<Meter>, take local: Zone) -> App {
+pub fn App.new(
+  take meters: List<Meter>,
+  take local: Zone,
+  take changed: Set<Place> = Set(),
+) -> App {
   claim result.meters == meters
   claim every at, meter in meters { lists_gaps(result.queue, at, meter, meter.repairs.size) }
 
@@ -56,7 +67,7 @@ pub fn App.new(take meters: List<Meter>, take local: Zone) -> App {
     }
   }
 
-  var app = App { meters, local, queue }
+  var app = App { meters, local, queue, changed }
   app.list_afresh()
   app
 }
@@ -140,4 +151,27 @@ pub fn App.decide(edit self, take decision: Decision) {
   gap.state = current.state()
   @is_export_behind = true
   @select(@selected)
+}
+
+pub fn App.candidates(self) -> List<Candidate> {
+  open = @listed.map(row => @queue[row]).filter(gap => gap.state is :open)
+  batch.candidates(@meters, open.map(gap => gap.place()), @changed, @local)
+}
+
+// Accepts or undoes a batch. Each decision has to be one that's offered for its gap, or :undecided.
+pub fn App.decide_all(edit self, changes: [Change]) {
+  for change in changes {
+    edit current = @meters[change.place.meter_index].repairs[change.place.repair_index]
+    current.decide(change.decision, change.batch) catch _ { panic("what's offered balances") }
+  }
+
+  for edit gap in @queue {
+    gap.state = @meters[gap.meter_index].repairs[gap.repair_index].state()
+  }
+
+  @is_export_behind = true
+  @list_afresh()
+  if not @listed.is_empty() and changes.any(change => change.place == @queue[@selected].place()) {
+    @select(@selected)
+  }
 }

@@ -2,7 +2,7 @@
 // so that what's exported later is just what the analyst saw and accepted.
 import io
 import json { Json }
-import ./meter { Change, Meter }
+import ./meter { Change, Meter, Place }
 import ./neighbors { Context }
 import ./quarters
 import ./repair { BatchNumber, Decision, Repair }
@@ -117,15 +117,15 @@ fn could_have_been_accepted(span: Span, decision: Decision) -> Bool {
     or repair.allows(Span { ..span, context: new_meter }, decision)
 }
 
-// Gives each gap the decision that was made on its present facts. Returns how many gaps are left
+// Gives each gap the decision that was made on its present facts. Returns the gaps that are left
 // without one because their facts have changed, or because the totals around them now forbid it.
-pub fn Decisions.restore(self, edit meters: List<Meter>) -> Size {
+pub fn Decisions.restore(self, edit meters: List<Meter>) -> Set<Place> {
   claim meters.size == (old meters).size
   claim if succeeds {
     every at, meter in meters { @saved.restores_meter((old meters)[at], meter) }
   }
 
-  var changed: Size = 0
+  var changed = Set<Place>()
   for meter_index, edit meter in meters {
     invariant every at in meter_index..meters.size { meters[at] == (old meters)[at] }
 
@@ -148,12 +148,12 @@ pub fn Decisions.restore(self, edit meters: List<Meter>) -> Size {
             }
           }
 
-          changed += 1
+          changed.add(Place { meter_index, repair_index: index })
         }
       } else if entries.any(
         entry => entry.facts.start < facts.end and facts.start < entry.facts.end
       ) {
-        changed += 1
+        changed.add(Place { meter_index, repair_index: index })
       }
     }
   }

@@ -1,6 +1,5 @@
 import system { FakeDisk }
 import ./fixtures { span_of }
-import ./meter { Place }
 import ./repair { Fill, Repair }
 
 with Fs, Disk, FileInfo, FileControl = FakeDisk.new()
@@ -19,7 +18,7 @@ fn record(meter_name: Str, decision: Decision) {
 fn restored(span: Span) -> (Decision, Size) {
   var meters: List<Meter> = [Meter { name: "M", repairs: [Repair.new(span)] }]
   changed = open("work").restore(edit meters)
-  (meters[0].repairs[0].decision, changed)
+  (meters[0].repairs[0].decision, changed.size)
 }
 
 test "the last decision about a gap comes back, and one about another meter doesn't disturb it" {

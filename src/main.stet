@@ -19,8 +19,15 @@ import ./review
 import ./view
 
 // A span gets a decision only from the file, from the screen once it's saved, or in a preview.
-claim never uses repair.Repair.decide except [Decisions.restore, App.decide, review.Review.show]
+claim never uses repair.Repair.decide except [
+  Decisions.restore,
+  App.decide,
+  App.decide_all,
+  review.Review.show,
+]
+
 claim never uses App.decide except [view.show]
+claim never uses App.decide_all except [view.show]
 
 // Nothing else writes a file, so nothing goes round the claims on saving and exporting.
 claim never uses files except [
@@ -105,9 +112,9 @@ fn run(options: Options) -> ui.Ending {
 
   var saved = decisions.open(folder)
   changed = saved.restore(edit meters)
-  var app = App.new(meters, local)
-  if changed > 0 {
-    gaps = changed.with_noun("gap", "gaps")
+  var app = App.new(meters, local, changed)
+  if changed.size > 0 {
+    gaps = changed.size.with_noun("gap", "gaps")
     app.notice = :refused("The data has changed for {gaps} that you decided, so decide again.")
   }
 

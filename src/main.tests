@@ -481,3 +481,163 @@ test "an export with real, estimated and silent rows loads again" with scenarios
     expect scenarios.read_file("work/series.csv") == series
   })
 }
+
+// The meters of the ticket about batches, with how many of Tuesday's first readings each lacks.
+const grove: List<(Text, Int, Int)> = [
+  ("Ash", 2, 3000),
+  ("Birch", 8, 2960),
+  ("Cedar", 9, 2960),
+  ("Dash", 2, 3040),
+  ("Elm", 2, 3041),
+  ("Fir", 2, 2960),
+  ("Gum", 2, 2919),
+]
+
+// Every reading is 10, but Monday's at 00:15 is 30. Fir has nothing for Monday.
+fn write_grove(ash_total: Int = 3000) {
+  var reading_rows = "meter,start,wh\n", total_rows = "meter,time,total_wh\n"
+  for (name, missing, last_total) in grove {
+    for at in 0..2 * 96 {
+      if 96 <= at < 96 + missing or at < 96 and name == "Fir" { continue }
+      start = Moment.from_ms(1_772_409_600_000) + 15m * at
+      reading_rows.add("{name},{start},{if at == 1 { 30 } else { 10 }}\n")
+    }
+
+    if name != "Fir" { total_rows.add("{name},2026-03-02T00:00:00Z,1000\n") }
+    total_rows.add("{name},2026-03-03T00:00:00Z,1980\n")
+    total_rows.add(
+      "{name},2026-03-04T00:00:00Z,{if name == "Ash" { ash_total } else { last_total }}\n"
+    )
+  }
+
+  scenarios.write_file("r.csv", reading_rows)
+  scenarios.write_file("t.csv", total_rows)
+}
+
+fn with_grove(scene: fn()) {
+  with_files(() => {
+    write_grove()
+    scene()
+  })
+}
+
+fn start_in_utc(expected: Str) -> HostProcess {
+  process = start_command("r.csv t.csv work --zone UTC", has_terminal: true)
+  press(process, "", expected)
+  process
+}
+
+fn escape(process: HostProcess) {
+  process.type_text("\x1b")
+  scenarios.wait(1s)
+}
+
+fn quit(process: HostProcess) {
+  process.type_text("q")
+  expect process.wait_for_exit(5s) == 0
+}
+
+// The meters in the rows of the list that are in sight.
+fn listed(process: HostProcess) -> List<Text> {
+  rows = screen(process).lines().filter(line => line.contains(" Tue  3 Mar 2026 00:00  "))
+  rows.map(line => "{line.cut(' ').0}")
+}
+
+// Describes each exported gap that has a decision, as in "Ash batch 20 60".
+fn decided() -> List<Text> {
+  rows = exported("series.csv").filter(row => row[7] != "")
+  rows.chunks_by(row => row[0]).map(gap => {
+    numbers = gap.filter(row => row[3] == "estimated").map(row => row[2])
+    ([gap[0][0], gap[0][7]] + numbers).join(" ")
+  })
+}
+
+fn export_now(process: HostProcess) { press(process, "e", "Wrote series.csv") }
+
+const ash_in_batch = "Ash batch 20 60"
+const birch_in_batch = "Birch batch 10 30 10 10 10 10 10 10"
+const dash_in_batch = "Dash batch 30 90"
+
+test "a batch fills the routine gaps, and says why the others are left out" with scenarios {
+  with_grove(() => {
+    process = start_in_utc("6 open  1 investigating")
+    press(process, "a", "3 routine gaps, with 300 Wh")
+    expect screen(process).contains("0 changed, 1 too long, 1 no usual, 1 unusual")
+    press(process, "\r", "Filled 3 gaps.")
+    expect screen(process).contains("3 open  1 investigating  3 filled")
+
+    export_now(process)
+    expect decided() == [ash_in_batch, birch_in_batch, dash_in_batch]
+    rows = exported("series.csv")
+    expect rows[96].join(",") == "Ash,2026-03-03T00:00:00+00:00,20,estimated,shaped,,filled,batch"
+    expect rows[..96].all(row => row[7] == "") and rows[96..192].all(row => row[7] == "batch")
+    expect rows.filter(row => row[1].starts_with("2026-03-03T00:00")).map(row => row[6])
+      == ["filled", "filled", "open", "filled", "open", "open", "investigating"]
+  })
+}
+
+test "the counts follow the limit, and a refused or canceled batch decides nothing" with scenarios {
+  with_grove(() => {
+    process = start_in_utc("6 open")
+    press(process, "a\x7f9", "4 routine gaps, with 410 Wh")
+    press(process, "\x7f1", "0 routine gaps, with 0 Wh")
+    expect screen(process).contains("0 changed, 6 too long, 0 no usual, 0 unusual")
+    press(process, "\r", "There's no routine gap to fill.")
+    press(process, "\x7f{each("0", "")}\r", "has to be a whole number from 1 to 9999")
+    escape(process)
+    export_now(process)
+    expect decided() == []
+
+    quit(process)
+    expect session("").contains("6 open  1 investigating") and decided() == []
+  })
+}
+
+test "a batch keeps to the listed names, and the counts and the export don't" with scenarios {
+  with_grove(() => {
+    process = start_in_utc("7 of 7 gaps listed")
+    press(process, "/ASH\r", "2 of 7 gaps listed")
+    expect listed(process) == ["Ash", "Dash"]
+    press(process, "a", "2 routine gaps, with 200 Wh")
+    expect screen(process).contains("0 changed, 0 too long, 0 no usual, 0 unusual")
+    press(process, "\r", "4 open  1 investigating  2 filled")
+    export_now(process)
+    expect decided() == [ash_in_batch, dash_in_batch]
+    expect Set.of(exported("series.csv").map(row => row[0])).size == 7
+
+    saved = scenarios.read_file("work/decisions.json")
+    scenarios.write_file("work/series.csv", "untouched")
+    press(process, "/queue\r", "the list is empty")
+    process.type_text("\ru")
+    escape(process)
+    expect screen(process).contains("7 of 7 gaps listed") and screen(process).contains("2 filled")
+    expect scenarios.read_file("work/decisions.json") == saved
+    expect scenarios.read_file("work/series.csv") == "untouched"
+  })
+}
+
+test "a batch passes over a gap that was decided by hand, and lists afresh" with scenarios {
+  with_grove(() => {
+    process = start_in_utc("6 open")
+    press(process, "t", "6 of 7 gaps listed: open")
+    press(process, "v\r\r", "5 open  1 investigating  1 visit")
+    expect listed(process)[..2] == ["Ash", "Birch"] and screen(process).contains("Ash, ")
+    press(process, "a", "2 routine gaps, with 220 Wh")
+    press(process, "\r", "Filled 2 gaps.")
+    expect listed(process) == ["Cedar", "Elm", "Fir"] and screen(process).contains("Cedar, ")
+    press(process, "t", "1 of 7 gaps listed: investigating")
+    expect listed(process) == ["Gum"]
+    export_now(process)
+    expect decided() == ["Ash hand", birch_in_batch, dash_in_batch]
+  })
+}
+
+test "a gap whose data changed is left out, even once it's decided and reopened" with scenarios {
+  with_grove(() => {
+    _ = session("\r")
+    write_grove(ash_total: 3004)
+    process = start_in_utc("The data has changed for 1 gap")
+    press(process, "{each("", "\ru")}a", "2 routine gaps, with 220 Wh")
+    expect screen(process).contains("1 changed, 1 too long")
+  })
+}

@@ -1,15 +1,24 @@
 // What a key asks before it acts on the list. No other key works until it's answered or canceled.
 import extra/term_ui as ui
+import extra/tui { Style }
+import ./batch { Candidate, Limit, Reason }
+import ./meter { Change }
+import ./repair { BatchNumber }
+import ./wording
 
-pub type Question = name(Text)
+pub type Question = name(Text) | batch(BatchForm)
 
 pub type Answer = pending | canceled | confirmed
 
-const width: ui.Length = :fixed(64)
+// The candidates can't go stale, since nothing is decided while a question is asked.
+pub type BatchForm { candidates: List<Candidate>, typed: Text = "8", complaint: Text = "" }
+
+const width: ui.Length = :fixed(72)
 
 pub fn Question.ask(edit self) -> Answer {
   match edit self {
     :name(text) => ask_for_name(edit text)
+    :batch(form) => dialog("Fill the routine gaps", () => form.show())
   }
 }
 
@@ -30,4 +39,38 @@ fn ask_for_name(edit text: Text) -> Answer {
     ui.label("List only the meters whose names contain this")
     ui.text_input("name", edit text)
   })
+}
+
+pub fn BatchForm.new(take candidates: List<Candidate>) -> BatchForm { BatchForm { candidates } }
+
+fn BatchForm.limit(self) -> Limit? { Limit.of(try @typed.trim().parse_digits(10)) }
+
+fn BatchForm.refusal(self) -> Text? {
+  limit = @limit() else return "The limit has to be a whole number from 1 to 9999."
+  if batch.count(@candidates, limit, none) == 0 { return "There's no routine gap to fill." }
+  none
+}
+
+// Returns true when Enter is pressed, unless that's refused.
+fn BatchForm.show(edit self) -> Bool {
+  ui.label("The most missing readings that a gap may have, from 1 to 9999")
+  is_entered = ui.text_input("limit", edit @typed)
+  if ui.has_changed("typed", @typed) { @complaint = "" }
+  if is_entered { @complaint = @refusal() else "" }
+
+  ui.text(if @limit() is some(limit) { tally(@candidates, limit) } else { "\n" })
+  ui.label(@complaint, style: Style { color: :red })
+  is_entered and @complaint.is_empty()
+}
+
+fn tally(candidates: [Candidate], limit: Limit) -> Text {
+  routine = batch.count(candidates, limit, none).with_noun("routine gap", "routine gaps")
+  estimated = wording.wh(batch.estimated_wh(candidates, limit))
+  left_out = Reason.all.map(reason => "{batch.count(candidates, limit, reason)} {reason.title}")
+  "{routine}, with {estimated} to be estimated\nLeft out: {left_out.join(", ")}"
+}
+
+// Returns the changes that a confirmed form stands for.
+pub fn BatchForm.fills(self, number: BatchNumber) -> List<Change> {
+  batch.fills(@candidates, @limit() else panic("a bad limit is refused"), number)
 }

@@ -70,7 +70,7 @@ fn write_inputs(steps: [Step], totals: [(Int, Int)]) {
 // Starts the program's parts as main does, types the keys and exports.
 fn session_with(actions: [Action]) -> List<Row> {
   var meters = load.meters("r.csv", "t.csv"), saved = decisions.open("work")
-  expect saved.restore(edit meters) == 0
+  expect saved.restore(edit meters).size == 0
   var state = App.new(meters, Zone.new_utc()), session = ui.Session.new((40, 12))
 
   // Escape closes a form that refused its totals.

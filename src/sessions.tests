@@ -250,7 +250,7 @@ fn Model.run(edit self, edit rng: Rng, everyone: [Customer], place: Place) {
 
   var typed = List<Text>()
   var meters = load.meters("r.csv", "t.csv"), saved = decisions.open("work")
-  expect saved.restore(edit meters) == @reopened()
+  expect saved.restore(edit meters).size == @reopened()
   if not @queue.is_empty() {
     @select(0)
     for _ in 0..rng.below(30) {

@@ -5,7 +5,9 @@ import ./app { App }
 import ./chart { Chart }
 import ./decisions { Decisions }
 import ./export
+import ./meter { Change }
 import ./narrowing { Narrowing }
+import ./question { BatchForm }
 import ./repair { Decision, State }
 import ./replacement_form
 import ./review { Review }
@@ -64,7 +66,7 @@ pub fn show(edit app: App, edit saved: Decisions) {
     app.form = none
   }
 
-  ask(edit app)
+  ask(edit app, edit saved)
 }
 
 fn summary(app: App) {
@@ -187,6 +189,16 @@ fn commit(edit app: App, edit saved: Decisions, decision: Decision) {
   app.decide(decision)
 }
 
+fn commit_all(edit app: App, edit saved: Decisions, changes: [Change], verb: Str) {
+  saved.record_all(app.meters, changes) catch e {
+    app.notice = :refused("Not saved: {e}")
+    return
+  }
+
+  app.decide_all(changes)
+  app.notice = :done("{verb} {changes.size.with_noun("gap", "gaps")}.")
+}
+
 fn export_all(edit app: App, folder: Path) {
   export.save(folder, app.meters, app.local) catch e {
     app.notice = :refused("Not exported: {e}")
@@ -233,9 +245,13 @@ fn list_keys(edit app: App) {
   if not app.narrowing.is_clear() and ui.is_pressed(:escape, help: "list all") {
     app.narrow(Narrowing {})
   }
+
+  if ui.is_pressed(:char('a'), help: "batch") {
+    app.question = :batch(BatchForm.new(app.candidates()))
+  }
 }
 
-fn ask(edit app: App) {
+fn ask(edit app: App, edit saved: Decisions) {
   edit asking = app.question else return
   answer = asking.ask()
   if answer is :pending { return }
@@ -243,6 +259,7 @@ fn ask(edit app: App) {
   if answer is :canceled { return }
   match answered {
     :name(text) => app.narrow(Narrowing { ..app.narrowing, text })
+    :batch(form) => commit_all(edit app, edit saved, form.fills(saved.next_batch()), "Filled")
   }
 }
 

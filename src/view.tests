@@ -243,7 +243,40 @@ test "while / is asking, no key acts on the queue, and Escape only cancels" {
   expect screen_after("/a\r\r/{typed}\x1b") == screen_after("/a\r\r")
 }
 
-type Move = accept | visit | undo | next | export | restart | restart_on_other_files
+test "a batch's fill is shown as saved, in place of what was being tried" {
+  expect screen_after("{each("", "f", "v")}a\r").contains("[s shaped] v visit   saved")
+  expect screen_after("a\rs").contains("[s shaped] v visit   saved")
+}
+
+test "a batch leaves what's being tried on another gap" {
+  screen = screen_after("nnra\r")
+  expect screen.contains("Filled 1 gap.") and screen.contains("[r rolled over]")
+}
+
+test "the limit is from 1 to 9999, and starts at 8 each time" {
+  expect screen_after("a\x15{each("2", "9999", " 08 ")}\r").contains("Filled 1 gap.")
+  refused = screen_after("a\x15{each("", "0", "10000", "-2", "2.5", "x", "9".repeat(30))}\r")
+  expect refused.contains("has to be a whole number") and refused.contains("1 open")
+  expect not screen_after("a\x15\r2").contains("has to be a whole number")
+
+  var app = App.new(street(), Zone.new_utc()), session = ui.Session.new((80, 24))
+  session.send_keys("a\x151\x1ba\r", uses_alt: false)
+  expect render(edit session, edit app).contains("Filled 1 gap.")
+}
+
+test "while a is asking, no key acts on the queue, and Escape only cancels" {
+  typed = each("", "u", "e", "q", "n", "t", "/", "f", down, "\t{down}", "\x1b[6~")
+  expect screen_after("/a\r\ra{typed}\x1b") == screen_after("/a\r\r")
+}
+
+test "a batch that can't be saved fills nothing" {
+  io.make_folders("work")
+  Fs.free_bytes = 0
+  screen = screen_after("a\r")
+  expect screen.contains("Not saved") and screen.contains("1 open")
+}
+
+type Move = accept | batch | visit | undo | next | export | restart | restart_on_other_files
 
 // Starts the program's parts as main does. `extra` changes what's left for the first gap.
 fn start(extra: Wh) -> App {
@@ -269,6 +302,10 @@ test "unless the screen says not exported, the export is what e would write now"
   for move in [Move.export] + moves {
     match move {
       :accept => session.send_keys("\r")
+      :batch => {
+        // Escape closes the question if it was refused.
+        session.send_keys("a\r\x1b")
+      }
       :visit => session.send_keys("v\r")
       :undo => session.send_keys("u")
       :next => session.send_keys("n")
