@@ -1,4 +1,4 @@
-// Which gaps are routine, and so can be filled together.
+// Which gaps are routine, and so can be filled together, and which are reopened to take that back.
 import zone { Zone }
 import ./history
 import ./meter { Change, Meter, Place }
@@ -86,4 +86,24 @@ pub fn fills(gaps: [Candidate], limit: Limit, number: BatchNumber) -> List<Chang
     decision: gap.shaped else panic("a routine gap has a shaped fill"),
     batch: number,
   })
+}
+
+// Returns the changes that reopen the latest batch's gaps. A saved fill that isn't in force is on
+// no span, so it's left alone.
+pub fn undo_latest(meters: [Meter]) -> List<Change> {
+  var latest: BatchNumber = 0, changes = List<Change>()
+  for meter_index, meter in meters {
+    for repair_index, repair in meter.repairs {
+      number = repair.batch else continue
+      if number < latest { continue }
+      if number > latest { (latest, changes) = (number, []) }
+      changes.push(Change {
+        place: Place { meter_index, repair_index },
+        decision: :undecided,
+        batch: none,
+      })
+    }
+  }
+
+  changes
 }

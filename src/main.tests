@@ -641,3 +641,83 @@ test "a gap whose data changed is left out, even once it's decided and reopened"
     expect screen(process).contains("1 changed, 1 too long")
   })
 }
+
+test "U takes back each batch in turn after a restart, and no decision by hand" with scenarios {
+  with_grove(() => {
+    first = start_in_utc("6 open")
+    press(first, "a\r", "Filled 3 gaps.")
+    press(first, "a\x7f9\r", "Filled 1 gap.")
+    first.type_text("\r")
+    export_now(first)
+    expect decided()[0] == "Ash hand 20 60" and decided()[2].starts_with("Cedar batch")
+    quit(first)
+
+    second = start_in_utc("4 filled")
+    press(second, "U", "This reopens 1 gap,")
+    press(second, "\r", "Reopened 1 gap.")
+    export_now(second)
+    expect decided() == ["Ash hand 20 60", birch_in_batch, dash_in_batch]
+    press(second, "/Elm\rU", "This reopens 2 gaps")
+    press(second, "\r", "Reopened 2 gaps.")
+    press(second, "U", "There's no batch to undo.")
+    export_now(second)
+    expect decided() == ["Ash hand 20 60"]
+    quit(second)
+    expect session("").contains("5 open") and decided() == ["Ash hand 20 60"]
+  })
+}
+
+test "U leaves a fill that's set aside, which comes back in its batch" with scenarios {
+  with_grove(() => {
+    _ = session("a\r")
+    write_grove(ash_total: 3004)
+    second = start_in_utc("The data has changed for 1 gap")
+    press(second, "U", "This reopens 2 gaps")
+    press(second, "\r", "6 open")
+    press(second, "a", "2 routine gaps, with 220 Wh")
+    expect screen(second).contains("1 changed")
+    escape(second)
+    quit(second)
+
+    write_grove()
+    third = start_in_utc("1 filled")
+    export_now(third)
+    expect decided() == [ash_in_batch]
+    press(third, "U", "This reopens 1 gap,")
+  })
+}
+
+test "a fill that comes back doesn't join a batch that was made while it was away" with scenarios {
+  with_grove(() => {
+    _ = session("/ash\ra\x7f2\r")
+    for name in ["r.csv", "t.csv"] {
+      rows = (scenarios.read_file(name) else panic("it was written")).lines()
+      scenarios.write_file(name, rows.filter(row => not row.contains("sh,")).join("\n"))
+    }
+
+    expect session("U").contains("There's no batch to undo.")
+    _ = session("a\r")
+    write_grove()
+    _ = session("U\r")
+    expect decided() == [ash_in_batch, dash_in_batch]
+  })
+}
+
+// The version before batches saved this, for a flat fill of Ash.
+const decisions_before_batches: [u8] = embed "golden/before_batches.json"
+
+test "an earlier version's fill is by hand, and the new export loads again" with scenarios {
+  with_grove(() => {
+    scenarios.write_file("work/decisions.json", decisions_before_batches)
+    _ = session("a\r")
+    expect decided() == ["Ash hand 40 40", birch_in_batch, dash_in_batch]
+
+    series = scenarios.read_file("work/series.csv") else panic("it was exported")
+    scenarios.write_file("r.csv", series)
+    _ = session("")
+    expect scenarios.read_file("work/series.csv") == series
+
+    _ = session("U\r")
+    expect decided() == ["Ash hand 40 40"]
+  })
+}

@@ -6,7 +6,7 @@ import ./meter { Change }
 import ./repair { BatchNumber }
 import ./wording
 
-pub type Question = name(Text) | batch(BatchForm)
+pub type Question = name(Text) | batch(BatchForm) | undo(List<Change>)
 
 pub type Answer = pending | canceled | confirmed
 
@@ -19,6 +19,7 @@ pub fn Question.ask(edit self) -> Answer {
   match edit self {
     :name(text) => ask_for_name(edit text)
     :batch(form) => dialog("Fill the routine gaps", () => form.show())
+    :undo(changes) => ask_to_undo(changes.size)
   }
 }
 
@@ -38,6 +39,13 @@ fn ask_for_name(edit text: Text) -> Answer {
   dialog("Narrow by name", () => {
     ui.label("List only the meters whose names contain this")
     ui.text_input("name", edit text)
+  })
+}
+
+fn ask_to_undo(count: Size) -> Answer {
+  dialog("Undo the latest batch", () => {
+    ui.label("This reopens {count.with_noun("gap", "gaps")}, listed or not.")
+    ui.is_pressed(:enter, help: "reopen")
   })
 }
 

@@ -2,6 +2,7 @@
 import extra/term_ui as ui
 import extra/tui { Color, Run, Style }
 import ./app { App }
+import ./batch
 import ./chart { Chart }
 import ./decisions { Decisions }
 import ./export
@@ -241,13 +242,22 @@ fn gap_keys(edit app: App, edit saved: Decisions) {
 
 fn list_keys(edit app: App) {
   if ui.is_pressed(:char('t'), help: "state") { app.narrow(app.narrowing.with_next_state()) }
-  if ui.is_pressed(:char('/'), help: "name") { app.question = :name("") }
-  if not app.narrowing.is_clear() and ui.is_pressed(:escape, help: "list all") {
-    app.narrow(Narrowing {})
-  }
-
+  if ui.is_pressed(:char('/'), help: "meter name") { app.question = :name("") }
   if ui.is_pressed(:char('a'), help: "batch") {
     app.question = :batch(BatchForm.new(app.candidates()))
+  }
+
+  if ui.is_pressed(:char('U'), help: "undo batch") {
+    changes = batch.undo_latest(app.meters)
+    if changes.is_empty() {
+      app.notice = :refused("There's no batch to undo.")
+    } else {
+      app.question = :undo(changes)
+    }
+  }
+
+  if not app.narrowing.is_clear() and ui.is_pressed(:escape, help: "clear the narrowing") {
+    app.narrow(Narrowing {})
   }
 }
 
@@ -260,6 +270,7 @@ fn ask(edit app: App, edit saved: Decisions) {
   match answered {
     :name(text) => app.narrow(Narrowing { ..app.narrowing, text })
     :batch(form) => commit_all(edit app, edit saved, form.fills(saved.next_batch()), "Filled")
+    :undo(changes) => commit_all(edit app, edit saved, changes, "Reopened")
   }
 }
 

@@ -276,7 +276,55 @@ test "a batch that can't be saved fills nothing" {
   expect screen.contains("Not saved") and screen.contains("1 open")
 }
 
-type Move = accept | batch | visit | undo | next | export | restart | restart_on_other_files
+test "U reopens a batch's gap, and lists afresh" {
+  expect screen_after("ta\r").contains("the list is empty")
+  screen = screen_after("ta\rU\r")
+  expect screen.contains("Reopened 1 gap.") and screen.contains("1 of 3 gaps listed: open")
+  expect screen_after("a\rU\r").contains("[s shaped] v visit   not accepted")
+}
+
+test "a gap that's accepted or undone by hand has left its batch" {
+  expect screen_after("a\r{each("\r", "s\r", "f\r", "v\r", "u", "u\r")}U")
+    .contains("no batch to undo")
+  expect screen_after("a\rfU").contains("This reopens 1 gap")
+}
+
+test "while U is asking, no key acts on the queue, and Escape only cancels" {
+  typed = each("", "u", "e", "q", "n", "t", "/", "a", "f", down, "\t{down}", "\x1b[6~")
+  expect screen_after("/a\ra\rU{typed}\x1b") == screen_after("/a\ra\rx")
+}
+
+test "an undo that can't be saved reopens nothing" {
+  var app = App.new(street(), Zone.new_utc()), session = ui.Session.new((80, 24))
+  session.send_keys("a\r")
+  _ = render(edit session, edit app)
+  Fs.free_bytes = 0
+  session.send_keys("U\r")
+  screen = render(edit session, edit app)
+  expect screen.contains("Not saved") and screen.contains("1 filled")
+}
+
+test "every key is in the help at 80 by 24, even for a long gap in a narrowed list" {
+  long = Repair.new(span_of(0, List<Wh?>.filled(2 * 96, none), 1920))
+  var app = App.new([Meter { name: "M", repairs: [long] }], Zone.new_utc())
+  var session = ui.Session.new((80, 24))
+  session.send_keys("t")
+  expect render(edit session, edit app).lines().last_items(2).map(line => "{line.trim()}") == [
+    "enter accept  u undo  n next  left earlier  right later  t state  / meter name",
+    "a batch  shift+u undo batch  escape clear the narrowing  e export  q quit",
+  ]
+}
+
+type Move =
+  | accept
+  | batch
+  | undo_batch
+  | visit
+  | undo
+  | next
+  | export
+  | restart
+  | restart_on_other_files
 
 // Starts the program's parts as main does. `extra` changes what's left for the first gap.
 fn start(extra: Wh) -> App {
@@ -306,6 +354,7 @@ test "unless the screen says not exported, the export is what e would write now"
         // Escape closes the question if it was refused.
         session.send_keys("a\r\x1b")
       }
+      :undo_batch => session.send_keys("U\r")
       :visit => session.send_keys("v\r")
       :undo => session.send_keys("u")
       :next => session.send_keys("n")
