@@ -18,7 +18,7 @@ const width: ui.Length = :fixed(72)
 pub fn Question.ask(edit self) -> Answer {
   match edit self {
     :name(text) => ask_for_name(edit text)
-    :batch(form) => dialog("Fill the routine gaps", () => form.show())
+    :batch(form) => dialog("Fill the routine gaps with Enter", () => form.show())
     :undo(changes) => ask_to_undo(changes.size)
   }
 }
@@ -66,7 +66,10 @@ fn BatchForm.show(edit self) -> Bool {
   if ui.has_changed("typed", @typed) { @complaint = "" }
   if is_entered { @complaint = @refusal() else "" }
 
-  ui.text(if @limit() is some(limit) { tally(@candidates, limit) } else { "\n" })
+  ui.column(height: :fixed(2), () => {
+    if @limit() is some(limit) { ui.text(tally(@candidates, limit)) }
+  })
+
   ui.label(@complaint, style: Style { color: :red })
   is_entered and @complaint.is_empty()
 }

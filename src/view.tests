@@ -315,6 +315,20 @@ test "every key is in the help at 80 by 24, even for a long gap in a narrowed li
   ]
 }
 
+test "the mouse doesn't move the selection while a question is asked" {
+  click_or_wheel = each("\x1b[<0;3;5M\x1b[<0;3;5m", "\x1b[<65;3;5M")
+  expect not screen_after("a\r{click_or_wheel}").contains("Plain, ")
+  expect screen_after("a\r{each("/", "a", "U")}{click_or_wheel}\x1b").contains("Plain, ")
+}
+
+test "the question for a batch holds still while the limit is retyped" {
+  rows = ["a", "a\x15"].map(keys => {
+    screen_after(keys).lines().find_where(line => line.contains("│ escape cancel"))
+  })
+
+  expect rows[0] is not none and rows[0] == rows[1]
+}
+
 type Move =
   | accept
   | batch
