@@ -208,7 +208,13 @@ fn Saved.put(edit self, meter_name: Str, take entry: Entry) {
 }
 
 fn Decisions.save(edit self, take updated: Saved) {
-  io.save(file_in(@folder), json.encode(updated))
+  io.save(file_in(@folder), json.encode(updated)) catch e {
+    // It may have failed at its last sync, with the new file in place, which the next start would
+    // then read. If the old one can't be put back either, the first failure is the one to report.
+    io.save(file_in(@folder), json.encode(@saved)) catch _ {}
+    fail e
+  }
+
   @saved = updated
 }
 

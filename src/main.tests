@@ -721,3 +721,44 @@ test "an earlier version's fill is by hand, and the new export loads again" with
     expect decided() == ["Ash hand 40 40"]
   })
 }
+
+test "a batch on a full disk says so, fills nothing, and can be tried again" with scenarios {
+  with_grove(() => {
+    process = start_in_utc("6 open")
+    scenarios.main_host().edit_disk((edit disk) => { disk.free_bytes = 0 })
+    press(process, "a\r", "Not saved")
+    expect screen(process).contains("6 open")
+    scenarios.main_host().edit_disk((edit disk) => { disk.free_bytes = 1 << 30 })
+    press(process, "a\r", "Filled 3 gaps.")
+  })
+}
+
+test "whatever fails, a batch is saved or undone whole, as the screen says" with scenarios {
+  set_time_limit(120s)
+  with_grove(() => {
+    process = start_in_utc("6 open")
+    press(process, "/elm\r\r", "5 open")
+    escape(process)
+    var before: List<Text> = ["Elm hand 30 91"]
+    var after: List<Text> = [ash_in_batch, birch_in_batch, dash_in_batch] + before
+    var confirmation = "Filled 3 gaps."
+    press(process, "a", "3 routine gaps")
+    if each(false, true) {
+      press(process, "\rU", "This reopens 3 gaps")
+      (before, after, confirmation) = (after, before, "Reopened 3 gaps.")
+    }
+
+    counts = screen(process).lines()[0].trim()
+    simulate(() => {
+      process.type_text("\r")
+      scenarios.wait(5s)
+    })
+
+    shown = screen(process)
+    (is_confirmed, is_refused) = (shown.contains(confirmation), shown.contains("Not saved"))
+    if is_refused { expect shown.lines()[0].trim() == counts }
+    if each(false, true) { scenarios.power_loss() } else { process.signal(:kill) }
+    _ = session("")
+    expect decided() == after and not is_refused or decided() == before and not is_confirmed
+  })
+}
