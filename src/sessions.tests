@@ -32,6 +32,11 @@ table Key  | typed: Str {
   visit    | "v"
   accept   | "\r"
   undo     | "u"
+  state    | "t"
+  by_name  | "/"
+  list_all | "\x1b"
+  batch    | "a"
+  unbatch  | "U"
 }
 
 // At a replacement, the analyst says that the old meter counted this much more, and the new one
@@ -45,12 +50,25 @@ type Choice = visit | fill(explanation: Text, method: Text)
 data Grounds { outline: Stretch, real: Int }
 
 // A fill's estimates are noted when they're first exported, and mustn't move after that.
-data Accepted { choice: Choice, estimates: List<Int>? = none }
+data Accepted { choice: Choice, estimates: List<Int>? = none, batch: Int? = none }
+
+// What to type, and what the screen then has to show.
+data Typing { keys: Text, shown: List<Text> = [] }
+
+const states_to_list: List<Text> = [
+  "all", "open", "investigating", "waiting", "filled", "explained", "visit",
+]
 
 data Model {
   accepted: Map<Grounds, Accepted> = Map(),
   queue: List<Stretch> = [],
-  selected: Int = 0,
+  changed: List<Stretch> = [],
+  batches: Int = 0,
+  state_to_list: Int = 0,
+  text: Text = "",
+  // These are rows of the queue.
+  listed: List<Int> = [],
+  selected: Int? = none,
   preview: Accepted = Accepted { choice: :visit },
   explanation: Text = "",
 }
@@ -124,7 +142,7 @@ fn Model.state(self, gap: Stretch) -> Str {
 }
 
 fn Model.try_fill(edit self, explanation: Text, method: Str) {
-  gap = @queue[@selected]
+  gap = @queue[@selected else panic("a gap is selected")]
   if can_fill(gap, explanation) and (method == "flat" or best_method(gap) == "shaped") {
     @preview = Accepted { choice: :fill(explanation, method) }
     @explanation = explanation
@@ -139,37 +157,138 @@ fn Model.select(edit self, row: Int) {
   if accepted.choice is :fill(explanation, _) { @explanation = explanation }
 }
 
+fn Model.list_afresh(edit self) {
+  state = states_to_list[@state_to_list]
+  @listed = List.filled_by(@queue.size, row => row).filter(row => {
+    gap = @queue[row]
+    (state == "all" or @state(gap) == state)
+      and gap.meter.upper_ascii().contains(@text.upper_ascii())
+  })
+
+  if @selected is some(row) and @listed.has(row) { return }
+  if @listed.is_empty() { @selected = none } else { @select(@listed[0]) }
+}
+
+fn Model.narrow(edit self, state_to_list: Int, text: Text) {
+  if (state_to_list, text) == (@state_to_list, @text) { return }
+  (@state_to_list, @text) = (state_to_list, text)
+  @list_afresh()
+}
+
+// What A used on its past day at the local times that the gap lacks. Berlin has an hour twice.
+fn usual(gap: Stretch, place: Place) -> List<Int> {
+  var found = List<Int>()
+  for offset, reading in gap.readings {
+    at = gap.from + offset
+    if reading is none {
+      found.push(1 + (if place is :berlin and at >= 4 { at - 4 } else { at }) % 5)
+    }
+  }
+
+  found
+}
+
+fn left(gap: Stretch) -> Int { (counted(gap, "") else panic("it's open")) - real(gap) }
+
+fn Model.judge(self, gap: Stretch, limit: Int, place: Place) -> Str {
+  if @changed.has(gap) { return "changed" }
+  if missing(gap) > limit { return "too long" }
+  if best_method(gap) != "shaped" { return "no usual" }
+  expected = usual(gap, place).sum()
+  if left(gap) > 3 * expected or 3 * left(gap) < expected { "unusual" } else { "routine" }
+}
+
+fn Model.fill_batch(edit self, limit: Int, place: Place) -> List<Typing> {
+  open = @listed.map(row => @queue[row]).filter(gap => @state(gap) == "open")
+  routine = open.filter(gap => @judge(gap, limit, place) == "routine")
+  left_out = ["changed", "too long", "no usual", "unusual"].map(reason => {
+    "{open.count(gap => @judge(gap, limit, place) == reason)} {reason}"
+  })
+
+  question = Typing {
+    keys: "a\x15{limit}",
+    shown: [" {routine.size} routine gap", "with {routine.sum(left)} Wh", left_out.join(", ")],
+  }
+
+  if routine.is_empty() {
+    return [question, Typing { keys: "\r", shown: ["no routine gap"] }, Typing { keys: "\x1b" }]
+  }
+
+  @batches += 1
+  for gap in routine {
+    @accepted[grounds(gap)] = Accepted { choice: :fill("", "shaped"), batch: @batches }
+  }
+
+  @follow_batch(routine)
+  [question, Typing { keys: "\r", shown: ["Filled {routine.size} gap"] }]
+}
+
+fn Model.undo_batch(edit self) -> List<Typing> {
+  latest = @queue.filter_map(gap => @standing(gap)?.batch).max()
+    else return [Typing { keys: "U", shown: ["no batch"] }]
+
+  gaps = @queue.filter(gap => @standing(gap)?.batch == latest)
+  for gap in gaps { _ = @accepted.swap_remove(grounds(gap)) }
+  @follow_batch(gaps)
+  [Typing { keys: "U", shown: ["reopens {gaps.size} gap"] }, Typing { keys: "\r" }]
+}
+
+fn Model.follow_batch(edit self, gaps: [Stretch]) {
+  @list_afresh()
+  if @selected is some(row) and gaps.has(@queue[row]) { @select(row) }
+}
+
 // Follows the key, and returns what to type for it.
-fn Model.press(edit self, key: Key) -> List<Text> {
-  gap = @queue[@selected]
+fn Model.press(edit self, edit rng: Rng, key: Key, place: Place) -> List<Typing> {
+  var typed: List<Text> = [key.typed]
   match key {
-    :up => if @selected > 0 { @select(@selected - 1) }
-    :down => if @selected + 1 < @queue.size { @select(@selected + 1) }
+    :batch => return @fill_batch(pick(edit rng, [1, 2, 8]), place)
+    :unbatch => return @undo_batch()
+    :state => @narrow((@state_to_list + 1) % states_to_list.size, @text)
+    :by_name => {
+      @narrow(@state_to_list, pick(edit rng, ["", "a", "A", "REAR", "c", "queue"]))
+      typed.push("{@text}\r")
+    }
+    :list_all => @narrow(0, "")
+    else => if @selected is some(row) { typed = @press_on_gap(key, row) }
+  }
+
+  listing = "{@listed.size} of {@queue.size} gap"
+  typed.map(keys => Typing { keys }) + [Typing { keys: "", shown: [listing] }]
+}
+
+fn Model.press_on_gap(edit self, key: Key, row: Int) -> List<Text> {
+  gap = @queue[row]
+  match key {
+    :up => if @listed.last_where(other => other < row) is some(other) { @select(other) }
+    :down => if @listed.first_where(other => other > row) is some(other) { @select(other) }
     :flat | :shaped => @try_fill(@explanation, key.name)
     :rollover => @try_fill("rolled over", best_method(gap))
     :replaced => if counted(gap, "meter replaced") is not none and gap.opening is some(opening) {
       @try_fill("meter replaced", best_method(gap))
 
       // Ctrl-U clears what was typed the last time, and Escape closes a form that refuses.
-      return ["m\x15{opening.wh + last_count}\r\x150\r", "\x1b"]
+      keys = "m\x15{opening.wh + last_count}\r\x150\r"
+      return if can_fill(gap, "meter replaced") { [keys] } else { [keys, "\x1b"] }
     }
     :visit => @preview = Accepted { choice: :visit }
     :accept => {
-      @accepted[grounds(gap)] = @preview
-      @select(@selected)
+      @accepted[grounds(gap)] = Accepted { ..@preview, batch: none }
+      @select(row)
     }
     :undo => {
       _ = @accepted.swap_remove(grounds(gap))
-      @select(@selected)
+      @select(row)
     }
+    else => panic("that key is for the list")
   }
 
   [key.typed]
 }
 
-// How many gaps have no decision, but overlap one that was decided.
-fn Model.reopened(self) -> Int {
-  @queue.count(
+// The gaps that have no decision, but overlap one that was decided.
+fn Model.reopened(self) -> List<Stretch> {
+  @queue.filter(
     gap => @standing(gap) is none and @accepted.keys().any(was => {
       was.outline.meter == gap.meter and was.outline.from < gap.to() and gap.from < was.outline.to()
     })
@@ -186,7 +305,14 @@ fn Model.check_rows(edit self, gap: Stretch, rows: [List<Text>], place: Place) {
   state: Text = @state(gap)
   choice = @standing(gap)?.choice
   explanation = if choice is some(:fill(name, _)) { name } else { "" }
-  decided: Text = if choice is none { "" } else { "hand" }
+  decided: Text = if choice is none {
+    ""
+  } else if @standing(gap)?.batch is none {
+    "hand"
+  } else {
+    "batch"
+  }
+
   var estimates = List<Int>()
   for offset, reading in gap.readings {
     var cells: List<Text> = ["", "missing", ""]
@@ -206,6 +332,13 @@ fn Model.check_rows(edit self, gap: Stretch, rows: [List<Text>], place: Place) {
     expect estimates.sum() + real(gap) == counted(gap, explanation)
     if method == "flat" {
       expect (estimates.max() else 0) - (estimates.min() else 0) <= 1
+    }
+
+    if accepted.batch is not none {
+      weights = usual(gap, place)
+      for at, wh in estimates {
+        expect (wh * weights.sum() - left(gap) * weights[at]).abs() < weights.sum()
+      }
     }
 
     if accepted.estimates is some(earlier) { expect estimates == earlier }
@@ -248,24 +381,32 @@ fn Model.run(edit self, edit rng: Rng, everyone: [Customer], place: Place) {
   stretches = generated.stretches_of(everyone)
   @queue = stretches.filter(gap => undecided_state(gap) != "sound")
 
-  var typed = List<Text>()
+  @changed = @reopened()
+  (@state_to_list, @text, @selected) = (0, "", none)
+  @list_afresh()
+
   var meters = load.meters("r.csv", "t.csv"), saved = decisions.open("work")
-  expect saved.restore(edit meters).size == @reopened()
-  if not @queue.is_empty() {
-    @select(0)
-    for _ in 0..rng.below(30) {
-      key = pick(edit rng, Key.all[..] + [Key.down, :down, :accept, :accept])
-      typed.append(@press(key))
-    }
+  changed = saved.restore(edit meters)
+  expect changed.size == @changed.size
+
+  var typed = List<Typing>()
+  for _ in 0..rng.below(45) {
+    key = pick(
+      edit rng,
+      Key.all[..] + [Key.down, :down, :accept, :accept, :list_all, :list_all, :batch],
+    )
+    typed.append(@press(edit rng, key, place))
   }
 
   local = tzdata.load(place.zone_name) else panic("that zone exists")
-  var state = App.new(meters, local), session = ui.Session.new((40, 12))
-  for keys in typed + ["e"] {
-    session.send_keys(keys)
-    _ = session.render((edit provider) => with ui.View = edit provider {
+  var state = App.new(meters, local, changed), session = ui.Session.new((64, 12))
+  for typing in typed + [Typing { keys: "e" }] {
+    session.send_keys(typing.keys)
+    frame = session.render((edit provider) => with ui.View = edit provider {
       view.show(edit state, edit saved)
     })
+
+    for text in typing.shown { expect frame.text().contains(text) }
   }
 
   @check_export(stretches, place)
