@@ -5,15 +5,10 @@ One meter is silent for decades, as when its clock is reset, and then falls sile
 Set METERS for a larger run.
 """
 import csv
-import fcntl
 import os
-import pty
-import select
-import struct
-import subprocess
-import termios
-import time
 from datetime import datetime, timedelta, timezone
+
+from on_terminal import press, session
 
 METERS = int(os.environ.get("METERS", 20))
 QUARTERS = 365 * 96
@@ -45,36 +40,16 @@ def write_inputs():
         totals.write(f"Silent,2000-01-01T00:00:00Z,0\nSilent,{TIMES[0]},999999999999\n")
 
 
-def press(terminal, keys, expected):
-    began, seen = time.monotonic(), b""
-    os.write(terminal, keys)
-    while expected not in seen:
-        assert select.select([terminal], [], [], 120)[0], f"it never showed {expected}"
-        seen += os.read(terminal, 1 << 16)
-    print(f"{time.monotonic() - began:.2f} s until {expected.decode()}")
-
-
 def run_program():
-    terminal, its_end = pty.openpty()
-    fcntl.ioctl(terminal, termios.TIOCSWINSZ, struct.pack("4H", 40, 120, 0, 0))
-    command = [os.environ["PROGRAM"], "r.csv", "t.csv", "work", "--zone", "Europe/Berlin"]
-    child = subprocess.Popen(command, stdin=its_end, stdout=its_end, stderr=its_end)
-    try:
-        press(terminal, b"", b"quit")
+    with session() as terminal:
         press(terminal, b"\rn" * ACCEPTED + b"r", b"doesn't fit")
+        press(terminal, b"a\x159999\r", b"Filled")
         press(terminal, b"\x1b[F\x1b[A\r", b"saved")
         press(terminal, b"e", b"Wrote")
-        os.write(terminal, b"q")
-        while child.poll() is None:
-            if select.select([terminal], [], [], 0.1)[0]:
-                os.read(terminal, 1 << 16)
-        assert child.returncode == 0
-    finally:
-        child.kill()
 
 
 def check_export():
-    exported, filled, silent, count = {}, set(), 0, 0
+    exported, filled, silent, count = {}, {}, 0, 0
     silent_day = []
     with open("work/series.csv") as series:
         for row in csv.DictReader(series):
@@ -96,9 +71,15 @@ def check_export():
             day = (meter, quarter // 96)
             exported[day] = exported.get(day, 0) + int(row["wh"] or 0)
             if row["quality"] == "estimated":
-                filled.add(day)
+                filled[day] = row["decided"]
 
-    assert count == METERS * QUARTERS and len(filled) == ACCEPTED and silent == 999999999999
+    assert count == METERS * QUARTERS and silent == 999999999999
+
+    # The batch takes every other gap, except that a meter's first day has no usual.
+    days = sorted({quarter // 96 for quarter in range(QUARTERS) if is_missing(quarter)})
+    gaps = [(meter, day) for meter in range(METERS) for day in days]
+    by_hand = {gap: "hand" for gap in gaps[:ACCEPTED]}
+    assert filled == by_hand | {gap: "batch" for gap in gaps[ACCEPTED:] if gap[1] > 0}
     assert silent_day == [START + timedelta(minutes=15 * q) for q in range(96)]
     for meter, day in filled:
         assert exported[meter, day] == sum(used(meter, q) for q in range(day * 96, day * 96 + 96))
