@@ -125,7 +125,7 @@ pub fn App.try_out(edit self, change: fn(edit Review) fails review.Refusal) {
 
 // `decision` has to be one that was offered for the selected gap, or :undecided to reopen it.
 pub fn App.decide(edit self, take decision: Decision) {
-  // The selected gap gets the decision. No other does, and no reading or total changes.
+  // The selected gap gets the decision, by hand. No other does, and no reading or total changes.
   spec chosen = old @queue[@selected]
   claim @meters.size == old @meters.size
   claim every meter_index, meter in @meters {
@@ -135,7 +135,8 @@ pub fn App.decide(edit self, take decision: Decision) {
       and every at, repair in meter.repairs {
         is_chosen = meter_index == chosen.meter_index and at == chosen.repair_index
         repair.span == was.repairs[at].span
-          and repair.decision == if is_chosen { decision } else { was.repairs[at].decision }
+          and repair.decision == (if is_chosen { decision } else { was.repairs[at].decision })
+          and repair.batch == if is_chosen { none } else { was.repairs[at].batch }
       }
   }
 
@@ -158,9 +159,38 @@ pub fn App.candidates(self) -> List<Candidate> {
   batch.candidates(@meters, open.map(gap => gap.place()), @changed, @local)
 }
 
+// Each span has what the last of the changes to it says, and nothing else is different.
+spec fn have_changes(meters: [Meter], before: [Meter], changes: [Change]) -> Bool {
+  meters.size == before.size and every meter_index, meter in meters {
+    was = before[meter_index]
+    meter.name == was.name
+      and meter.repairs.size == was.repairs.size
+      and every at, repair in meter.repairs {
+        match changes.last_where(
+          each => each.place.meter_index == meter_index and each.place.repair_index == at
+        ) {
+          some(change) => repair.span == was.repairs[at].span
+            and repair.decision == change.decision
+            and repair.batch == change.batch
+          none => repair == was.repairs[at]
+        }
+      }
+  }
+}
+
 // Accepts or undoes a batch. Each decision has to be one that's offered for its gap, or :undecided.
 pub fn App.decide_all(edit self, changes: [Change]) {
-  for change in changes {
+  claim have_changes(@meters, old @meters, changes)
+
+  // The queue has the same gaps, each in its new state.
+  claim @queue.size == old @queue.size
+  claim every row, gap in @queue {
+    gap.place() == (old @queue)[row].place() and gap.state == @repair(row).state()
+  }
+
+  for at, change in changes {
+    invariant have_changes(@meters, old @meters, changes[..at])
+
     edit current = @meters[change.place.meter_index].repairs[change.place.repair_index]
     current.decide(change.decision, change.batch) catch _ { panic("what's offered balances") }
   }

@@ -66,6 +66,12 @@ spec fn Saved.decision_on(self, meter_name: Str, facts: Facts) -> Decision {
   entries.first_where(entry => entry.facts == facts)?.decision else :undecided
 }
 
+// The batch that made that decision.
+spec fn Saved.batch_on(self, meter_name: Str, facts: Facts) -> BatchNumber? {
+  entries = try @by_meter.get(meter_name)
+  (try entries.first_where(entry => entry.facts == facts)).batch
+}
+
 pub fn open(folder: Path) -> Decisions {
   // It holds whatever was saved in the file. It starts empty only if there's no file.
   claim if succeeds {
@@ -93,13 +99,14 @@ pub fn open(folder: Path) -> Decisions {
 }
 
 // The span is as it was loaded. A gap has the decision that's saved for its meter and its facts,
-// unless that's a fill which the span doesn't allow.
+// with its batch, unless that's a fill which the span doesn't allow.
 spec fn Saved.restores(self, meter_name: Str, loaded: Repair, now: Repair) -> Bool {
   if now.span != loaded.span { return false }
   if not @by_meter.has(meter_name) or loaded.span.problem() is none { return now == loaded }
   decision = @decision_on(meter_name, facts_of(loaded.span))
   if decision is :fill(fill) and not repair.balances(loaded.span, fill) { return now == loaded }
-  loaded.decision is not :undecided or now.decision == decision
+  (loaded.decision is not :undecided or now.decision == decision)
+    and (loaded.batch is not none or now.batch == @batch_on(meter_name, facts_of(loaded.span)))
 }
 
 spec fn Saved.restores_meter(self, loaded: Meter, now: Meter) -> Bool {
@@ -171,12 +178,14 @@ pub fn Decisions.record(edit self, meter_name: Str, span: Span, decision: Decisi
       and json.spells(contents, @saved)
   }
 
-  // This gap now has this decision, and every other gap has the one that it had.
+  // This gap now has this decision, by hand, and every other gap has the one that it had.
   claim if succeeds { @saved.decision_on(meter_name, facts_of(span)) == decision }
+  claim if succeeds { @saved.batch_on(meter_name, facts_of(span)) is none }
   claim every name: Text {
     every other: Facts {
       if name != meter_name or other != facts_of(span) {
         @saved.decision_on(name, other) == (old @saved).decision_on(name, other)
+          and @saved.batch_on(name, other) == (old @saved).batch_on(name, other)
       }
     }
   }
@@ -189,10 +198,55 @@ pub fn Decisions.record(edit self, meter_name: Str, span: Span, decision: Decisi
   @save(updated)
 }
 
+// The change is saved under this meter's name and these facts.
+spec fn is_about(change: Change, meters: [Meter], meter_name: Str, facts: Facts) -> Bool {
+  meters.get(change.place.meter_index) is some(meter)
+    and meter.name == meter_name
+    and meter.repairs.get(change.place.repair_index) is some(repair)
+    and facts_of(repair.span) == facts
+}
+
+// Each gap has what the last of the changes about it says, or if there's none, what it had.
+spec fn Saved.follows(
+  self,
+  was: Saved,
+  meters: [Meter],
+  changes: [Change],
+  name: Str,
+  facts: Facts,
+) -> Bool {
+  (decision, batch) = (@decision_on(name, facts), @batch_on(name, facts))
+  change = changes.last_where(each => is_about(each, meters, name, facts))
+    else return decision == was.decision_on(name, facts) and batch == was.batch_on(name, facts)
+  decision == change.decision and (decision is :undecided or batch == change.batch)
+}
+
 // Like `record`, for many gaps. They go in one save, so the file has all of them or none.
 pub fn Decisions.record_all(edit self, meters: [Meter], changes: [Change]) {
+  claim if succeeds {
+    last io.save(path, contents, is_durable) returned _
+      and path == file_in(@folder)
+      and is_durable
+      and json.spells(contents, @saved)
+  }
+
+  // That was the only save, and it has every change and nothing else new.
+  claim if succeeds { io.save.calls.size == 1 }
+  claim if succeeds {
+    every name: Text {
+      every facts: Facts { @saved.follows(old @saved, meters, changes, name, facts) }
+    }
+  }
+
+  claim @folder == old @folder
+  claim if fails { identical(@saved, old @saved) }
+
   var updated = @saved
-  for change in changes {
+  for at, change in changes {
+    invariant every name: Text {
+      every facts: Facts { updated.follows(@saved, meters, changes[..at], name, facts) }
+    }
+
     meter = meters[change.place.meter_index]
     facts = facts_of(meter.repairs[change.place.repair_index].span)
     updated.put(meter.name, Entry { facts, decision: change.decision, batch: change.batch })
@@ -202,6 +256,18 @@ pub fn Decisions.record_all(edit self, meters: [Meter], changes: [Change]) {
 }
 
 fn Saved.put(edit self, meter_name: Str, take entry: Entry) {
+  claim @decision_on(meter_name, entry.facts) == entry.decision
+  claim @batch_on(meter_name, entry.facts)
+    == if entry.decision is :undecided { none } else { entry.batch }
+  claim every name: Text {
+    every other: Facts {
+      if name != meter_name or other != entry.facts {
+        @decision_on(name, other) == (old self).decision_on(name, other)
+          and @batch_on(name, other) == (old self).batch_on(name, other)
+      }
+    }
+  }
+
   edit entries = @by_meter.get_or_insert(meter_name, [])
   entries.retain(other => other.facts != entry.facts)
   if entry.decision is not :undecided { entries.push(entry) }
@@ -220,6 +286,12 @@ fn Decisions.save(edit self, take updated: Saved) {
 
 // Fills that are set aside count too, since they may come back, and mustn't join a later batch.
 pub fn Decisions.next_batch(self) -> BatchNumber {
+  claim every _, entries in @saved.by_meter {
+    every entry in entries {
+      if entry.batch is some(number) { number < result }
+    }
+  }
+
   var latest: BatchNumber = 0
   for _, entries in @saved.by_meter {
     for entry in entries {

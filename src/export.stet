@@ -113,6 +113,10 @@ fn decided_by(repair: Repair) -> Str {
 
 fn labels_of(meter_name: Str, repair: Repair) -> Labels {
   claim result.meter == meter_name and result.state == repair.state().name
+  claim (result.decided == "") == (repair.decision is :undecided)
+  claim if repair.decision is not :undecided {
+    result.decided == if repair.batch is not none { "batch" } else { "hand" }
+  }
 
   (method, explanation) = match repair.decision {
     :fill(fill) => (fill.method.name, explanation_name(fill.explanation))

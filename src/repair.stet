@@ -108,6 +108,7 @@ pub fn Repair.decide(edit self, take decision: Decision, batch: BatchNumber? = n
   claim @span == old @span
   claim fails == (decision is :fill(fill) and not balances(@span, fill))
   claim @decision == if succeeds { decision } else { old @decision }
+  claim @batch == if succeeds { batch } else { old @batch }
 
   if not allows(@span, decision) { fail Unbalanced {} }
   @decision = decision

@@ -39,6 +39,13 @@ pub fn show(edit app: App, edit saved: Decisions) {
       and span == current.repair(current.selected).span
   }
 
+  // So it is with a batch, or its undoing.
+  claim before App.decide_all(current, shown) {
+    last Decisions.record_all(_, meters, changes) returned _
+      and changes == shown
+      and meters == current.meters
+  }
+
   // A notice lasts until the next key.
   ui.intercept_keys(_ => {
     app.notice = none
