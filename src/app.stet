@@ -107,6 +107,16 @@ pub fn App.narrow(edit self, take narrowing: Narrowing) {
 }
 
 fn App.list_afresh(edit self) {
+  claim every row, gap in @queue {
+    @listed.has(row) == @narrowing.admits(@meter(row).name, gap.state)
+  }
+
+  // The selection stays if it's still listed, and otherwise goes to the first.
+  claim if @listed.first() is some(first) {
+    is_kept = not (old @listed).is_empty() and @listed.has(old @selected)
+    @selected == if is_kept { old @selected } else { first }
+  }
+
   var listed = List<Size>()
   for row, gap in @queue {
     if @narrowing.admits(@meter(row).name, gap.state) { listed.push(row) }
@@ -155,6 +165,19 @@ pub fn App.decide(edit self, take decision: Decision) {
 }
 
 pub fn App.candidates(self) -> List<Candidate> {
+  // They're the listed gaps that are open, and no others.
+  claim every each in result {
+    any row in @listed {
+      @queue[row].state is :open and @queue[row].place() == each.place
+    }
+  }
+
+  claim every row in @listed {
+    if @queue[row].state is :open {
+      any each in result { each.place == @queue[row].place() }
+    }
+  }
+
   open = @listed.map(row => @queue[row]).filter(gap => gap.state is :open)
   batch.candidates(@meters, open.map(gap => gap.place()), @changed, @local)
 }

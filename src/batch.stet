@@ -1,8 +1,8 @@
 // Which gaps are routine, and so can be filled together, and which are reopened to take that back.
 import zone { Zone }
-import ./history
+import ./history { Day }
 import ./meter { Change, Meter, Place }
-import ./repair { BatchNumber, Decision }
+import ./repair { BatchNumber, Fill }
 import ./review { Review }
 import ./wording
 
@@ -22,7 +22,7 @@ pub data Candidate {
   has_changed: Bool,
   missing: Size,
   // What `s` and Enter would decide. It's none if there's no shaped fill.
-  shaped: Decision?,
+  shaped: Fill?,
   has_warning: Bool,
 }
 
@@ -33,17 +33,26 @@ pub fn candidates(
   changed: Set<Place>,
   local: Zone,
 ) -> List<Candidate> {
-  var found = List<Candidate>()
-  for of_meter in places.chunks_by(place => place.meter_index) {
-    last = of_meter[of_meter.size - 1]
-    meter = meters[last.meter_index]
+  claim result.size == places.size
+  claim every at, gap in result {
+    gap.place == places[at]
+      and gap.has_changed == changed.has(gap.place)
+      and meters.get(gap.place.meter_index) is some(meter)
+      and meter.repairs.get(gap.place.repair_index) is some(repair)
+      and gap.missing == repair.span.readings.count(reading => reading is none)
+  }
+
+  var found = List<Candidate>(), past = List<Frozen<Day>>()
+  for at, place in places {
+    meter = meters[place.meter_index]
 
     // Sorting a year into days takes far longer than one fill, so a meter's gaps share them.
-    past = history.real_days(meter, meter.repairs[last.repair_index].span.end(), local)
-    for place in of_meter {
-      current = Review.with_past(past, meter.repairs[place.repair_index], local)
-      found.push(candidate(place, changed.has(place), current))
+    if at == 0 or places[at - 1].meter_index != place.meter_index {
+      past = history.real_days(meter, Int.max_value(), local)
     }
+
+    current = Review.with_past(past, meter.repairs[place.repair_index], local)
+    found.push(candidate(place, changed.has(place), current))
   }
 
   found
@@ -55,8 +64,9 @@ fn candidate(place: Place, has_changed: Bool, take current: Review) -> Candidate
     return Candidate { place, has_changed, missing, shaped: none, has_warning: false }
   }
 
+  :fill(shaped) = current.preview.decision else panic("a fill is being tried")
   (_, has_warning) = wording.verdict(current)
-  Candidate { place, has_changed, missing, shaped: current.preview.decision, has_warning }
+  Candidate { place, has_changed, missing, shaped, has_warning }
 }
 
 // Returns why the gap is left out, or none if it's routine.
@@ -72,31 +82,100 @@ pub fn count(gaps: [Candidate], limit: Limit, reason: Reason?) -> Size {
 }
 
 pub fn estimated_wh(gaps: [Candidate], limit: Limit) -> Int {
-  gaps.sum(gap => if gap.reason(limit) is none and gap.shaped is some(:fill(fill)) {
+  gaps.sum(gap => if gap.reason(limit) is none and gap.shaped is some(fill) {
     Int(fill.estimates.sum())
   } else {
     0
   })
 }
 
+spec fn is_routine(gap: Candidate, limit: Int) -> Bool {
+  not gap.has_changed and gap.missing <= limit and gap.shaped is not none and not gap.has_warning
+}
+
+spec fn gives_shaped_fill(change: Change, gap: Candidate, number: Int) -> Bool {
+  change.place == gap.place
+    and change.decision is :fill(fill)
+    and gap.shaped == fill
+    and change.batch is some(given)
+    and given == number
+}
+
 // Returns the changes that fill the routine gaps.
 pub fn fills(gaps: [Candidate], limit: Limit, number: BatchNumber) -> List<Change> {
+  // There are as many as the screen counted.
+  claim result.size == count(gaps, limit, none)
+
+  // Each gives a routine gap its own shaped fill, and no routine gap is left out.
+  claim every change in result {
+    any gap in gaps {
+      is_routine(gap, limit) and gives_shaped_fill(change, gap, number)
+    }
+  }
+
+  claim every gap in gaps {
+    if is_routine(gap, limit) {
+      any change in result { gives_shaped_fill(change, gap, number) }
+    }
+  }
+
   gaps.filter(gap => gap.reason(limit) is none).map(gap => Change {
     place: gap.place,
-    decision: gap.shaped else panic("a routine gap has a shaped fill"),
+    decision: :fill(gap.shaped else panic("a routine gap has a shaped fill")),
     batch: number,
   })
 }
 
-// Returns the changes that reopen the latest batch's gaps. A saved fill that isn't in force is on
-// no span, so it's left alone.
+pub spec fn batch_at(meters: [Meter], place: Place) -> BatchNumber? {
+  (try (try meters.get(place.meter_index)).repairs.get(place.repair_index)).batch
+}
+
+// Returns the latest batch that has a fill in force. No span has a fill that's set aside.
+fn latest_batch(meters: [Meter]) -> BatchNumber? {
+  claim every meter in meters {
+    every repair in meter.repairs {
+      if repair.batch is some(number) { result is some(latest) and number <= latest }
+    }
+  }
+
+  claim result is none or any meter in meters {
+    any repair in meter.repairs { repair.batch == result }
+  }
+
+  var latest: BatchNumber? = none
+  for meter in meters {
+    for repair in meter.repairs {
+      if repair.batch is some(number) { latest = max(number, latest else number) }
+    }
+  }
+
+  latest
+}
+
+// Returns the changes that reopen the latest batch's gaps.
 pub fn undo_latest(meters: [Meter]) -> List<Change> {
-  var latest: BatchNumber = 0, changes = List<Change>()
+  // It only reopens gaps, and never one that was decided by hand.
+  claim every change in result {
+    change.decision is :undecided and batch_at(meters, change.place) is not none
+  }
+
+  // They're all the gaps of the latest batch, and no others.
+  claim every change in result { batch_at(meters, change.place) == latest_batch(meters) }
+  claim every meter_index, meter in meters {
+    every at, repair in meter.repairs {
+      if repair.batch is not none and repair.batch == latest_batch(meters) {
+        any change in result {
+          change.place.meter_index == meter_index and change.place.repair_index == at
+        }
+      }
+    }
+  }
+
+  latest = latest_batch(meters) else return []
+  var changes = List<Change>()
   for meter_index, meter in meters {
     for repair_index, repair in meter.repairs {
-      number = repair.batch else continue
-      if number < latest { continue }
-      if number > latest { (latest, changes) = (number, []) }
+      if repair.batch != latest { continue }
       changes.push(Change {
         place: Place { meter_index, repair_index },
         decision: :undecided,

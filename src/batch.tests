@@ -3,6 +3,7 @@ import tzdata
 import ./fixtures { household, quarter }
 import ./generated { pick }
 import ./meter { Reading, TimedTotal }
+import ./repair { Decision }
 import ./totals { Total, Wh }
 
 const wednesday = Place { meter_index: 0, repair_index: 2 }
@@ -76,6 +77,7 @@ test "each gap is judged as it would be if it were selected alone" (seed: Int) {
     }
 
     alone.try_method(:shaped)
-    expect gap.shaped == alone.preview.decision and gap.has_warning == wording.verdict(alone).1
+    expect gap.shaped.map(fill => Decision.fill(fill)) == alone.preview.decision
+    expect gap.has_warning == wording.verdict(alone).1
   }
 }

@@ -6,7 +6,7 @@ import ./meter { Change }
 import ./repair { BatchNumber }
 import ./wording
 
-pub type Question = name(Text) | batch(BatchForm) | undo(List<Change>)
+pub type Question = name(Text) | batch(BatchForm) | undo(count: Size)
 
 pub type Answer = pending | canceled | confirmed
 
@@ -19,7 +19,7 @@ pub fn Question.ask(edit self) -> Answer {
   match edit self {
     :name(text) => ask_for_name(edit text)
     :batch(form) => dialog("Fill the routine gaps with Enter", () => form.show())
-    :undo(changes) => ask_to_undo(changes.size)
+    :undo(count) => ask_to_undo(count)
   }
 }
 

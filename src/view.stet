@@ -46,6 +46,13 @@ pub fn show(edit app: App, edit saved: Decisions) {
       and meters == current.meters
   }
 
+  // Whatever keys came before, undoing a batch never reopens a gap that was decided by hand.
+  claim before Decisions.record_all(_, meters, changes) {
+    every change in changes {
+      if change.decision is :undecided { batch.batch_at(meters, change.place) is not none }
+    }
+  }
+
   // A notice lasts until the next key.
   ui.intercept_keys(_ => {
     app.notice = none
@@ -255,11 +262,11 @@ fn list_keys(edit app: App) {
   }
 
   if ui.is_pressed(:char('U'), help: "undo batch") {
-    changes = batch.undo_latest(app.meters)
-    if changes.is_empty() {
+    count = batch.undo_latest(app.meters).size
+    if count == 0 {
       app.notice = :refused("There's no batch to undo.")
     } else {
-      app.question = :undo(changes)
+      app.question = :undo(count)
     }
   }
 
@@ -277,7 +284,7 @@ fn ask(edit app: App, edit saved: Decisions) {
   match answered {
     :name(text) => app.narrow(Narrowing { ..app.narrowing, text })
     :batch(form) => commit_all(edit app, edit saved, form.fills(saved.next_batch()), "Filled")
-    :undo(changes) => commit_all(edit app, edit saved, changes, "Reopened")
+    :undo(_) => commit_all(edit app, edit saved, batch.undo_latest(app.meters), "Reopened")
   }
 }
 
