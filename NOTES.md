@@ -81,7 +81,8 @@ There are none.
   save fails, the screen says so and nothing is filled.
 - `U` undoes the fills in force of the latest batch that has any, listed or not, even after a restart.
   Saved fills that are set aside, or whose gaps aren't in today's files, stay in their batch. A gap
-  that has been accepted or undone by hand has left its batch, even if the fill is the same.
+  that has been accepted or undone by hand has left its batch, even if the fill is the same. A fill that
+  was set aside at the time is still its batch's, if the old data comes back.
 - While `/`, `a` or `U` is asking, Escape only cancels the question, and no key acts on the queue.
 - Every row of a decided gap, even a real reading's or a visit's, has `batch` or `hand` in series.csv's
   `decided`. What was saved before there were batches is `hand`.

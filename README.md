@@ -19,10 +19,20 @@ for every quarter-hour.
 | `r`, `m` | Try an explanation: the counter rolled over, or the meter was replaced |
 | `v` | Choose a visit |
 | Enter, `u` | Accept and save what's shown, or undo the selected gap's decision |
+| `t` | List one state: `open`, `investigating`, `waiting`, `filled`, `explained`, `visit`, and then all again |
+| `/` | List only the meters whose names contain some text |
+| Escape | List every gap again, or cancel a question |
+| `a` | Fill the listed routine gaps together, as a batch |
+| `U` (Shift and `u`) | Undo the latest batch, even after a restart, and then the one before |
 | `e`, `q` | Export, or quit |
 
 In the sample, Cedar Court's counter rolled over, and Elm Farm would need negative consumption.
 Dock Street's meter was replaced: press `m`, and type 7500000 and 0, each followed by Enter.
+
+A gap is *routine* if it's `open`, has no more missing readings than the limit that you give, and has a
+shaped fill that gets no warning. One that the notice of changed data counted at this start never is.
+`a` shows how many there are, and why the others are left out, and Enter gives each its shaped fill.
+If you then accept or undo one of them by hand, it leaves the batch, and `U` won't touch it.
 
 ## Files
 The inputs are CSV, with rows in any order. Times are on a quarter-hour and have an offset. A reading
@@ -39,7 +49,8 @@ number, that has to be blank, `real`, or `estimated`, which is loaded as missing
 The export writes two files in the folder:
 - **series.csv** has a row for every quarter-hour from each meter's first report to its last, and for
   one more day if it fell silent. Its `quality` is `real`, `estimated` or `missing`, and `method`,
-  `explanation` and `state` say what was decided about its gap.
+  `explanation` and `state` say what was decided about its gap. The last column, `decided`, is `batch`
+  or `hand` on every row of a decided gap, and is otherwise blank.
 - **referrals.csv** lists the gaps that are under investigation, and the visits that were ordered.
 
 ## Limits
@@ -49,11 +60,16 @@ The export writes two files in the folder:
   or another wrong one: after 61,000,000, 0, 20 and 61,000,060, the last gap offers the whole counter.
 - A meter is queued as `fell silent` if its reports end 24 hours or more before the latest of any
   meter's. Only its first silent day is listed, and a closed account looks the same.
+- A blank or `estimated` row counts as a report. So a meter that sends only those has `no total to pin
+  to`, and not `fell silent`. And if an export is loaded again, a meter that's still a day behind gets
+  a second silent day.
 - If two meters were read at one time and no other serial number tells them apart, which is the old
   one is a guess that isn't shown. With 500, then 510 and 520 at once, then 540, it takes the order
   that counts less: 30 Wh and not 50.
 - A file needn't end with a line break, so one that's cut inside its last number isn't noticed. It
   gives 15 for 153, as a real reading.
+- After a failed save, the old decisions are written back. If the disk fails again then, or the program
+  is killed first, the next start may have the whole of the decision or batch that failed.
 
 ## How far it's checked
 A *span* is the quarter-hours from one of a meter's totals to the next. The proofs are about calls
@@ -95,18 +111,34 @@ ran backward.
 **Proved, for decisions** (src/decisions.stet, src/app.stet, src/view.stet):
 - The screen makes a decision only after a durable save of it has succeeded, for that meter and that
   gap. The decision changes no other gap, and no reading or total.
-- The saved file has that decision, and every other gap's as it was. It reads back as it was written.
-- A gap gets back the decision that was saved for its meter, and only if its times, its totals with
-  their serial numbers, its missing times and the sum of its real readings are all the same. A fill
-  that the gap no longer allows is left out.
+- The saved file has that decision, as one by hand, and every other gap's as it was. It reads back as it was written.
+- A gap gets back the decision that was saved for its meter, with its batch, and only if its times, its
+  totals with their serial numbers, its missing times and the sum of its real readings are all the
+  same. A fill that the gap no longer allows is left out.
 
 Which key makes a decision, that it's the one on the screen, the count of decisions that were set
 aside, and that an intact file is never refused as damaged are only tested.
 
+**Proved, for batches and the list** (src/batch.stet, and the same three files):
+- The screen fills or reopens a batch's gaps only after one durable save of them all has succeeded.
+  No other gap's decision changes, on the screen or in the file, and no reading or total does.
+- The gaps that are judged for a batch are just the listed `open` ones. The batch has a fill for each
+  that isn't `changed`, is within the limit and was found to have a shaped fill with no warning, and
+  for no other. That's as many as are counted as routine.
+- A new batch's number is higher than any saved one's, even one that's set aside.
+- Undoing reopens all the gaps that have a fill of the latest batch, and no others. Whatever keys came
+  before, it never reopens one that was decided by hand.
+- When the list is worked out, it has just the gaps that match the narrowing. The selection stays if
+  it's listed, and otherwise goes to the first.
+
+These are only tested: that a batch's fills and warnings are the ones that `s` would give, which gaps
+count as `changed`, the Wh and the counts by reason, that the screen passes on the gaps, the limit and
+the batch's number as above, what matches a narrowing, and when the list is worked out.
+
 **Proved, for the export** (src/export.stet): the text of series.csv is its header and then one row for
 each value of each span, in order, with that value's meter, time, number and mark, and its span's
-state. The proof stops where the text is handed over to be saved. How a time is spelled in the
-customers' zone, the `method` and `explanation` columns and all of referrals.csv are only tested.
+state and `decided`. The proof stops where the text is handed over to be saved. How a time is spelled
+in the customers' zone, the `method` and `explanation` columns and all of referrals.csv are only tested.
 
 **Checked at run time:** a fill is tested against its totals whenever it's accepted or read from the
 folder, and is refused if it doesn't balance. The proofs about a filled span rest on that test. The
@@ -118,9 +150,11 @@ drawing the screen, the reminder to export, ignoring keys that are typed during 
 second session out, and the code in main that joins the proved parts.
 - Generated sessions run from the input files to the export. Those in src/sessions.tests have up to
   four meters, three time zones, a clock change, shuffled and repeated rows, blank serial numbers, wrong
-  totals, silent meters, and files that change between runs. A model says which gaps may have
-  estimates, and what they add up to.
+  totals, silent meters, narrowing, batches, and files that change between runs. A model says which
+  gaps may have estimates, what they add up to, and what each batch fills or reopens.
 - Simulated kills, power cuts and disk faults during a save or an export check that no confirmed
-  decision is lost, and that series.csv is never left half written.
+  decision is lost, that a batch is saved or undone whole, and that series.csv is never left half
+  written.
 
-A year of readings for 500 meters loads in about 4 seconds and 430 MB, and exports in about 8.
+A year of readings for 500 meters loads in about 4 seconds and 430 MB, and exports in about 8. A batch
+of 5,100 gaps from a year for 300 meters takes under a second, and one of 177,500 for 500 meters about 2.
