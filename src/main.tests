@@ -201,7 +201,25 @@ test "whatever is typed before the screen appears changes nothing" with scenario
     untouched.signal(:kill)
 
     impatient = start_command(arguments, has_terminal: true)
-    key = each("\r", "\n", "\x1b[B", "n", "f", "s", "r", "m", "v", "u", "e", "q", "x")
+    key = each(
+      "\r",
+      "\n",
+      "\x1b[B",
+      "n",
+      "f",
+      "s",
+      "r",
+      "m",
+      "v",
+      "u",
+      "e",
+      "q",
+      "x",
+      "t",
+      "/",
+      "a",
+      "U",
+    )
     impatient.type_text(each(key, "{key}\r", key.repeat(5000)))
     press(impatient, "", "Meter gaps")
     expect not becomes_true(1s, () => screen(impatient) != first_screen)
