@@ -1,7 +1,10 @@
 # Notes
 
 ## Open questions
-There are none.
+- What should become of a gap that has more left than `--max-wh` times its missing readings? The ticket
+  doesn't say, and any fill would break rule 1 or rule 12. So none is offered, and the screen says why
+  and offers a visit. The gap keeps its state, since the maximum is for one start, so an `open` one
+  isn't in referrals.csv unless that visit is ordered. Should it be under investigation instead?
 
 ## Rules that must always hold
 1. The estimates and real readings between two running totals add up to what the meter counted
@@ -20,6 +23,8 @@ There are none.
    Enter would give it, and changes no other gap.
 10. A batch is saved or undone whole or not at all, even if the power fails.
 11. Undoing a batch never changes a decision made by hand.
+12. With `--max-wh`, no newly offered estimate is above it.
+13. Starting with another `--max-wh`, or with none, never changes a saved fill.
 
 ## Other rules
 - A gap is everything between two consecutive totals, so all the missing readings there share one
@@ -56,6 +61,16 @@ There are none.
 - The usual day is the median of those. A shaped fill isn't offered if any day of the gap has no
   comparable day, or if the usual is zero throughout the gap.
 - A fill of more than three times the usual, or less than a third, gets a warning but is allowed.
+- `--max-wh` is from 1 to 999999, and applies to every meter, for that start only. In a shaped fill, a
+  quarter-hour whose exact share would be above it is capped, and gets exactly the maximum. One whose
+  share equals it isn't capped. What's lost goes to the others by their usual, or evenly if that's all
+  zero, which may cap them in turn. Only then are shares rounded. Capping gives no warning.
+- If a gap has more left than the maximum times its missing readings, no fill is offered, flat or
+  shaped. An explanation that would leave it that much is refused too.
+- The screen shows the maximum, and how many quarter-hours are capped in the fill or the batch that's
+  on offer. That count isn't saved, so a saved fill is shown without it.
+- The maximum doesn't apply to real readings or to saved fills. Enter on a saved fill keeps its
+  numbers, unless another fill was tried first.
 - Accepted estimates are saved as numbers, and don't move when more history is loaded. If the gap's
   totals, its missing times or the sum of its real readings change, it's open again, even if a visit
   was ordered, and the program says so when it starts. If late readings leave it complete and
@@ -75,8 +90,9 @@ There are none.
   1. `changed`: it was counted in this start's notice of changed data, even if it has been decided and
      reopened since.
   2. `too long`: it has more missing readings than the limit.
-  3. `no usual`: no shaped fill is offered.
-  4. `unusual`: its fill gets a warning.
+  3. `over max`: it has too much left for `--max-wh`. This count is shown only with that option.
+  4. `no usual`: no shaped fill is offered.
+  5. `unusual`: its fill gets a warning.
 - A batch with a bad limit or no routine gap is refused with the reason, and the question stays. If its
   save fails, the screen says so and nothing is filled.
 - `U` undoes the fills in force of the latest batch that has any, listed or not, even after a restart.
