@@ -4,7 +4,7 @@ import ./batch { Candidate }
 import ./meter { Change, Meter, Place }
 import ./narrowing { Narrowing }
 import ./question { Question }
-import ./repair { Decision, Repair, State }
+import ./repair { Decision, MaxWh, Repair, State }
 import ./replacement_form { Form }
 import ./review { Review }
 
@@ -21,6 +21,7 @@ pub type Notice = done(Text) | refused(Text)
 pub type App {
   pub readonly meters: List<Meter>,
   pub readonly local: Zone,
+  pub readonly max_wh: MaxWh?,
   pub readonly queue: List<Gap>,
   // The gaps that this start's notice of changed data counted.
   pub readonly changed: Set<Place>,
@@ -55,6 +56,7 @@ pub fn App.new(
   take meters: List<Meter>,
   take local: Zone,
   take changed: Set<Place> = Set(),
+  max_wh: MaxWh? = none,
 ) -> App {
   claim result.meters == meters
   claim every at, meter in meters { lists_gaps(result.queue, at, meter, meter.repairs.size) }
@@ -67,7 +69,7 @@ pub fn App.new(
     }
   }
 
-  var app = App { meters, local, queue, changed }
+  var app = App { meters, local, max_wh, queue, changed }
   app.list_afresh()
   app
 }
@@ -82,7 +84,7 @@ pub fn App.select(edit self, row: Size) {
   require row < @queue.size
 
   @selected = row
-  @review = Review.new(@meter(row), @repair(row), @local)
+  @review = Review.new(@meter(row), @repair(row), @local, @max_wh)
 }
 
 // Returns where the selected gap is in the list.
@@ -179,7 +181,7 @@ pub fn App.candidates(self) -> List<Candidate> {
   }
 
   open = @listed.map(row => @queue[row]).filter(gap => gap.state is :open)
-  batch.candidates(@meters, open.map(gap => gap.place()), @changed, @local)
+  batch.candidates(@meters, open.map(gap => gap.place()), @changed, @local, @max_wh)
 }
 
 // Each span has what the last of the changes to it says, and nothing else is different.

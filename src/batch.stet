@@ -2,7 +2,7 @@
 import zone { Zone }
 import ./history { Day }
 import ./meter { Change, Meter, Place }
-import ./repair { BatchNumber, Fill }
+import ./repair { BatchNumber, Fill, MaxWh }
 import ./review { Review }
 import ./wording
 
@@ -32,6 +32,7 @@ pub fn candidates(
   places: [Place],
   changed: Set<Place>,
   local: Zone,
+  max_wh: MaxWh?,
 ) -> List<Candidate> {
   claim result.size == places.size
   claim every at, gap in result {
@@ -51,7 +52,7 @@ pub fn candidates(
       past = history.real_days(meter, Int.max_value(), local)
     }
 
-    current = Review.with_past(past, meter.repairs[place.repair_index], local)
+    current = Review.with_past(past, meter.repairs[place.repair_index], local, max_wh)
     found.push(candidate(place, changed.has(place), current))
   }
 

@@ -10,7 +10,7 @@ const wednesday = Place { meter_index: 0, repair_index: 2 }
 
 // The usual for this gap is 400 Wh.
 fn leaving(wh: Wh, changed: Set<Place> = Set()) -> Candidate {
-  candidates([household("M", 50_000, 59_400 + wh)], [wednesday], changed, Zone.new_utc())[0]
+  candidates([household("M", 50_000, 59_400 + wh)], [wednesday], changed, Zone.new_utc(), none)[0]
 }
 
 test "a gap is routine from a third of the usual to three times it" {
@@ -66,11 +66,11 @@ test "each gap is judged as it would be if it were selected alone" (seed: Int) {
     }
   }
 
-  found = candidates(meters, places, Set(), local)
+  found = candidates(meters, places, Set(), local, none)
   expect found.map(gap => gap.place) == places
   for gap in found {
     meter = meters[gap.place.meter_index]
-    var alone = Review.new(meter, meter.repairs[gap.place.repair_index], local)
+    var alone = Review.new(meter, meter.repairs[gap.place.repair_index], local, none)
     if not alone.offers_shape() {
       expect gap.shaped is none
       continue

@@ -3,7 +3,7 @@ import ./review { Review }
 
 fn drawing(thursday_total: Wh, size: (Int, Int)) -> List<Text> {
   meter = household("M", 50_000, thursday_total)
-  current = Review.new(meter, meter.repairs[2], Zone.new_utc())
+  current = Review.new(meter, meter.repairs[2], Zone.new_utc(), none)
   var frame = Frame.new(size)
   Chart.new(meter, current.preview, current.days[0], Zone.new_utc()).draw(edit frame)
   frame.text().lines().map(line => Text(line.trim_end()))

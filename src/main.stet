@@ -14,7 +14,7 @@ import ./app { App }
 import ./decisions { Decisions }
 import ./export
 import ./load
-import ./repair
+import ./repair { MaxWh }
 import ./review
 import ./view
 
@@ -45,10 +45,15 @@ data Options {
   totals: cli.File,  // a CSV file with meter, time, total_wh and perhaps serial
   folder: cli.File,  // where your decisions and the export are kept
   zone: Text?,  // the customers' time zone, such as Europe/Berlin, if it isn't this computer's
+  max_wh: MaxWh?,  // the most that a new estimate may be, in Wh a quarter-hour, from 1 to 999999
 }
 
 Options is cli.Cli {
-  readings as "READINGS", totals as "TOTALS", folder as "FOLDER", zone as "--zone NAME"
+  readings as "READINGS",
+  totals as "TOTALS",
+  folder as "FOLDER",
+  zone as "--zone NAME",
+  max_wh as "--max-wh N"
 }
 
 // How long the program has to finish after a signal such as SIGTERM.
@@ -112,7 +117,7 @@ fn run(options: Options) -> ui.Ending {
 
   var saved = decisions.open(folder)
   changed = saved.restore(edit meters)
-  var app = App.new(meters, local, changed)
+  var app = App.new(meters, local, changed, options.max_wh)
   if changed.size > 0 {
     gaps = changed.size.with_noun("gap", "gaps")
     app.notice = :refused("The data has changed for {gaps} that you decided, so decide again.")

@@ -260,8 +260,8 @@ fn write_hours(counts: [Str], complete_hour: Int? = none) {
 }
 
 // Runs a whole session in UTC, which ends with an export. Returns the screen after the keys.
-fn session(keys: Str) -> Text {
-  process = start_command("r.csv t.csv work --zone UTC", has_terminal: true)
+fn session(keys: Str, options: Str = "") -> Text {
+  process = start_command("r.csv t.csv work --zone UTC {options}".trim(), has_terminal: true)
   press(process, "", "Meter gaps")
   process.type_text(keys)
   scenarios.wait(1s)
@@ -778,5 +778,137 @@ test "whatever fails, a batch is saved or undone whole, as the screen says" with
     if each(false, true) { scenarios.power_loss() } else { process.signal(:kill) }
     _ = session("")
     expect decided() == after and not is_refused or decided() == before and not is_confirmed
+  })
+}
+
+// The meter of the ticket about --max-wh. Every reading is 10, but for Monday's first four and
+// Tuesday's at noon. Tuesday's first four are missing, and these totals leave 200 Wh for them.
+fn write_oak(
+  monday: [Int; 4] = [10, 20, 30, 40],
+  noon: Int = 10,
+  counts: [Int; 3] = [1000, 2020, 3140],
+) {
+  start = Moment.from_ms(1_772_409_600_000)
+  var reading_rows = "meter,start,wh\n", total_rows = "meter,time,total_wh\n"
+  for at in 0..2 * 96 {
+    if 96 <= at < 100 { continue }
+    wh = if at < 4 { monday[at] } else if at == 96 + 48 { noon } else { 10 }
+    reading_rows.add("Oak,{start + 15m * at},{wh}\n")
+  }
+
+  for day, count in counts { total_rows.add("Oak,{start + 24h * day},{count}\n") }
+  scenarios.write_file("r.csv", reading_rows)
+  scenarios.write_file("t.csv", total_rows)
+}
+
+fn with_oak(scene: fn()) {
+  with_files(() => {
+    write_oak()
+    scene()
+  })
+}
+
+fn oak_at_00_45() -> Text { exported("series.csv")[99].join(",") }
+
+test "a fill with no share above the maximum is unchanged" with scenarios {
+  with_oak(() => {
+    _ = session("\r", each("", "--max-wh 80", "--max-wh 999999"))
+    expect decided() == ["Oak hand 20 40 60 80"]
+  })
+}
+
+test "a capped fill is exported as shaped, and a flat one is still even" with scenarios {
+  with_oak(() => {
+    _ = session("\r", "--max-wh 74")
+    expect decided() == ["Oak hand 21 42 63 74"]
+    expect oak_at_00_45() == "Oak,2026-03-03T00:45:00+00:00,74,estimated,shaped,,filled,hand"
+    _ = session("f\r", "--max-wh 74")
+    expect decided() == ["Oak hand 50 50 50 50"]
+  })
+}
+
+test "quarter-hours that are lifted above the maximum are capped in turn" with scenarios {
+  with_oak(() => {
+    _ = session("\r", "--max-wh 55")
+    expect decided() == ["Oak hand 35 55 55 55"]
+  })
+}
+
+test "what's lost goes evenly to quarter-hours whose usual is all zero" with scenarios {
+  with_files(() => {
+    write_oak(monday: [0, 0, 50, 50])
+    _ = session("\r", "--max-wh 70")
+    expect decided() == ["Oak hand 30 30 70 70"]
+  })
+}
+
+test "a batch's fill is capped" with scenarios {
+  with_oak(() => {
+    _ = session("a\r", "--max-wh 74")
+    expect decided() == ["Oak batch 21 42 63 74"]
+  })
+}
+
+test "a fill under an explanation is capped" with scenarios {
+  with_files(() => {
+    write_oak(counts: [8800, 9820, 940])
+    (keys, explanation) = each(("r", "rolled over"), ("m10000\r0\r", "meter replaced"))
+    _ = session("{keys}\r", "--max-wh 74")
+    expect decided() == ["Oak hand 21 42 63 74"]
+    expect oak_at_00_45().ends_with(",shaped,{explanation},filled,hand")
+  })
+}
+
+test "a saved fill keeps its numbers until another is tried and accepted" with scenarios {
+  with_oak(() => {
+    _ = session("\r")
+    expect not session(each("", "\r", "s"), "--max-wh 74").contains("The data has changed")
+    expect decided() == ["Oak hand 20 40 60 80"]
+    _ = session("s\r", "--max-wh 74")
+    expect decided() == ["Oak hand 21 42 63 74"]
+    _ = session("", each("", "--max-wh 55"))
+    expect decided() == ["Oak hand 21 42 63 74"]
+  })
+}
+
+test "a real reading above the maximum is exported as it is" with scenarios {
+  with_files(() => {
+    write_oak(noon: 500, counts: [1000, 2020, 3630])
+    _ = session("\r", "--max-wh 74")
+    expect decided() == ["Oak hand 21 42 63 74"]
+    expect exported("series.csv")[96 + 48][2..4] == ["500", "real"]
+  })
+}
+
+test "a gap with too much left for the maximum stays open, and Enter orders a visit"
+    with scenarios {
+  with_oak(() => {
+    expect session("", "--max-wh 49").contains("would need estimates above --max-wh")
+    expect oak_at_00_45().ends_with(",,missing,,,open,")
+    _ = session("{each("", "f", "s")}\r", "--max-wh 49")
+    expect estimates() == [] and referred() == ["visit: readings missing"]
+  })
+}
+
+test "a saved fill stands even if the maximum leaves no room for a new one" with scenarios {
+  with_oak(() => {
+    _ = session("\r")
+    shown = session(each("", "f\r", "s\r"), "--max-wh 49")
+    expect shown.contains("200 Wh over 4 quarter-hours") and not shown.contains("can't be filled")
+    expect decided() == ["Oak hand 20 40 60 80"]
+  })
+}
+
+test "a maximum that isn't a whole number from 1 to 999999 stops the program" with scenarios {
+  with_files(() => {
+    given = each("0", "-5", "7.5", "lots", "1000000", "1e3", "0x10", "1,000", "9".repeat(30), "")
+    stopped = run_command("{arguments} --max-wh {given}".trim())
+    expect stopped.exit_code == 2 and stopped.stderr.lines()[0].contains("--max-wh")
+  })
+}
+
+test "the help describes the maximum" with scenarios {
+  with_files(() => {
+    expect run_command("--help").stdout.contains("--max-wh N   the most that")
   })
 }

@@ -1,6 +1,6 @@
 // A span together with the analyst's decision about it. Every estimate that leaves the program
 // comes from here, so this is where the rules about estimates are stated.
-import ./share
+import ./share { Shares }
 import ./span { Span }
 import ./totals { Explanation, Wh }
 
@@ -8,6 +8,12 @@ pub type Method = flat | shaped
 
 // `estimates` has a value for each missing reading, in order.
 pub data Fill { explanation: Explanation, method: Method, estimates: List<Size> }
+
+// The most that a new estimate may be.
+pub type MaxWh = Int where 1 <= it <= 999_999
+
+// A new fill, and how many of its estimates were held down to the maximum.
+pub data Offer { fill: Fill, capped: Size }
 
 pub type Decision = undecided | fill(Fill) | visit
 
@@ -58,16 +64,35 @@ pub spec fn balances(span: Span, fill: Fill) -> Bool {
     and fill.estimates.sum() + span.readings.sum(reading => Size(reading else 0)) == counted
 }
 
+// The real readings, with the maximum for each missing one, come to at least what was counted.
+spec fn can_carry(span: Span, counted: Int, max_wh: MaxWh?) -> Bool {
+  most = max_wh else return true
+  counted <= span.measured() + most * span.readings.count(reading => reading is none)
+}
+
+// Even with every estimate at the maximum, some of what's left would have nowhere to go.
+pub fn is_over_max(span: Span, left: Size, max_wh: MaxWh?) -> Bool {
+  max_wh is some(most) and left > i128(most) * span.missing()
+}
+
 // Shares what's left of the span's count among its missing readings, by a weight for each.
-// Returns none if the span can't be balanced under that explanation.
-pub fn propose(span: Span, explanation: Explanation, method: Method, weights: [Size]) -> Fill? {
+// Returns none if the span can't be balanced under that explanation, within the maximum.
+pub fn propose(
+  span: Span,
+  explanation: Explanation,
+  method: Method,
+  weights: [Size],
+  max_wh: MaxWh?,
+) -> Offer? {
   require weights.size == span.missing()
   require weights.is_empty() or weights.any(weight => weight > 0)
-  claim if result is some(fill) { balances(span, fill) }
+  claim if result?.fill is some(fill) { balances(span, fill) }
 
-  // It's labeled as was asked, and each estimate is less than 1 Wh away from its exact share.
-  claim if result is some(fill) {
-    fill.explanation == explanation and fill.method == method and every at, wh in fill.estimates {
+  claim if result?.fill is some(fill) { fill.explanation == explanation and fill.method == method }
+
+  // With no maximum, each estimate is less than 1 Wh away from its exact share.
+  claim if result?.fill is some(fill) and max_wh is none {
+    every at, wh in fill.estimates {
       (wh * weights.sum() - fill.estimates.sum() * weights[at]).abs() < weights.sum()
     }
   }
@@ -77,7 +102,9 @@ pub fn propose(span: Span, explanation: Explanation, method: Method, weights: [S
   claim if span.judged_totals() is some((opening, closing)) {
     if explanation is :as_read and opening.serial == closing.serial and span.readings.has(none) {
       (result is not none)
-        == (opening.wh + span.measured() <= closing.wh and not span.context.has_suspect())
+        == (opening.wh + span.measured() <= closing.wh
+          and can_carry(span, closing.wh - opening.wh, max_wh)
+          and not span.context.has_suspect())
     }
   }
 
@@ -88,13 +115,22 @@ pub fn propose(span: Span, explanation: Explanation, method: Method, weights: [S
       (result is not none)
         == (totals.fits(opening, closing, explanation)
           and has_room
+          and can_carry(span, totals.difference(opening, closing, explanation), max_wh)
           and not span.context.has_suspect())
     }
   }
 
   left = try span.left_to_fill(explanation)
-  estimates: List<Size> = if weights.is_empty() { [] } else { share.by_weight(left, weights) }
-  Fill { explanation, method, estimates }
+  if is_over_max(span, left, max_wh) { return none }
+  Shares { parts, capped } = if weights.is_empty() {
+    Shares { parts: [], capped: 0 }
+  } else if max_wh is some(most) {
+    share.with_cap(left, weights, most)
+  } else {
+    Shares { parts: share.by_weight(left, weights), capped: 0 }
+  }
+
+  Offer { fill: Fill { explanation, method, estimates: parts }, capped }
 }
 
 pub fn allows(span: Span, decision: Decision) -> Bool {

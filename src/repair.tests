@@ -2,7 +2,9 @@ import ./fixtures { span_of }
 
 fn filled(span: Span, explanation: Explanation, weights: [Size]) -> Repair {
   var repair = Repair.new(span)
-  repair.decide(:fill(propose(span, explanation, :shaped, weights) else panic("it has no fill")))
+  repair.decide(
+    :fill(propose(span, explanation, :shaped, weights, none)?.fill else panic("it has no fill"))
+  )
   repair
 }
 
@@ -27,7 +29,7 @@ test "a gap that needs negative consumption is investigated, and no fill is acce
   var repair = Repair.new(span_of(950, [31, none], 980))
   expect repair.state() == :investigating
   for explanation in [Explanation.as_read, :rolled_over, :replaced(990, 0)] {
-    expect propose(repair.span, explanation, :flat, [1]) is none
+    expect propose(repair.span, explanation, :flat, [1], none) is none
     expect repair.decide(flat_fill(explanation, [0])) fails Unbalanced {}
   }
 }
@@ -42,7 +44,7 @@ test "a total that fell is investigated until it's explained" {
 
 test "a gap with a total on one side only has to wait" {
   repair = Repair.new(span_of(100, [10, none], none))
-  expect repair.state() == :waiting and propose(repair.span, :as_read, :flat, [1]) is none
+  expect repair.state() == :waiting and propose(repair.span, :as_read, :flat, [1], none) is none
 }
 
 test "a fill with the wrong sum or the wrong number of estimates is refused" {

@@ -2,7 +2,7 @@
 import zone { Zone }
 import ./history { Day, GapDay }
 import ./meter { Meter }
-import ./repair { Decision, Fill, Method, Repair }
+import ./repair { Decision, Fill, MaxWh, Method, Repair }
 import ./span { Span }
 import ./totals { Explanation }
 
@@ -14,6 +14,7 @@ pub table Refusal | message: Str {
   negative        | "This would need negative consumption, so it can't be filled."
   does_not_fit    | "That explanation doesn't fit these totals."
   no_room         | "The readings fall short of the total, but none is missing."
+  over_max        | "This would need estimates above --max-wh, so it can't be filled."
   nothing_missing | "No reading is missing, so there's nothing to shape."
   no_history      | "There's no comparable past day to shape a fill by."
   usually_zero    | "This customer usually uses nothing then, which gives a fill no shape."
@@ -27,14 +28,22 @@ pub type Review {
   pub readonly shown_day: Size = 0,
   // The usual reading for each missing one.
   pub readonly usual: List<Size>?,
+  pub readonly max_wh: MaxWh?,
+  // How many of the preview's estimates are capped. That isn't known of a saved fill, which has 0.
+  pub readonly capped: Size = 0,
 }
 
 // It begins with what has been decided, or else with the best that's on offer.
-pub fn Review.new(meter: Meter, current: Repair, local: Zone) -> Review {
-  Review.with_past(history.real_days(meter, current.span.end(), local), current, local)
+pub fn Review.new(meter: Meter, current: Repair, local: Zone, max_wh: MaxWh?) -> Review {
+  Review.with_past(history.real_days(meter, current.span.end(), local), current, local, max_wh)
 }
 
-pub fn Review.with_past(past: [Frozen<Day>], current: Repair, local: Zone) -> Review {
+pub fn Review.with_past(
+  past: [Frozen<Day>],
+  current: Repair,
+  local: Zone,
+  max_wh: MaxWh?,
+) -> Review {
   days = history.gap_days(past, current.span, local)
   usual = history.usual_readings(days)
   explanation: Explanation = if current.decision is :fill(fill) {
@@ -43,7 +52,7 @@ pub fn Review.with_past(past: [Frozen<Day>], current: Repair, local: Zone) -> Re
     :as_read
   }
 
-  var review = Review { preview: current, explanation, days, usual }
+  var review = Review { preview: current, explanation, days, usual, max_wh }
   if current.decision is :undecided {
     review.try_explanation(:as_read) catch _ { review.try_visit() }
   }
@@ -52,8 +61,11 @@ pub fn Review.with_past(past: [Frozen<Day>], current: Repair, local: Zone) -> Re
 }
 
 // Returns why the span can't be filled under this explanation, or none if it can.
-pub fn obstacle(span: Span, explanation: Explanation) -> Refusal? {
-  if span.left_to_fill(explanation) is not none { return none }
+pub fn obstacle(span: Span, explanation: Explanation, max_wh: MaxWh?) -> Refusal? {
+  if span.left_to_fill(explanation) is some(left) {
+    return if repair.is_over_max(span, left, max_wh) { :over_max } else { none }
+  }
+
   (opening, closing) = span.judged_totals() else return :unpinned
   if span.context.has_suspect() { return :suspect_total }
   if explanation is :as_read and span.may_hide_new_meter() { return :hidden_meter }
@@ -77,15 +89,16 @@ fn Review.weights(self, method: Method) -> List<Size> {
 pub fn Review.offers_shape(self) -> Bool { @usual is some(usual) and usual.any(wh => wh > 0) }
 
 fn Review.try_fill(edit self, explanation: Explanation, method: Method) {
-  if obstacle(@preview.span, explanation) is some(refusal) { fail refusal }
-  fill = repair.propose(@preview.span, explanation, method, @weights(method))
+  if obstacle(@preview.span, explanation, @max_wh) is some(refusal) { fail refusal }
+  offer = repair.propose(@preview.span, explanation, method, @weights(method), @max_wh)
     else panic("nothing stands in its way")
-  @show(:fill(fill))
+  @show(:fill(offer.fill), offer.capped)
   @explanation = explanation
 }
 
-fn Review.show(edit self, take decision: Decision) {
+fn Review.show(edit self, take decision: Decision, capped: Size = 0) {
   @preview.decide(decision) catch _ { panic("a proposed fill balances") }
+  @capped = capped
 }
 
 pub fn Review.try_method(edit self, method: Method) { @try_fill(@explanation, method) }

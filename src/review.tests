@@ -1,10 +1,12 @@
 import ./fixtures { household, span_of }
 
-fn wednesday(meter: Meter) -> Review { Review.new(meter, meter.repairs[2], Zone.new_utc()) }
+fn wednesday(meter: Meter, max_wh: MaxWh? = none) -> Review {
+  Review.new(meter, meter.repairs[2], Zone.new_utc(), max_wh)
+}
 
 fn without_history(span: Span) -> Review {
   only = Repair.new(span)
-  Review.new(Meter { name: "M", repairs: [only] }, only, Zone.new_utc())
+  Review.new(Meter { name: "M", repairs: [only] }, only, Zone.new_utc(), none)
 }
 
 fn estimates(review: Review) -> List<Size>? {
@@ -47,16 +49,41 @@ test "an explanation is kept for the next fill, unless it's refused" {
 }
 
 test "each obstacle is named" {
-  expect obstacle(span_of(0, [none], none), :as_read) == :unpinned
-  expect obstacle(span_of(0, [none], 5), :rolled_over) == :does_not_fit
-  expect obstacle(span_of(0, [4], 5), :as_read) == :no_room
-  expect obstacle(span_of(9, [none], 5), :as_read) == :negative
+  expect obstacle(span_of(0, [none], none), :as_read, none) == :unpinned
+  expect obstacle(span_of(0, [none], 5), :rolled_over, none) == :does_not_fit
+  expect obstacle(span_of(0, [4], 5), :as_read, none) == :no_room
+  expect obstacle(span_of(9, [none], 5), :as_read, none) == :negative
+  expect obstacle(span_of(0, [none], 5), :as_read, 4) == :over_max
 }
 
 test "with nothing missing, a shaped fill isn't refused for what the customer usually uses" {
   var review = without_history(span_of(995, [5, 5], 5))
   review.try_explanation(:rolled_over)
   expect review.try_method(:shaped) fails :nothing_missing
+}
+
+test "only the fill that's being tried counts as capped" {
+  var review = wednesday(household("M", 50_000, 60_200), 500)
+  expect estimates(review) == [500, 300] and review.capped == 1
+  if each(false, true) { review.try_method(:flat) } else { review.try_visit() }
+  expect review.capped == 0
+}
+
+test "a gap is filled right up to the maximum, and with 1 Wh more is offered only a visit" {
+  var full = wednesday(household("M", 50_000, 60_200), 400)
+  full.try_method(each(Method.all))
+  expect estimates(full) == [400, 400]
+
+  var over = wednesday(household("M", 50_000, 60_201), 400)
+  expect over.try_method(each(Method.all)) fails :over_max
+  expect over.preview.decision == :visit
+}
+
+test "an explanation is refused if it leaves too much for the maximum" {
+  var review = wednesday(household("M", 99_000, 8800), 199)
+  expect review.try_explanation(:rolled_over) fails :over_max
+  review.try_explanation(:replaced(99_900, 0))
+  expect estimates(review) == [199, 101]
 }
 
 type Usage = Int where 0 <= it <= 2
@@ -74,7 +101,7 @@ test "the reason for refusing a shaped fill is true of the customer" (
   }
 
   meter = Meter { name: "M", repairs: [Repair.new(monday), Repair.new(tuesday)] }
-  var review = Review.new(meter, meter.repairs[1], Zone.new_utc())
+  var review = Review.new(meter, meter.repairs[1], Zone.new_utc(), none)
   review.try_explanation(:rolled_over) catch refusal {
     expect refusal is :no_room and used == 0 and not today.has(none)
     return

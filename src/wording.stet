@@ -56,7 +56,13 @@ fn suspicion(span: Span) -> Text? {
 pub fn verdict(current: Review) -> (Text, Bool) {
   span = current.preview.span
   if suspicion(span) is some(which) { return ("{which}, so it can't be filled.", true) }
-  if review.obstacle(span, current.explanation) is some(refusal) { return (refusal.message, true) }
+
+  // A saved fill stands, even if the maximum leaves no room for a new one.
+  max_wh = if current.preview.decision is :fill(_) { none } else { current.max_wh }
+  if review.obstacle(span, current.explanation, max_wh) is some(refusal) {
+    return (refusal.message, true)
+  }
+
   if span.missing() == 0 {
     return ("That accounts for the totals, with nothing to estimate.", false)
   }
