@@ -812,13 +812,18 @@ fn oak_at_00_45() -> Text { exported("series.csv")[99].join(",") }
 
 test "a fill with no share above the maximum is unchanged" with scenarios {
   with_oak(() => {
-    _ = session("\r", each("", "--max-wh 80", "--max-wh 999999"))
+    options = each("", "--max-wh 80", "--max-wh 999999")
+    expect not session("", options).contains("capped")
+    _ = session("\r", options)
     expect decided() == ["Oak hand 20 40 60 80"]
   })
 }
 
 test "a capped fill is exported as shaped, and a flat one is still even" with scenarios {
   with_oak(() => {
+    shown = session("", "--max-wh 74")
+    expect shown.contains("at most 74 Wh. 1 quarter-hour is capped.")
+    expect shown.contains("200 Wh over 4 quarter-hours. The usual is 100 Wh.")
     _ = session("\r", "--max-wh 74")
     expect decided() == ["Oak hand 21 42 63 74"]
     expect oak_at_00_45() == "Oak,2026-03-03T00:45:00+00:00,74,estimated,shaped,,filled,hand"
@@ -829,6 +834,7 @@ test "a capped fill is exported as shaped, and a flat one is still even" with sc
 
 test "quarter-hours that are lifted above the maximum are capped in turn" with scenarios {
   with_oak(() => {
+    expect session("", "--max-wh 55").contains("3 quarter-hours are capped")
     _ = session("\r", "--max-wh 55")
     expect decided() == ["Oak hand 35 55 55 55"]
   })
@@ -837,6 +843,7 @@ test "quarter-hours that are lifted above the maximum are capped in turn" with s
 test "what's lost goes evenly to quarter-hours whose usual is all zero" with scenarios {
   with_files(() => {
     write_oak(monday: [0, 0, 50, 50])
+    expect session("", "--max-wh 70").contains("2 quarter-hours are capped")
     _ = session("\r", "--max-wh 70")
     expect decided() == ["Oak hand 30 30 70 70"]
   })

@@ -88,6 +88,10 @@ fn Review.weights(self, method: Method) -> List<Size> {
 
 pub fn Review.offers_shape(self) -> Bool { @usual is some(usual) and usual.any(wh => wh > 0) }
 
+pub fn Review.can_fill(self, explanation: Explanation) -> Bool {
+  obstacle(@preview.span, explanation, @max_wh) is none
+}
+
 fn Review.try_fill(edit self, explanation: Explanation, method: Method) {
   if obstacle(@preview.span, explanation, @max_wh) is some(refusal) { fail refusal }
   offer = repair.propose(@preview.span, explanation, method, @weights(method), @max_wh)

@@ -73,6 +73,7 @@ pub fn show(edit app: App, edit saved: Decisions) {
     gap_keys(edit app, edit saved)
   }
 
+  maximum(app)
   list_keys(edit app)
   if ui.is_pressed(:char('e'), help: "export") { export_all(edit app, saved.folder) }
   if ui.is_pressed(:char('q'), help: "quit") { ui.quit() }
@@ -163,14 +164,20 @@ fn choices(current: Review, accepted: Decision) {
   decision = current.preview.decision
   method = if decision is :fill(fill) { some(fill.method) } else { none }
   var runs = List<Run>()
-  if span.missing() > 0 and span.left_to_fill(current.explanation) is not none {
-    runs.push(choice("f flat", method == :flat))
-    if current.offers_shape() { runs.push(choice("s shaped", method == :shaped)) }
+
+  // A saved fill is marked even if the maximum leaves no room for a new one.
+  if span.missing() > 0 {
+    can_fill = current.can_fill(current.explanation)
+    if can_fill or method == :flat { runs.push(choice("f flat", method == :flat)) }
+    if current.offers_shape() and (can_fill or method == :shaped) {
+      runs.push(choice("s shaped", method == :shaped))
+    }
   }
 
   runs.push(choice("v visit", decision is :visit))
-  if span.left_to_fill(:rolled_over) is not none {
-    runs.push(choice("r rolled over", decision is :fill(_) and current.explanation is :rolled_over))
+  is_rolled_over = decision is :fill(_) and current.explanation is :rolled_over
+  if current.can_fill(:rolled_over) or is_rolled_over {
+    runs.push(choice("r rolled over", is_rolled_over))
   }
 
   if replacement_form.open(current) is not none {
@@ -193,6 +200,16 @@ fn choice(title: Str, is_chosen: Bool) -> Run {
     text: if is_chosen { "[{title}]" } else { " {title} " },
     style: Style { reverse: is_chosen },
   }
+}
+
+fn maximum(app: App) {
+  most = app.max_wh else return
+  var text = "New estimates are at most {wording.wh(most)}."
+  if app.review is some(current) and current.capped > 0 {
+    text.add(" {wording.capped(current.capped)}.")
+  }
+
+  ui.label(text, style: Style { color: :cyan })
 }
 
 fn commit(edit app: App, edit saved: Decisions, decision: Decision) {

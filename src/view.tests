@@ -4,7 +4,8 @@ import system { FakeDisk }
 import zone { Zone }
 import ./fixtures { household, span_of, street }
 import ./meter { Meter }
-import ./repair { Repair }
+import ./repair { MaxWh, Repair }
+import ./span { Span }
 import ./totals { Wh }
 
 with Fs, Disk, FileInfo, FileControl = FakeDisk.new()
@@ -21,8 +22,8 @@ fn render(edit session: ui.Session, edit app: App) -> Text {
 }
 
 // Returns the text on the screen after these keys are typed.
-fn screen_after(keys: Str) -> Text {
-  var app = App.new(street(), Zone.new_utc()), session = ui.Session.new((80, 24))
+fn screen_after(keys: Str, max_wh: MaxWh? = none) -> Text {
+  var app = App.new(street(), Zone.new_utc(), max_wh: max_wh), session = ui.Session.new((80, 24))
   session.send_keys(keys)
   render(edit session, edit app)
 }
@@ -327,6 +328,55 @@ test "the question for a batch holds still while the limit is retyped" {
   })
 
   expect rows[0] is not none and rows[0] == rows[1]
+}
+
+test "the maximum is shown if there is one, even with an empty list" {
+  keys = each("", "n", "ttt")
+  expect screen_after(keys, 1500).contains("New estimates are at most 1,500 Wh.")
+  expect not screen_after(keys).contains("at most")
+}
+
+test "the screen says how many quarter-hours are capped just while that fill is on offer" {
+  expect screen_after(each("", "fs", "\rs"), 500).contains("500 Wh. 1 quarter-hour is capped.")
+  expect not screen_after(each("f", "v", "n", "\r"), 500).contains("capped")
+  expect screen_after("nnr", 250).contains("1 quarter-hour is capped")
+}
+
+test "no fill or explanation is listed that the maximum leaves no room for" {
+  plain = screen_after("", 399)
+  expect plain.contains("would need estimates above --max-wh, so it can't be filled.")
+  expect plain.lines().any(line => line.trim() == "[v visit]  not accepted")
+  expect not screen_after("nn", 199).contains("r rolled over")
+  expect screen_after(each("nnr", "nnm100000\r0\r"), 199).contains("estimates above --max-wh")
+}
+
+test "a saved fill is marked as the choice, whatever the maximum" {
+  (keys, choices) = each(
+    ("nnrf\r", "[f flat] v visit [r rolled over] m meter replaced   saved"),
+    ("nnr\r", "[s shaped] v visit [r rolled over] m meter replaced   saved"),
+  )
+  _ = screen_after(keys)
+  var meters = street(), session = ui.Session.new((80, 24))
+  _ = decisions.open("work").restore(edit meters)
+  var app = App.new(meters, Zone.new_utc(), max_wh: 1)
+  session.send_keys("\x1b[F")
+  expect render(edit session, edit app).lines().any(line => line.trim() == choices)
+}
+
+test "the largest maximum, a long capped fill, its chart and the help fit 80 by 24" {
+  week = List<Wh?>.filled_by(7 * 96, at => if at % 2 == 0 { 999_999 } else { 1 })
+  past = Repair.new(span_of(none, week, 0))
+  gap = Span {
+    ..span_of(0, List<Wh?>.filled(28 * 96, none), 2_000_000_000),
+    start: past.span.end(),
+  }
+
+  meter = Meter { name: "M", repairs: [past, Repair.new(gap)] }
+  var app = App.new([meter], Zone.new_utc(), max_wh: 999_999), session = ui.Session.new((80, 24))
+  session.send_keys("t")
+  screen = render(edit session, edit app)
+  expect screen.contains("New estimates are at most 999,999 Wh. 1,344 quarter-hours are capped.")
+  expect screen.contains("Mon  9 Mar █") and screen.contains("Usual") and screen.contains("q quit")
 }
 
 type Move =

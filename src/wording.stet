@@ -7,6 +7,10 @@ import ./totals { Explanation, Total }
 
 pub fn wh(amount: Int) -> Text { "{amount.with_commas()} Wh" }
 
+pub fn capped(count: Size) -> Text {
+  "{count.with_noun("quarter-hour is", "quarter-hours are")} capped"
+}
+
 pub fn time(quarter: Int, local: Zone) -> Text {
   local.format("%a %e %b %Y %H:%M", quarters.moment(quarter))
 }
