@@ -12,6 +12,7 @@ pub type Limit = Int where 1 <= it <= 9999
 pub table Reason | title: Str {
   changed        | "changed"
   too_long       | "too long"
+  over_max       | "over max"
   no_usual       | "no usual"
   unusual        | "unusual"
 }
@@ -23,7 +24,9 @@ pub data Candidate {
   missing: Size,
   // What `s` and Enter would decide. It's none if there's no shaped fill.
   shaped: Fill?,
-  has_warning: Bool,
+  capped: Size = 0,
+  has_warning: Bool = false,
+  is_over_max: Bool = false,
 }
 
 // `places` are the open gaps to judge, in the order of the queue.
@@ -61,20 +64,24 @@ pub fn candidates(
 
 fn candidate(place: Place, has_changed: Bool, take current: Review) -> Candidate {
   missing = current.preview.span.missing()
-  current.try_method(:shaped) catch _ {
-    return Candidate { place, has_changed, missing, shaped: none, has_warning: false }
+  current.try_method(:shaped) catch refusal {
+    is_over_max = refusal is :over_max
+    return Candidate { place, has_changed, missing, shaped: none, is_over_max }
   }
 
   :fill(shaped) = current.preview.decision else panic("a fill is being tried")
   (_, has_warning) = wording.verdict(current)
-  Candidate { place, has_changed, missing, shaped, has_warning }
+  Candidate { place, has_changed, missing, shaped, capped: current.capped, has_warning }
 }
 
 // Returns why the gap is left out, or none if it's routine.
 pub fn Candidate.reason(self, limit: Limit) -> Reason? {
   if @has_changed { return :changed }
   if @missing > limit { return :too_long }
-  if @shaped is none { return :no_usual }
+  if @shaped is none {
+    return if @is_over_max { :over_max } else { :no_usual }
+  }
+
   if @has_warning { :unusual } else { none }
 }
 
@@ -88,6 +95,10 @@ pub fn estimated_wh(gaps: [Candidate], limit: Limit) -> Int {
   } else {
     0
   })
+}
+
+pub fn capped(gaps: [Candidate], limit: Limit) -> Size {
+  gaps.sum(gap => if gap.reason(limit) is none { gap.capped } else { 0 })
 }
 
 spec fn is_routine(gap: Candidate, limit: Int) -> Bool {

@@ -9,8 +9,8 @@ import ./totals { Total, Wh }
 const wednesday = Place { meter_index: 0, repair_index: 2 }
 
 // The usual for this gap is 400 Wh.
-fn leaving(wh: Wh, changed: Set<Place> = Set()) -> Candidate {
-  candidates([household("M", 50_000, 59_400 + wh)], [wednesday], changed, Zone.new_utc(), none)[0]
+fn leaving(wh: Wh, changed: Set<Place> = Set(), max_wh: MaxWh? = none) -> Candidate {
+  candidates([household("M", 50_000, 59_400 + wh)], [wednesday], changed, Zone.new_utc(), max_wh)[0]
 }
 
 test "a gap is routine from a third of the usual to three times it" {
@@ -23,6 +23,17 @@ test "a gap is left out for the first reason that applies" {
   expect leaving(0).reason(1) == :too_long
   expect Candidate { ..leaving(0), shaped: none }.reason(1) == :too_long
   expect Candidate { ..leaving(0), shaped: none }.reason(2) == :no_usual
+}
+
+test "a capped gap is routine, and one with too much left for the maximum is over max" {
+  expect leaving(800, max_wh: 400).reason(2) is none
+  expect leaving(each(801, 1201), max_wh: 400).reason(2) == :over_max
+  expect leaving(801, max_wh: 400).reason(1) == :too_long
+}
+
+test "only the routine gaps' capped quarter-hours are counted" {
+  gaps = [800, 1200, 1201].map(wh => leaving(wh, max_wh: 601))
+  expect gaps.map(gap => gap.capped) == [0, 1, 1] and capped(gaps, 2) == 1
 }
 
 // Ten days across a change of the clocks. Its totals come at any time, and are often a little high.
@@ -66,18 +77,20 @@ test "each gap is judged as it would be if it were selected alone" (seed: Int) {
     }
   }
 
-  found = candidates(meters, places, Set(), local, none)
+  max_wh = MaxWh.of(pick(edit rng, [0, 0, 1, 2, 300]))
+  found = candidates(meters, places, Set(), local, max_wh)
   expect found.map(gap => gap.place) == places
   for gap in found {
     meter = meters[gap.place.meter_index]
-    var alone = Review.new(meter, meter.repairs[gap.place.repair_index], local, none)
-    if not alone.offers_shape() {
+    var alone = Review.new(meter, meter.repairs[gap.place.repair_index], local, max_wh)
+    expect gap.is_over_max == not alone.can_fill(:as_read)
+    if gap.is_over_max or not alone.offers_shape() {
       expect gap.shaped is none
       continue
     }
 
     alone.try_method(:shaped)
     expect gap.shaped.map(fill => Decision.fill(fill)) == alone.preview.decision
-    expect gap.has_warning == wording.verdict(alone).1
+    expect gap.has_warning == wording.verdict(alone).1 and gap.capped == alone.capped
   }
 }

@@ -851,7 +851,12 @@ test "what's lost goes evenly to quarter-hours whose usual is all zero" with sce
 
 test "a batch's fill is capped" with scenarios {
   with_oak(() => {
-    _ = session("a\r", "--max-wh 74")
+    process = start_command("r.csv t.csv work --zone UTC --max-wh 74", has_terminal: true)
+    press(process, "", "Meter gaps")
+    press(process, "a", "1 routine gap, with 200 Wh")
+    expect screen(process).contains("│ 1 quarter-hour is capped")
+    press(process, "\r", "Filled 1 gap.")
+    export_now(process)
     expect decided() == ["Oak batch 21 42 63 74"]
   })
 }

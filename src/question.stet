@@ -11,7 +11,12 @@ pub type Question = name(Text) | batch(BatchForm) | undo(count: Size)
 pub type Answer = pending | canceled | confirmed
 
 // The candidates can't go stale, since nothing is decided while a question is asked.
-pub type BatchForm { candidates: List<Candidate>, typed: Text = "8", complaint: Text = "" }
+pub type BatchForm {
+  candidates: List<Candidate>,
+  has_max: Bool,
+  typed: Text = "8",
+  complaint: Text = "",
+}
 
 const width: ui.Length = :fixed(72)
 
@@ -49,7 +54,9 @@ fn ask_to_undo(count: Size) -> Answer {
   })
 }
 
-pub fn BatchForm.new(take candidates: List<Candidate>) -> BatchForm { BatchForm { candidates } }
+pub fn BatchForm.new(take candidates: List<Candidate>, has_max: Bool) -> BatchForm {
+  BatchForm { candidates, has_max }
+}
 
 fn BatchForm.limit(self) -> Limit? { Limit.of(try @typed.trim().parse_digits(10)) }
 
@@ -66,19 +73,22 @@ fn BatchForm.show(edit self) -> Bool {
   if ui.has_changed("typed", @typed) { @complaint = "" }
   if is_entered { @complaint = @refusal() else "" }
 
-  ui.column(height: :fixed(2), () => {
-    if @limit() is some(limit) { ui.text(tally(@candidates, limit)) }
+  // A maximum adds a line, and a reason that may not fit beside the others.
+  ui.column(height: :fixed(if @has_max { 4 } else { 2 }), () => {
+    if @limit() is some(limit) { ui.text(tally(@candidates, limit, @has_max)) }
   })
 
   ui.label(@complaint, style: Style { color: :red })
   is_entered and @complaint.is_empty()
 }
 
-fn tally(candidates: [Candidate], limit: Limit) -> Text {
+fn tally(candidates: [Candidate], limit: Limit, has_max: Bool) -> Text {
   routine = batch.count(candidates, limit, none).with_noun("routine gap", "routine gaps")
   estimated = wording.wh(batch.estimated_wh(candidates, limit))
-  left_out = Reason.all.map(reason => "{batch.count(candidates, limit, reason)} {reason.title}")
-  "{routine}, with {estimated} to be estimated\nLeft out: {left_out.join(", ")}"
+  capped = if has_max { "\n{wording.capped(batch.capped(candidates, limit))}" } else { "" }
+  reasons = Reason.all.filter(reason => has_max or reason is not :over_max)
+  left_out = reasons.map(reason => "{batch.count(candidates, limit, reason)} {reason.title}")
+  "{routine}, with {estimated} to be estimated{capped}\nLeft out: {left_out.join(", ")}"
 }
 
 // Returns the changes that a confirmed form stands for.

@@ -275,7 +275,7 @@ fn list_keys(edit app: App) {
   if ui.is_pressed(:char('t'), help: "state") { app.narrow(app.narrowing.with_next_state()) }
   if ui.is_pressed(:char('/'), help: "meter name") { app.question = :name("") }
   if ui.is_pressed(:char('a'), help: "batch") {
-    app.question = :batch(BatchForm.new(app.candidates()))
+    app.question = :batch(BatchForm.new(app.candidates(), app.max_wh is not none))
   }
 
   if ui.is_pressed(:char('U'), help: "undo batch") {

@@ -379,6 +379,26 @@ test "the largest maximum, a long capped fill, its chart and the help fit 80 by 
   expect screen.contains("Mon  9 Mar █") and screen.contains("Usual") and screen.contains("q quit")
 }
 
+test "a batch says nothing of a maximum unless there is one" {
+  expect not screen_after("a").contains("capped") and not screen_after("a").contains("over max")
+}
+
+test "a batch leaves out a gap that has too much left for the maximum, and says so" {
+  screen = screen_after("a\r", 399)
+  expect screen.contains("0 changed, 0 too long, 1 over max, 0 no usual, 0 unusual")
+  expect screen.contains("There's no routine gap to fill.") and screen.contains("1 open")
+}
+
+test "with a maximum, a batch's long counts and the maximum are all in sight" {
+  meters =
+    [60_200, 60_601, 61_000].flat_map(total => List.filled(100, household("M", 50_000, total)))
+  var app = App.new(meters, Zone.new_utc(), max_wh: 599), session = ui.Session.new((80, 24))
+  session.send_keys("a")
+  screen = render(edit session, edit app)
+  expect screen.contains("100 quarter-hours are capped") and screen.contains("200 over max")
+  expect screen.contains("0 unusual") and screen.contains("at most 599 Wh")
+}
+
 type Move =
   | accept
   | batch
