@@ -8,9 +8,12 @@ import tzdata
 import zone
 import extra/term_ui as ui
 import ./app { App }
+import ./capping
 import ./decisions
 import ./generated { Customer, Stretch, instant, pick }
 import ./load
+import ./repair { MaxWh }
+import ./share { Shares }
 import ./view
 
 with Fs, Disk, FileInfo, FileControl = FakeDisk.new()
@@ -50,7 +53,13 @@ type Choice = visit | fill(explanation: Text, method: Text)
 data Grounds { outline: Stretch, real: Int }
 
 // A fill's estimates are noted when they're first exported, and mustn't move after that.
-data Accepted { choice: Choice, estimates: List<Int>? = none, batch: Int? = none }
+// `max_wh` is the maximum that it was offered under.
+data Accepted {
+  choice: Choice,
+  estimates: List<Int>? = none,
+  batch: Int? = none,
+  max_wh: MaxWh? = none,
+}
 
 // What to type, and what the screen then has to show.
 data Typing { keys: Text, shown: List<Text> = [] }
@@ -64,6 +73,7 @@ data Model {
   queue: List<Stretch> = [],
   changed: List<Stretch> = [],
   batches: Int = 0,
+  max_wh: MaxWh? = none,
   state_to_list: Int = 0,
   text: Text = "",
   // These are rows of the queue.
@@ -101,6 +111,13 @@ fn counted(gap: Stretch, explanation: Str) -> Int? {
 
 fn can_fill(gap: Stretch, explanation: Str) -> Bool {
   counted(gap, explanation) is some(wh) and (wh == real(gap) or wh > real(gap) and missing(gap) > 0)
+}
+
+fn Model.can_offer(self, gap: Stretch, explanation: Str) -> Bool {
+  most = @max_wh else return can_fill(gap, explanation)
+  can_fill(gap, explanation)
+    and counted(gap, explanation) is some(wh)
+    and wh <= real(gap) + most * missing(gap)
 }
 
 // Only meter A has a past day.
@@ -143,8 +160,8 @@ fn Model.state(self, gap: Stretch) -> Str {
 
 fn Model.try_fill(edit self, explanation: Text, method: Str) {
   gap = @queue[@selected else panic("a gap is selected")]
-  if can_fill(gap, explanation) and (method == "flat" or best_method(gap) == "shaped") {
-    @preview = Accepted { choice: :fill(explanation, method) }
+  if @can_offer(gap, explanation) and (method == "flat" or best_method(gap) == "shaped") {
+    @preview = Accepted { choice: :fill(explanation, method), max_wh: @max_wh }
     @explanation = explanation
   }
 }
@@ -190,9 +207,15 @@ fn usual(gap: Stretch, place: Place) -> List<Int> {
 
 fn left(gap: Stretch) -> Int { (counted(gap, "") else panic("it's open")) - real(gap) }
 
+fn capped_shape(gap: Stretch, explanation: Str, most: Int, place: Place) -> Shares {
+  amount = (counted(gap, explanation) else panic("it can be filled")) - real(gap)
+  capping.one_at_a_time(amount, usual(gap, place).map(wh => Size(wh)), most)
+}
+
 fn Model.judge(self, gap: Stretch, limit: Int, place: Place) -> Str {
   if @changed.has(gap) { return "changed" }
   if missing(gap) > limit { return "too long" }
+  if not @can_offer(gap, "") { return "over max" }
   if best_method(gap) != "shaped" { return "no usual" }
   expected = usual(gap, place).sum()
   if left(gap) > 3 * expected or 3 * left(gap) < expected { "unusual" } else { "routine" }
@@ -201,13 +224,21 @@ fn Model.judge(self, gap: Stretch, limit: Int, place: Place) -> Str {
 fn Model.fill_batch(edit self, limit: Int, place: Place) -> List<Typing> {
   open = @listed.map(row => @queue[row]).filter(gap => @state(gap) == "open")
   routine = open.filter(gap => @judge(gap, limit, place) == "routine")
-  left_out = ["changed", "too long", "no usual", "unusual"].map(reason => {
+  var reasons: List<Text> = ["changed", "too long", "no usual", "unusual"]
+  if @max_wh is not none { reasons.insert(2, "over max") }
+  left_out = reasons.map(reason => {
     "{open.count(gap => @judge(gap, limit, place) == reason)} {reason}"
   })
 
-  question = Typing {
+  var question = Typing {
     keys: "a\x15{limit}",
     shown: [" {routine.size} routine gap", "with {routine.sum(left)} Wh", left_out.join(", ")],
+  }
+
+  if @max_wh is some(most) {
+    question.shown.push(
+      "│ {routine.sum(gap => capped_shape(gap, "", most, place).capped)} quarter-hour"
+    )
   }
 
   if routine.is_empty() {
@@ -216,7 +247,11 @@ fn Model.fill_batch(edit self, limit: Int, place: Place) -> List<Typing> {
 
   @batches += 1
   for gap in routine {
-    @accepted[grounds(gap)] = Accepted { choice: :fill("", "shaped"), batch: @batches }
+    @accepted[grounds(gap)] = Accepted {
+      choice: :fill("", "shaped"),
+      batch: @batches,
+      max_wh: @max_wh,
+    }
   }
 
   @follow_batch(routine)
@@ -269,7 +304,7 @@ fn Model.press_on_gap(edit self, key: Key, row: Int) -> List<Text> {
 
       // Ctrl-U clears what was typed the last time, and Escape closes a form that refuses.
       keys = "m\x15{opening.wh + last_count}\r\x150\r"
-      return if can_fill(gap, "meter replaced") { [keys] } else { [keys, "\x1b"] }
+      return if @can_offer(gap, "meter replaced") { [keys] } else { [keys, "\x1b"] }
     }
     :visit => @preview = Accepted { choice: :visit }
     :accept => {
@@ -334,7 +369,12 @@ fn Model.check_rows(edit self, gap: Stretch, rows: [List<Text>], place: Place) {
       expect (estimates.max() else 0) - (estimates.min() else 0) <= 1
     }
 
-    if accepted.batch is not none {
+    if accepted.max_wh is some(most) {
+      expect estimates.all(wh => wh <= most)
+      if method == "shaped" {
+        expect estimates == capped_shape(gap, explanation, most, place).parts.map(wh => Int(wh))
+      }
+    } else if accepted.batch is not none {
       weights = usual(gap, place)
       for at, wh in estimates {
         expect (wh * weights.sum() - left(gap) * weights[at]).abs() < weights.sum()
@@ -376,7 +416,8 @@ fn Model.check_export(edit self, stretches: [Stretch], place: Place) {
 }
 
 // Starts the program's parts as main does, types some keys and exports.
-fn Model.run(edit self, edit rng: Rng, everyone: [Customer], place: Place) {
+fn Model.run(edit self, edit rng: Rng, everyone: [Customer], place: Place, maxima: [MaxWh?]) {
+  @max_wh = pick(edit rng, maxima)
   generated.write_files(edit rng, everyone)
   stretches = generated.stretches_of(everyone)
   @queue = stretches.filter(gap => undecided_state(gap) != "sound")
@@ -399,7 +440,8 @@ fn Model.run(edit self, edit rng: Rng, everyone: [Customer], place: Place) {
   }
 
   local = tzdata.load(place.zone_name) else panic("that zone exists")
-  var state = App.new(meters, local, changed), session = ui.Session.new((64, 12))
+  size = if @max_wh is none { (64, 12) } else { (80, 14) }
+  var state = App.new(meters, local, changed, @max_wh), session = ui.Session.new(size)
   for typing in typed + [Typing { keys: "e" }] {
     session.send_keys(typing.keys)
     frame = session.render((edit provider) => with ui.View = edit provider {
@@ -412,22 +454,35 @@ fn Model.run(edit self, edit rng: Rng, everyone: [Customer], place: Place) {
   @check_export(stretches, place)
 }
 
+// Each run starts with one of `maxima`.
+fn run_on_changing_files(seed: Int, place: Place, maxima: [MaxWh?]) {
+  var rng = random.new(seed), model = Model {}
+  original = generated.customers(edit rng)
+  io.make_folders("work")
+  model.run(edit rng, original, place, maxima)
+
+  var everyone = copy original
+  for _ in 0..3 {
+    for edit customer in everyone { customer.revise(edit rng) }
+    model.run(edit rng, everyone, place, maxima)
+  }
+
+  // Decisions on the first files were kept, and hold again.
+  model.run(edit rng, original, place, maxima)
+}
+
 test "over runs on changing files, the export has just the fills that were accepted for them" (
   seed: Int,
   place: Place,
 ) {
   set_time_limit(120s)
-  var rng = random.new(seed), model = Model {}
-  original = generated.customers(edit rng)
-  io.make_folders("work")
-  model.run(edit rng, original, place)
+  run_on_changing_files(seed, place, [none])
+}
 
-  var everyone = copy original
-  for _ in 0..3 {
-    for edit customer in everyone { customer.revise(edit rng) }
-    model.run(edit rng, everyone, place)
-  }
-
-  // Decisions on the first files were kept, and hold again.
-  model.run(edit rng, original, place)
+test "over runs with changing maxima, new fills keep within them, and saved ones stay" (
+  seed: Int,
+  place: Place,
+) {
+  set_time_limit(120s)
+  run_on_changing_files(seed, place, [none, 2, 4, 5, 6, 7, 9])
 }

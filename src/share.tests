@@ -1,3 +1,5 @@
+import ./capping { one_at_a_time }
+
 fn shares(parts: [Size], capped: Size) -> Shares { Shares { parts, capped } }
 
 test "what a capped part loses goes to the others, which may be capped in turn" {
@@ -25,31 +27,6 @@ test "a fraction is carried past a capped part" {
 
 test "the largest readings can be capped" {
   expect with_cap(1_999_997, [999_999_999_999, 1], 999_999) == shares([999_999, 999_998], 1)
-}
-
-// Follows the ticket's words, with each exact share as a fraction of `scale`. It caps the first
-// part that's too large, hands on what that loses, and looks again.
-fn one_at_a_time(amount: Int, weights: [Size], most: Int) -> Shares {
-  var scale = i128(weights.sum()), exact = weights.map(weight => i128(amount) * weight)
-  var is_capped = List.filled(weights.size, false)
-  while exact.find_where(share => share > most * scale) is some(over) {
-    lost = exact[over] - most * scale
-    exact[over] -= lost
-    is_capped[over] = true
-    var takes = List.filled_by(weights.size, at => if is_capped[at] { 0 } else { Int(weights[at]) })
-    if takes.sum() == 0 {
-      takes = is_capped.map(is_full => if is_full { 0 } else { 1 })
-    }
-
-    exact = List.filled_by(exact.size, at => exact[at] * takes.sum() + lost * takes[at])
-    scale *= takes.sum()
-  }
-
-  parts = List.filled_by(exact.size, at => {
-    Size(exact[..at + 1].sum() / scale - exact[..at].sum() / scale)
-  })
-
-  shares(parts, is_capped.count(is_full => is_full))
 }
 
 type Weight = Int where 0 <= it <= 12
