@@ -45,7 +45,7 @@ data Options {
   totals: cli.File,  // a CSV file with meter, time, total_wh and perhaps serial
   folder: cli.File,  // where your decisions and the export are kept
   zone: Text?,  // the customers' time zone, such as Europe/Berlin, if it isn't this computer's
-  max_wh: MaxWh?,  // the most that a new estimate may be, in Wh a quarter-hour, from 1 to 999999
+  max_wh: MaxWh?,  // the most that a new estimate may be, in Wh a quarter-hour
 }
 
 Options is cli.Cli {
