@@ -60,6 +60,14 @@ test "a fill is compared with the usual" {
   expect wording.verdict(review_of(50_000, 59_533)).0.ends_with("Far less than the usual 400 Wh.")
 }
 
+test "the usual of a long gap is added up, even from the largest readings" {
+  past = Repair.new(span_of(none, List<Wh?>.filled(7 * 96, 999_999_999_999), 0))
+  gap = Span { ..span_of(0, List<Wh?>.filled(100_000, none), 5), start: past.span.end() }
+  app = App.new([Meter { name: "M", repairs: [past, Repair.new(gap)] }], Zone.new_utc())
+  (verdict, _) = wording.verdict(app.review else panic("it has a gap"))
+  expect verdict.ends_with("Far less than the usual 99,999,999,999,900,000 Wh.")
+}
+
 test "no key fills a negative gap, and Enter orders a visit" {
   screen = screen_after("n{each("f", "s", "r")}\r")
   expect screen.contains("1 visit") and not screen.contains("1 filled")

@@ -39,8 +39,8 @@ pub fn balance(span: Span, explanation: Explanation) -> Text {
 }
 
 // Compares a fill with what this customer usually uses, and says whether that deserves a warning.
-fn against_usual(left: Size, usual: Size) -> (Text, Bool) {
-  if left > 3 * usual { return ("Far more than the usual {wh(usual)}.", true) }
+fn against_usual(left: Size, usual: Int) -> (Text, Bool) {
+  if left > 3 * i128(usual) { return ("Far more than the usual {wh(usual)}.", true) }
   if 3 * left < usual { return ("Far less than the usual {wh(usual)}.", true) }
   ("The usual is {wh(usual)}.", false)
 }
@@ -74,6 +74,6 @@ pub fn verdict(current: Review) -> (Text, Bool) {
   left = span.left_to_fill(current.explanation) else panic("nothing stands in its way")
   fill = "{wh(left)} over {span.missing().with_noun("quarter-hour", "quarter-hours")}."
   usual = current.usual else return ("{fill} There's no usual to compare.", false)
-  (comparison, is_warning) = against_usual(left, usual.sum())
+  (comparison, is_warning) = against_usual(left, usual.sum(each => Int(each)))
   ("{fill} {comparison}", is_warning)
 }
