@@ -23,11 +23,11 @@ def press(terminal, keys, expected):
 
 
 @contextlib.contextmanager
-def session():
+def session(*options):
     """Starts the program on r.csv and t.csv, gives its terminal, and quits at the end."""
     terminal, its_end = pty.openpty()
     fcntl.ioctl(terminal, termios.TIOCSWINSZ, struct.pack("4H", 40, 120, 0, 0))
-    command = [os.environ["PROGRAM"], "r.csv", "t.csv", "work", "--zone", "Europe/Berlin"]
+    command = [os.environ["PROGRAM"], *options, "r.csv", "t.csv", "work", "--zone", "Europe/Berlin"]
     child = subprocess.Popen(command, stdin=its_end, stdout=its_end, stderr=its_end)
     try:
         press(terminal, b"", b"quit")
