@@ -58,7 +58,7 @@ pub fn App.new(
   take changed: Set<Place> = Set(),
   max_wh: MaxWh? = none,
 ) -> App {
-  claim result.meters == meters
+  claim result.meters == meters and result.max_wh == max_wh
   claim every at, meter in meters { lists_gaps(result.queue, at, meter, meter.repairs.size) }
 
   var queue = List<Gap>()
@@ -178,6 +178,10 @@ pub fn App.candidates(self) -> List<Candidate> {
     if @queue[row].state is :open {
       any each in result { each.place == @queue[row].place() }
     }
+  }
+
+  claim every each in result {
+    if each.shaped is some(fill) { repair.is_within(fill, @max_wh) }
   }
 
   open = @listed.map(row => @queue[row]).filter(gap => gap.state is :open)

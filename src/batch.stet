@@ -46,6 +46,10 @@ pub fn candidates(
       and gap.missing == repair.span.readings.count(reading => reading is none)
   }
 
+  claim every gap in result {
+    if gap.shaped is some(fill) { repair.is_within(fill, max_wh) }
+  }
+
   var found = List<Candidate>(), past = List<Frozen<Day>>()
   for at, place in places {
     meter = meters[place.meter_index]

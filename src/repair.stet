@@ -64,6 +64,11 @@ pub spec fn balances(span: Span, fill: Fill) -> Bool {
     and fill.estimates.sum() + span.readings.sum(reading => Size(reading else 0)) == counted
 }
 
+pub spec fn is_within(fill: Fill, max_wh: MaxWh?) -> Bool {
+  most = max_wh else return true
+  every wh in fill.estimates { wh <= most }
+}
+
 // The real readings, with the maximum for each missing one, come to at least what was counted.
 spec fn can_carry(span: Span, counted: Int, max_wh: MaxWh?) -> Bool {
   most = max_wh else return true
@@ -90,11 +95,25 @@ pub fn propose(
 
   claim if result?.fill is some(fill) { fill.explanation == explanation and fill.method == method }
 
-  // With no maximum, each estimate is less than 1 Wh away from its exact share.
-  claim if result?.fill is some(fill) and max_wh is none {
-    every at, wh in fill.estimates {
-      (wh * weights.sum() - fill.estimates.sum() * weights[at]).abs() < weights.sum()
+  claim if result?.fill is some(fill) { is_within(fill, max_wh) }
+
+  // Unless an exact share is above the maximum, each estimate is less than 1 Wh away from its own.
+  claim if result is some(offer) {
+    estimates = offer.fill.estimates
+    needs_cap = max_wh is some(most)
+      and any weight in weights { estimates.sum() * weight > most * weights.sum() }
+    if not needs_cap {
+      offer.capped == 0 and every at, wh in estimates {
+        (wh * weights.sum() - estimates.sum() * weights[at]).abs() < weights.sum()
+      }
     }
+  }
+
+  // With a maximum, the estimates and the count are the ones that `with_cap` describes.
+  claim if result is some(offer) and max_wh is some(most) and not weights.is_empty() {
+    span.left_to_fill(explanation) is some(amount)
+      and share.with_cap(amount, weights, most)
+        == Shares { parts: offer.fill.estimates, capped: offer.capped }
   }
 
   // A gap between two totals of one meter can be filled whenever they leave room for it, and

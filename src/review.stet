@@ -32,9 +32,30 @@ pub type Review {
   // How many of the preview's estimates are capped. That isn't known of a saved fill, which has 0.
   pub readonly capped: Size = 0,
 }
+  // Whatever is tried, a fill that wasn't already in the preview is within the maximum.
+  claim every method except [show] {
+    @max_wh == old @max_wh
+      and (@preview.decision == old @preview.decision or keeps_within(@preview.decision, @max_wh))
+  }
+
+pub spec fn keeps_within(decision: Decision, max_wh: MaxWh?) -> Bool {
+  if decision is :fill(fill) { repair.is_within(fill, max_wh) }
+}
+
+// A decided gap is shown as it was saved, whatever the maximum, and any other within it.
+spec fn begins_with(review: Review, current: Repair, max_wh: MaxWh?) -> Bool {
+  review.max_wh == max_wh
+    and if current.decision is :undecided {
+      keeps_within(review.preview.decision, max_wh)
+    } else {
+      review.preview == current
+    }
+}
 
 // It begins with what has been decided, or else with the best that's on offer.
 pub fn Review.new(meter: Meter, current: Repair, local: Zone, max_wh: MaxWh?) -> Review {
+  claim begins_with(result, current, max_wh)
+
   Review.with_past(history.real_days(meter, current.span.end(), local), current, local, max_wh)
 }
 
@@ -44,6 +65,8 @@ pub fn Review.with_past(
   local: Zone,
   max_wh: MaxWh?,
 ) -> Review {
+  claim begins_with(result, current, max_wh)
+
   days = history.gap_days(past, current.span, local)
   usual = history.usual_readings(days)
   explanation: Explanation = if current.decision is :fill(fill) {
@@ -105,7 +128,11 @@ fn Review.show(edit self, take decision: Decision, capped: Size = 0) {
   @capped = capped
 }
 
-pub fn Review.try_method(edit self, method: Method) { @try_fill(@explanation, method) }
+pub fn Review.try_method(edit self, method: Method) {
+  claim if succeeds { keeps_within(@preview.decision, @max_wh) }
+
+  @try_fill(@explanation, method)
+}
 
 pub fn Review.try_explanation(edit self, explanation: Explanation) {
   @try_fill(explanation, if @offers_shape() { :shaped } else { :flat })
