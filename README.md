@@ -34,6 +34,14 @@ shaped fill that gets no warning. One that the notice of changed data counted at
 `a` shows how many there are, and why the others are left out, and Enter gives each its shaped fill.
 If you then accept or undo one of them by hand, it leaves the batch, and `U` won't touch it.
 
+`--max-wh N` keeps new estimates within what a connection can carry. N is in Wh a quarter-hour, from 1
+to 999999, and applies to every meter, for this start only. In a shaped fill, a quarter-hour whose share
+would be above N is *capped*: it gets N, and the gap's others share what it loses, by their usual. With
+74, a fill of 20, 40, 60 and 80 becomes 21, 42, 63 and 74. The screen shows N, and how many are capped.
+- A gap that has more left than N for each missing reading can't be filled, since the totals have to add
+  up. The screen says so and offers a visit, and a batch leaves it out as `over max`.
+- Real readings and saved fills may be above N. To bring a saved fill down, press `s` and then Enter.
+
 ## Files
 The inputs are CSV, with rows in any order. Times are on a quarter-hour and have an offset. A reading
 is what was used in the quarter-hour that begins at `start`, and is missing if its row is absent or
@@ -90,7 +98,7 @@ the latest end of any meter's reports.
 **Proved, for each span** (src/repair.stet, src/totals.stet):
 - Once it's filled, its estimates and real readings add up to the difference between the totals,
   allowing for the rollover or replacement that was chosen. No estimate is negative, and rounding
-  moves one by less than 1 Wh from its exact share.
+  moves one by less than 1 Wh from its exact share, after any capping.
 - Each real reading comes out unchanged and in its place. Every other value is marked as an estimate
   if a fill was accepted, and is otherwise missing.
 - If the total fell, or rose by less than the real readings, or the two totals have different serial
@@ -98,15 +106,27 @@ the latest end of any meter's reports.
 - It's never filled or explained if a total is suspect. Across a change of serial number, even one
   that blanks hide, only a replacement fills it.
 - Otherwise its missing readings can be filled just when the explanation fits its totals, by the rules
-  in NOTES.md, and leaves room for the real readings. So if one meter's total rose too little, nothing
-  lets it be filled, and if it fell under one serial number, only a rollover can. A rollover counts
-  less than a quarter of the fall.
+  in NOTES.md, leaves room for the real readings, and leaves no more than `--max-wh` for each missing
+  one. So if one meter's total rose too little, nothing lets it be filled, and if it fell under one
+  serial number, only a rollover can. A rollover counts less than a quarter of the fall.
 - It's `open` just when it's undecided, and has missing readings that need no explanation to be filled.
+  That takes no account of `--max-wh`.
 - It's left out of the queue only if it's complete and, if it has two totals, they agree with the
   readings and don't have two different serial numbers of their own.
 
 Nothing can check the two totals that the analyst types for a replacement, except that neither meter
 ran backward.
+
+**Proved, for `--max-wh`** (src/share.stet, src/repair.stet, src/review.stet, src/batch.stet):
+- No estimate is above the maximum in the fill that's first offered for an undecided gap, in any new
+  one that's tried on a gap, or in those that are worked out for a batch.
+- A quarter-hour is capped just when its share, in proportion to the uncapped ones', would be above the
+  maximum. It gets exactly that, and is counted. The others share the rest by their usual, or evenly if
+  that's all zero. If no share is above the maximum, the fill is the same as without one.
+- Starting with a maximum changes no gap's decision, and a decided gap is first offered as it was saved.
+
+These are only tested: reading the option, that the selected gap is given that maximum, that Enter saves
+the fill on offer, and what the screen says.
 
 **Proved, for decisions** (src/decisions.stet, src/app.stet, src/view.stet):
 - The screen makes a decision only after a durable save of it has succeeded, for that meter and that
@@ -150,11 +170,13 @@ drawing the screen, the reminder to export, ignoring keys that are typed during 
 second session out, and the code in main that joins the proved parts.
 - Generated sessions run from the input files to the export. Those in src/sessions.tests have up to
   four meters, three time zones, a clock change, shuffled and repeated rows, blank serial numbers, wrong
-  totals, silent meters, narrowing, batches, and files that change between runs. A model says which
-  gaps may have estimates, what they add up to, and what each batch fills or reopens.
+  totals, silent meters, narrowing, batches, and files and maxima that change between runs. A model says
+  which gaps may have estimates, what they add up to, how they're capped, and what each batch fills or
+  reopens.
 - Simulated kills, power cuts and disk faults during a save or an export check that no confirmed
   decision is lost, that a batch is saved or undone whole, and that series.csv is never left half
   written.
 
 A year of readings for 500 meters loads in about 4 seconds and 430 MB, and exports in about 8. A batch
 of 5,100 gaps from a year for 300 meters takes under a second, and one of 177,500 for 500 meters about 2.
+Capping a gap of a hundred years takes under a second.
