@@ -125,8 +125,8 @@ ran backward.
   that's all zero. If no share is above the maximum, the fill is the same as without one.
 - Starting with a maximum changes no gap's decision, and a decided gap is first offered as it was saved.
 
-These are only tested: reading the option, that the selected gap is given that maximum, that Enter saves
-the fill on offer, and what the screen says.
+These are only tested: reading the option, that the selected gap is given that maximum and its own usual
+to share by, that Enter saves the fill on offer, and what the screen says.
 
 **Proved, for decisions** (src/decisions.stet, src/app.stet, src/view.stet):
 - The screen makes a decision only after a durable save of it has succeeded, for that meter and that
