@@ -97,22 +97,30 @@ the latest end of any meter's reports.
 
 **Proved, for each span** (src/repair.stet, src/totals.stet):
 - Once it's filled, its estimates and real readings add up to the difference between the totals,
-  allowing for the rollover or replacement that was chosen. No estimate is negative, and rounding
-  moves one by less than 1 Wh from its exact share, after any capping.
+  allowing for the rollover or replacement that was chosen. No estimate is negative.
+- When a fill is worked out, rounding moves each estimate by less than 1 Wh from its exact share, after
+  any capping.
 - Each real reading comes out unchanged and in its place. Every other value is marked as an estimate
   if a fill was accepted, and is otherwise missing.
 - If the total fell, or rose by less than the real readings, or the two totals have different serial
   numbers, it's under investigation until the analyst decides something.
 - It's never filled or explained if a total is suspect. Across a change of serial number, even one
   that blanks hide, only a replacement fills it.
-- Otherwise its missing readings can be filled just when the explanation fits its totals, by the rules
-  in NOTES.md, leaves room for the real readings, and leaves no more than `--max-wh` for each missing
-  one. So if one meter's total rose too little, nothing lets it be filled, and if it fell under one
-  serial number, only a rollover can. A rollover counts less than a quarter of the fall.
+- Otherwise a fill can be worked out just when the explanation fits the totals, by the rules in
+  NOTES.md, leaves room for the real readings, and leaves no more than `--max-wh` for each missing one.
+- If one meter's total rose by less than its real readings, nothing lets the span be filled. If it fell
+  under one serial number, only a rollover can, and that counts less than a quarter of the fall.
 - It's `open` just when it's undecided, and has missing readings that need no explanation to be filled.
   That takes no account of `--max-wh`.
 - It's left out of the queue only if it's complete and, if it has two totals, they agree with the
   readings and don't have two different serial numbers of their own.
+
+These are only tested:
+- That the screen offers every fill that can be worked out.
+- That a flat fill is shared evenly, and a shaped one by the gap's own usual.
+- That the export has the fill's own estimates, each at its own quarter-hour. The proof says only that
+  they're marked and add up. So the rounding, and the maximum below, are proved of the fill and not of
+  series.csv.
 
 Nothing can check the two totals that the analyst types for a replacement, except that neither meter
 ran backward.
@@ -125,19 +133,23 @@ ran backward.
   that's all zero. If no share is above the maximum, the fill is the same as without one.
 - Starting with a maximum changes no gap's decision, and a decided gap is first offered as it was saved.
 
-These are only tested: reading the option, that the selected gap is given that maximum and its own usual
-to share by, that Enter saves the fill on offer, and what the screen says.
+These are only tested: reading the option, that the selected gap is given that maximum, that Enter saves
+the fill on offer, and what the screen says.
 
 **Proved, for decisions** (src/decisions.stet, src/app.stet, src/view.stet):
 - The screen makes a decision only after a durable save of it has succeeded, for that meter and that
   gap. The decision changes no other gap, and no reading or total.
-- The saved file has that decision, as one by hand, and every other gap's as it was. It reads back as it was written.
+- The saved file has that decision, as one by hand, and every other gap's as this session last read or
+  saved it. It reads back as it was written.
 - A gap gets back the decision that was saved for its meter, with its batch, and only if its times, its
   totals with their serial numbers, its missing times and the sum of its real readings are all the
   same. A fill that the gap no longer allows is left out.
 
 Which key makes a decision, that it's the one on the screen, the count of decisions that were set
 aside, and that an intact file is never refused as damaged are only tested.
+
+Each save, by hand or in a batch, overwrites anything else that was put in the file since this session
+started. So quit before you move the folder or restore a backup into it, or decisions can be lost.
 
 **Proved, for batches and the list** (src/batch.stet, and the same three files):
 - The screen fills or reopens a batch's gaps only after one durable save of them all has succeeded.
