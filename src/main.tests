@@ -924,3 +924,42 @@ test "the help describes the maximum" with scenarios {
     expect run_command("--help").stdout.contains("--max-wh N   the most that")
   })
 }
+
+// B stands in for A for the last hour of Monday, and both are read at each change.
+const stand_in: List<Text> = [
+  "Oak,2026-03-02T00:00:00Z,1000,A",
+  "Oak,2026-03-02T23:00:00Z,1980,A",
+  "Oak,2026-03-02T23:00:00Z,1990,B",
+  "Oak,2026-03-03T00:00:00Z,2030,B",
+  "Oak,2026-03-03T00:00:00Z,1980,A",
+  "Oak,2026-03-04T00:00:00Z,3100,",
+]
+
+fn write_totals(rows: [Text]) {
+  scenarios.write_file("t.csv", "meter,time,total_wh,serial\n{rows.join("\n")}\n")
+}
+
+fn lines_of(path: Str) -> List<Text> {
+  (scenarios.read_file(path) else panic("it was written")).lines().map(line => "{line}")
+}
+
+test "a meter that comes back is filled from its own total, told earlier or later" with scenarios {
+  with_oak(() => {
+    rows = if each(true, false) { stand_in } else { stand_in[1..5] + ["{stand_in[5]}A"] }
+    write_totals(if each(true, false) { rows } else { rows.reversed() })
+    expect session("a\r").contains("1 of 1 gap listed")
+    expect decided() == ["Oak batch 20 40 60 80"] and referred() == []
+  })
+}
+
+test "a gap in a stand-in's hour is open, though no total follows" with scenarios {
+  with_oak(() => {
+    monday =
+      lines_of("r.csv").filter(row => not row.contains("03-03T") and not row.contains("T23:15"))
+    scenarios.write_file("r.csv", monday.join("\n"))
+    write_totals(stand_in[..5].map(row => row.replace("1990", "500000").replace("2030", "500040")))
+    expect session("").lines()[0].trim().ends_with("not exported  1 open")
+    _ = session("f\r")
+    expect decided() == ["Oak hand 10"] and referred() == []
+  })
+}
