@@ -1,3 +1,5 @@
+import random
+
 const start: Quarter = 2_000_000
 
 fn reading(offset: Int, wh: Wh?) -> Reading { Reading { at: start + offset, wh } }
@@ -74,4 +76,91 @@ test "a total may be repeated without its serial number" {
   expect outline([], daily + [total(1, 505, "A"), total(1, 0, "B")])
     == [(0, 500, [none], 505), (1, 0, [none], 6)]
   expect outline([], daily + [total(1, 504, "A")]) fails Conflict { kind: :total, .. }
+}
+
+type Serial = a | b | c
+type Use = Int where 0 <= it <= 9
+type FirstCount = Int where 0 <= it <= 30
+
+// What's reported at the end of a quarter-hour. Both meters are read at a change.
+type Event = nothing | blank_total | named_total | change_to(Serial)
+
+// Returns the totals that a history reports, where the serial number is given before `told`.
+fn totals_of(first_counts: [FirstCount; 3], steps: [(Use, Event)], told: Int) -> List<TimedTotal> {
+  var counts = first_counts.map(count => Int(count)), current = Serial.a
+  var reported = List<TimedTotal>()
+  for at, (used, event) in steps {
+    if at == told {
+      reported.push(total(2 * at, counts[Int(current)], current.name))
+    }
+
+    counts[Int(current)] += used
+    if event is :nothing { continue }
+    serial: Text? = if event is :blank_total { none } else { current.name }
+    reported.push(total(2 * at + 1, counts[Int(current)], serial))
+    if event is :change_to(next) {
+      current = next
+      reported.push(total(2 * at + 1, counts[Int(current)], current.name))
+    }
+  }
+
+  reported
+}
+
+test "if one total names the meter in service, every span counts what was really used" (
+  first_counts: [FirstCount; 3],
+  steps: List<(Use, Event)>,
+  told: u8,
+) {
+  if steps.is_empty() { return }
+  for repair in Meter.new("M", [], totals_of(first_counts, steps, told % steps.size)).repairs {
+    (from, to) = ((repair.span.start - start + 1) / 2, (repair.span.end() - start + 1) / 2)
+    expect repair.span.counted(:as_read) == steps[from..to].sum(step => Int(step.0))
+  }
+}
+
+// Returns every way to put each time's serial numbers in order.
+fn all_orders(read_together: [List<Serial>]) -> List<List<List<Serial>>> {
+  last = read_together.last() else return [[]]
+  var ways = List<List<Serial>>()
+  for turn in 0..max(last.size, 1) {
+    ways.push_unique(last[turn..] + last[..turn])
+    ways.push_unique((last[turn..] + last[..turn]).reversed())
+  }
+
+  all_orders(read_together[..read_together.size - 1])
+    .flat_map(earlier => ways.map(way => earlier + [way]))
+}
+
+fn unexplained_changes(order: [List<Serial>]) -> Int {
+  named = order.filter(serials => not serials.is_empty())
+  List
+    .filled_by(named.size, at => at > 0 and named[at - 1].last() != named[at].first())
+    .count(differs => differs)
+}
+
+// Any meters may be read at any time here, as when rows are lost or two meters go on reporting.
+test "where the orders with the fewest unexplained changes agree, the spans follow them" (
+  seed: Int,
+) {
+  var rng = random.new(seed), reported = List<TimedTotal>()
+  read_together = List.filled_by(2 + rng.below(5), _ => Serial.all.filter(_ => rng.below(5) < 3))
+  for at, serials in read_together {
+    if serials.is_empty() { reported.push(total(at, rng.below(100))) }
+    for serial in serials { reported.push(total(at, rng.below(100), serial.name)) }
+  }
+
+  orders = all_orders(read_together)
+  fewest = orders.map(order => unexplained_changes(order)).min()
+  best = orders.filter(order => unexplained_changes(order) == fewest)
+  for at, repair in Meter.new("M", [], reported).repairs {
+    (opening, closing) = (best[0][at].last(), best[0][at + 1].first())
+    if best.all(order => order[at].last() == opening) {
+      expect repair.span.opening?.serial == opening?.name
+    }
+
+    if best.all(order => order[at + 1].first() == closing) {
+      expect repair.span.closing?.serial == closing?.name
+    }
+  }
 }
