@@ -25,6 +25,7 @@
 11. Undoing a batch never changes a decision made by hand.
 12. With `--max-wh`, no newly offered estimate is above it.
 13. Starting with another `--max-wh`, or with none, never changes a saved fill.
+14. Where the serial numbers tell which meter was in service, estimates add up to what that meter counted.
 
 ## Other rules
 - A gap is everything between two consecutive totals, so all the missing readings there share one
@@ -54,8 +55,10 @@
   tenth of its range to the bottom tenth.
 - A replacement is offered if the serial number changed or, where one is unknown, if the total fell.
   If the totals file has both meters' totals for the same time, it needs no explanation. The old meter
-  is told by the serial numbers at other times. Failing that, it's the one with which the totals on
-  either side fall least often, and then count least.
+  is told by the serial numbers at other times, earlier or later, however many changes come in a row:
+  it's the one that all the orders with the fewest unexplained changes agree on. Failing that, it's the
+  one that the total next to it names, or whose times of service come first, or with which the totals
+  on either side fall least often, and then count least.
 - A day's comparable days are the five latest earlier ones of its kind, weekday or weekend, that have
   real readings at the local times that it lacks. Holidays aren't known.
 - The usual day is the median of those. A shaped fill isn't offered if any day of the gap has no

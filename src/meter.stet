@@ -1,4 +1,5 @@
 // Puts one meter's readings and totals in order, and cuts them into spans.
+import ./handover { Handover }
 import ./neighbors
 import ./quarters { Quarter }
 import ./repair { BatchNumber, Decision, Repair }
@@ -289,13 +290,42 @@ fn in_order(timed_totals: [TimedTotal]) -> List<TimedTotal> {
     prove totals.serial_changed(sorted[later - 1].total, sorted[later].total)
   }
 
-  put_old_meters_first(edit sorted, service)
+  guess_old_meters(edit sorted, service)
+  follow_serial_numbers(edit sorted)
   sorted
+}
+
+// Overrules the guess wherever the serial numbers at other times settle the order.
+fn follow_serial_numbers(edit sorted: List<TimedTotal>) {
+  claim is_permutation(sorted, old sorted)
+  claim every index, timed in sorted { timed.at == (old sorted)[index].at }
+
+  handovers = handovers_in(sorted)
+  for index in 1..sorted.size {
+    if sorted[index - 1].at != sorted[index].at { continue }
+    incoming = handovers[sorted[index].at].incoming
+    if sorted[index - 1].total.serial == incoming { sorted.swap(index - 1, index) }
+  }
+
+  for index in reverse 1..sorted.size {
+    if sorted[index - 1].at != sorted[index].at { continue }
+    outgoing = handovers[sorted[index].at].outgoing
+    if sorted[index].total.serial == outgoing { sorted.swap(index - 1, index) }
+  }
+}
+
+// Totals that share a time all have serial numbers, so each such time is in the result.
+fn handovers_in(sorted: [TimedTotal]) -> Map<Quarter, Handover> {
+  by_time = sorted.chunks_by(timed => timed.at)
+  if by_time.size == sorted.size { return Map() }
+  named = by_time.filter(same => same[0].total.serial is not none)
+  settled = handover.settle(named.map(same => Set.of(same.filter_map(timed => timed.total.serial))))
+  Map.of_pairs(List.filled_by(named.size, index => (named[index][0].at, settled[index])))
 }
 
 // Times of service don't tell the old meter from the new if a meter comes back, or if only the
 // replacement has serial numbers. So this also looks at the totals on either side.
-fn put_old_meters_first(edit sorted: List<TimedTotal>, service: Service) {
+fn guess_old_meters(edit sorted: List<TimedTotal>, service: Service) {
   claim is_permutation(sorted, old sorted)
   claim every index, timed in sorted { timed.at == (old sorted)[index].at }
 
