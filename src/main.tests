@@ -1,5 +1,6 @@
 // These tests run the real main on a simulated machine.
 import csv
+import io
 import extra/tui
 import server/scenarios { CommandResult, HostProcess, becomes_true, run_command, start_command }
 
@@ -961,5 +962,53 @@ test "a gap in a stand-in's hour is open, though no total follows" with scenario
     expect session("").lines()[0].trim().ends_with("not exported  1 open")
     _ = session("f\r")
     expect decided() == ["Oak hand 10"] and referred() == []
+  })
+}
+
+fn with_oak_and_pine(scene: fn()) {
+  with_oak(() => {
+    for path in ["r.csv", "t.csv"] {
+      rows = lines_of(path)
+      scenarios.write_file(
+        path,
+        (rows + rows[1..].map(row => row.replace("Oak", "Pine"))).join("\n"),
+      )
+    }
+
+    scene()
+  })
+}
+
+// The name and the contents of each file in the folder.
+fn files_in_work() -> List<(Text, Text?)> {
+  io.list_names("work").map(name => (name, scenarios.read_file("work/{name}")))
+}
+
+const start_again = "the saved decisions changed outside this session, so start again."
+const pine_by_hand = "Pine hand 20 40 60 80"
+
+test "a session whose folder was moved doesn't save or export over another's" with scenarios {
+  with_oak_and_pine(() => {
+    first = start_in_utc("2 open")
+    io.rename("work", "old")
+    _ = session("n\r")
+    before = files_in_work()
+    (keys, refused) = each(("\r", "Not saved"), ("a\r", "Not saved"), ("e", "Not exported"))
+    press(first, keys, "{refused}: {start_again}")
+    expect screen(first).contains("2 open") and files_in_work() == before
+    first.signal(:kill)
+    expect session("").contains("1 open  1 filled") and decided() == [pine_by_hand]
+  })
+}
+
+test "a session doesn't save over a backup that's restored while it's open" with scenarios {
+  with_oak_and_pine(() => {
+    _ = session("n\r")
+    io.rename("work", "backup")
+    process = start_in_utc("2 open")
+    io.copy_file("backup/decisions.json", "work/decisions.json")
+    press(process, "a\r", "Not saved: {start_again}")
+    quit(process)
+    expect session("").contains("1 open  1 filled") and decided() == [pine_by_hand]
   })
 }
