@@ -1,4 +1,5 @@
 import system { FakeDisk }
+import tasks
 import ./fixtures { span_of }
 import ./repair { Fill, Repair }
 
@@ -90,4 +91,111 @@ test "each fill comes back with its batch, until it's decided by hand" {
   expect restored(gap()) == (fill, 0) and restored_batches() == [1, 1, 2]
   record("M", each(fill, :visit, :undecided))
   expect restored_batches() == [1, none, 2]
+}
+
+type Analyst = Int where 0 <= it <= 1
+type MeterIndex = Int where 0 <= it <= 2
+type Choice = fill | visit | undo
+
+// Nothing here takes the lock, which doesn't stop a copy, or a session whose folder was moved.
+type Deed =
+  | by_hand(Analyst, MeterIndex, Choice)
+  | in_batch(Analyst, MeterIndex, Choice)
+  | start_again(Analyst)
+  | back_up
+  | restore_backup
+
+table decision_of(choice: Choice) -> Decision {
+  :fill  => fill
+  :visit => :visit
+  :undo  => :undecided
+}
+
+fn at_next_start() -> List<Decision> {
+  var meters = three_meters()
+  _ = open("work").restore(edit meters)
+  meters.map(meter => meter.repairs[0].decision)
+}
+
+fn saved_file() -> List<u8>? { Fs.files.get("work/decisions.json") }
+
+// Returns whether it was saved.
+fn Decisions.try_to_decide(
+  edit self,
+  meter_index: Size,
+  decision: Decision,
+  by_hand: Bool,
+) -> Bool {
+  meters = three_meters()
+  change = Change { place: Place { meter_index, repair_index: 0 }, decision, batch: @next_batch() }
+  {
+    if by_hand {
+      @record(meters[meter_index].name, gap(), decision)
+    } else {
+      @record_all(meters, [change])
+    }
+  } catch _ {
+    return false
+  }
+
+  true
+}
+
+test "whoever else has written the file, a save changes just its own gap, or nothing" (
+  deeds: List<Deed>,
+) {
+  record("L", :visit)
+  var sessions = [open("work"), open("work")], last_seen = [saved_file(), saved_file()]
+  io.copy_file("work/decisions.json", "backup")
+  for deed in deeds {
+    match deed {
+      :by_hand(who, at, choice) | :in_batch(who, at, choice) => {
+        var expected = at_next_start()
+        before = saved_file()
+        if sessions[who].try_to_decide(at, decision_of(choice), deed is :by_hand(_, _, _)) {
+          expected[at] = decision_of(choice)
+          expect at_next_start() == expected
+          last_seen[who] = saved_file()
+        } else {
+          expect saved_file() == before and before != last_seen[who]
+        }
+      }
+      :start_again(who) => (sessions[who], last_seen[who]) = (open("work"), saved_file())
+      :back_up => io.copy_file("work/decisions.json", "backup")
+      :restore_backup => io.copy_file("backup", "work/decisions.json")
+    }
+  }
+}
+
+test "whatever fails, sessions that save at once keep each other's confirmed decisions" {
+  io.make_folders("work")
+  meter_indexes: List<Size> = [0, 1, 2]
+  confirmed = simulate(() => tasks.map(meter_indexes, at => {
+    var session = open("work") catch _ { return false }
+    session.try_to_decide(at, fill, true)
+  }))
+
+  for at, decision in at_next_start() {
+    if confirmed[at] { expect decision == fill }
+  }
+}
+
+test "a session whose file was removed saves all its decisions again" {
+  record("L", :visit)
+  var session = open("work")
+  io.remove("work/decisions.json")
+  expect session.try_to_decide(1, fill, true) and at_next_start() == [:visit, fill, :undecided]
+}
+
+test "a session doesn't take what its own failed saves left for somebody else's" {
+  if each(false, true) { record("L", :visit) } else { io.make_folders("work") }
+  var session = open("work"), expected = at_next_start()
+  for at in [1, 2] {
+    Fs.syncs_before_failure = each(0..2)
+    expect not session.try_to_decide(at, :visit, true)
+  }
+
+  Fs.syncs_before_failure = none
+  expected[2] = fill
+  expect session.try_to_decide(2, fill, true) and at_next_start() == expected
 }
