@@ -107,6 +107,9 @@
   `decided`. What was saved before there were batches is `hand`.
 - Keys that are typed before the first screen appears are ignored.
 - One session at a time may use a folder.
+- A session refuses to save or export while decisions.json differs in any way from what it last read or
+  wrote there, even if it's an older backup. The screen says so, and to start again, and nothing changes
+  in the queue or the folder. If the file is just gone, the next save writes all its decisions again.
 - The files hold consumption only, so a negative reading stops the load.
 - A bad row stops the load, as do two different values for one time. Repeated rows are fine, even
   if one leaves out the serial number. Times have to be in the years 2000 to 2099, and amounts have

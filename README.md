@@ -78,6 +78,9 @@ The export writes two files in the folder:
   gives 15 for 153, as a real reading.
 - After a failed save, the old decisions are written back. If the disk fails again then, or the program
   is killed first, the next start may have the whole of the decision or batch that failed.
+- If another session or a restored backup changes the saved decisions, an open session refuses to save
+  or export, and you have to start again. It looks just before it writes, so it can miss a backup that's
+  copied in at that very instant, or a change that comes while an export is being written.
 
 ## How far it's checked
 A *span* is the quarter-hours from one of a meter's totals to the next. The proofs are about calls
@@ -147,9 +150,6 @@ the fill on offer, and what the screen says.
 
 Which key makes a decision, that it's the one on the screen, the count of decisions that were set
 aside, and that an intact file is never refused as damaged are only tested.
-
-Each save, by hand or in a batch, overwrites anything else that was put in the file since this session
-started. So quit before you move the folder or restore a backup into it, or decisions can be lost.
 
 **Proved, for batches and the list** (src/batch.stet, and the same three files):
 - The screen fills or reopens a batch's gaps only after one durable save of them all has succeeded.

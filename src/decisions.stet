@@ -1,5 +1,6 @@
 // The file of decisions. Each is saved with the facts that it was made on, and with its estimates,
 // so that what's exported later is just what the analyst saw and accepted.
+import file_changes { Snapshot }
 import io
 import json { Json }
 import ./meter { Change, Meter, Place }
@@ -28,7 +29,24 @@ Saved is Json { is_saved = true }
 
 pub data Damaged { message: Text }
 
-pub type Decisions { pub readonly folder: Path, saved: Saved }
+// Another session has written the file, or a backup was restored. The lock on the folder doesn't
+// prevent that, since a copy ignores it, and it goes with the folder if that's moved.
+pub data ChangedOutside {}
+
+ChangedOutside is Shown {
+  fn text(self) -> LogLine {
+    "the saved decisions changed outside this session, so start again."
+  }
+}
+
+pub type Decisions {
+  pub readonly folder: Path,
+  saved: Saved,
+  // The file that has `saved`, as this session read or wrote it.
+  contents: List<u8>,
+  // What this session's failed saves may have left there instead.
+  leftovers: List<List<u8>> = [],
+}
 
 fn file_in(folder: Path) -> Path { "{folder}/{file_name}" }
 
@@ -88,14 +106,14 @@ pub fn open(folder: Path) -> Decisions {
 
   path = file_in(folder)
   contents = io.read(path) catch io.Error { reason: :missing, .. } {
-    return Decisions { folder, saved: Saved {} }
+    return Decisions { folder, saved: Saved {}, contents: json.encode(Saved {}).into_bytes() }
   }
 
   saved = json.decode_saved<Saved>(contents) catch e {
     fail Damaged { message: "{path.display()} is damaged: {e}" }
   }
 
-  Decisions { folder, saved }
+  Decisions { folder, saved, contents }
 }
 
 // The span is as it was loaded. A gap has the decision that's saved for its meter and its facts,
@@ -172,9 +190,8 @@ pub fn Decisions.restore(self, edit meters: List<Meter>) -> Set<Place> {
 pub fn Decisions.record(edit self, meter_name: Str, span: Span, decision: Decision) {
   // The file was replaced, durably, by one that has all the decisions.
   claim if succeeds {
-    last io.save(path, contents, is_durable) returned _
+    last Snapshot.replace_if_unchanged(_, path, contents) returned _
       and path == file_in(@folder)
-      and is_durable
       and json.spells(contents, @saved)
   }
 
@@ -224,14 +241,13 @@ spec fn Saved.follows(
 // Like `record`, for many gaps. They go in one save, so the file has all of them or none.
 pub fn Decisions.record_all(edit self, meters: [Meter], changes: [Change]) {
   claim if succeeds {
-    last io.save(path, contents, is_durable) returned _
+    last Snapshot.replace_if_unchanged(_, path, contents) returned _
       and path == file_in(@folder)
-      and is_durable
       and json.spells(contents, @saved)
   }
 
   // That was the only save, and it has every change and nothing else new.
-  claim if succeeds { io.save.calls.size == 1 }
+  claim if succeeds { Snapshot.replace_if_unchanged.calls.size == 1 }
   claim if succeeds {
     every name: Text {
       every facts: Facts { @saved.follows(old @saved, meters, changes, name, facts) }
@@ -273,15 +289,31 @@ fn Saved.put(edit self, meter_name: Str, take entry: Entry) {
   if entry.decision is not :undecided { entries.push(entry) }
 }
 
+// Returns the file as it is now, unless it holds something that this session didn't read or write.
+pub fn Decisions.check_unchanged(self) -> Snapshot {
+  found = file_changes.snapshot(file_in(@folder))
+  if found.bytes is some(contents) and contents != @contents and not @leftovers.has(contents) {
+    fail ChangedOutside {}
+  }
+
+  found
+}
+
 fn Decisions.save(edit self, take updated: Saved) {
-  io.save(file_in(@folder), json.encode(updated)) catch e {
+  contents = json.encode(updated).into_bytes()
+  found = @check_unchanged()
+  found.replace_if_unchanged(file_in(@folder), contents) catch e {
+    if e.reason is :changed { fail ChangedOutside {} }
+
     // It may have failed at its last sync, with the new file in place, which the next start would
     // then read. If the old one can't be put back either, the first failure is the one to report.
-    io.save(file_in(@folder), json.encode(@saved)) catch _ {}
+    @leftovers.retain(leftover => found.bytes == leftover)
+    @leftovers.push(contents)
+    @check_unchanged().replace_if_unchanged(file_in(@folder), @contents) catch _ {}
     fail e
   }
 
-  @saved = updated
+  (@saved, @contents, @leftovers) = (updated, contents, [])
 }
 
 // Fills that are set aside count too, since they may come back, and mustn't join a later batch.

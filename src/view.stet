@@ -75,7 +75,7 @@ pub fn show(edit app: App, edit saved: Decisions) {
 
   maximum(app)
   list_keys(edit app)
-  if ui.is_pressed(:char('e'), help: "export") { export_all(edit app, saved.folder) }
+  if ui.is_pressed(:char('e'), help: "export") { export_all(edit app, saved) }
   if ui.is_pressed(:char('q'), help: "quit") { ui.quit() }
   status_line(app)
   if edit app.form is some(form) and edit app.review is some(current) and form.show(edit current) {
@@ -231,8 +231,12 @@ fn commit_all(edit app: App, edit saved: Decisions, changes: [Change], verb: Str
   app.notice = :done("{verb} {changes.size.with_noun("gap", "gaps")}.")
 }
 
-fn export_all(edit app: App, folder: Path) {
-  export.save(folder, app.meters, app.local) catch e {
+fn export_all(edit app: App, saved: Decisions) {
+  folder = saved.folder
+  {
+    _ = saved.check_unchanged()
+    export.save(folder, app.meters, app.local)
+  } catch e {
     app.notice = :refused("Not exported: {e}")
     return
   }
