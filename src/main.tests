@@ -1012,3 +1012,49 @@ test "a session doesn't save over a backup that's restored while it's open" with
     expect session("").contains("1 open  1 filled") and decided() == [pine_by_hand]
   })
 }
+
+fn write_oak_ending_at(last_total: Int) { write_oak(counts: [1000, 2020, last_total]) }
+
+test "a fill that was replaced doesn't come back with its data" with scenarios {
+  with_oak(() => {
+    _ = session("\r")
+    write_oak_ending_at(3150)
+    _ = session("v\r")
+
+    write_oak_ending_at(3140)
+    shown = session("")
+    expect shown.contains("1 open") and shown.contains("The data has changed for 1 gap ")
+    expect estimates() == []
+
+    write_oak_ending_at(3150)
+    expect not session("").contains("The data has changed")
+    expect referred() == ["visit: readings missing"]
+  })
+}
+
+test "undoing a decision doesn't bring back the one that it replaced" with scenarios {
+  with_oak(() => {
+    _ = session("\r")
+    write_oak_ending_at(3150)
+    _ = session("\ru")
+    process = start_in_utc("1 open")
+    expect not screen(process).contains("The data has changed")
+    press(process, "a", "1 routine gap, with 210 Wh")
+    process.signal(:kill)
+
+    write_oak_ending_at(3140)
+    expect session("").contains("1 open")
+  })
+}
+
+test "u on a gap that shows no decision leaves the one that's set aside" with scenarios {
+  with_oak(() => {
+    _ = session("\r")
+    rows = lines_of("t.csv")
+    scenarios.write_file("t.csv", (rows + ["Oak,2026-03-05T00:00:00Z,3000"]).join("\n"))
+    expect session("u").contains("The closing total, 3,140 Wh, is suspect")
+
+    scenarios.write_file("t.csv", rows.join("\n"))
+    expect session("").contains("1 filled") and decided() == ["Oak hand 20 40 60 80"]
+  })
+}
