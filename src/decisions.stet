@@ -90,6 +90,15 @@ spec fn Saved.batch_on(self, meter_name: Str, facts: Facts) -> BatchNumber? {
   (try entries.first_where(entry => entry.facts == facts)).batch
 }
 
+spec fn share_time(a: Facts, b: Facts) -> Bool { a.start < b.end and b.start < a.end }
+
+// A gap that wasn't itself decided or undone has what it had, unless that was replaced.
+spec fn Saved.keeps(self, was: Saved, name: Str, facts: Facts, is_replaced: Bool) -> Bool {
+  (decision, batch) = (@decision_on(name, facts), @batch_on(name, facts))
+  if is_replaced { return decision is :undecided and batch is none }
+  decision == was.decision_on(name, facts) and batch == was.batch_on(name, facts)
+}
+
 pub fn open(folder: Path) -> Decisions {
   // It holds whatever was saved in the file. It starts empty only if there's no file.
   claim if succeeds {
@@ -195,14 +204,16 @@ pub fn Decisions.record(edit self, meter_name: Str, span: Span, decision: Decisi
       and json.spells(contents, @saved)
   }
 
-  // This gap now has this decision, by hand, and every other gap has the one that it had.
+  // This gap now has this decision, by hand. Unless it's an undo, that replaces any other of this
+  // meter's for part of the same time. Every other gap has the one that it had.
   claim if succeeds { @saved.decision_on(meter_name, facts_of(span)) == decision }
   claim if succeeds { @saved.batch_on(meter_name, facts_of(span)) is none }
   claim every name: Text {
     every other: Facts {
-      if name != meter_name or other != facts_of(span) {
-        @saved.decision_on(name, other) == (old @saved).decision_on(name, other)
-          and @saved.batch_on(name, other) == (old @saved).batch_on(name, other)
+      if succeeds and (name != meter_name or other != facts_of(span)) {
+        is_replaced =
+          decision is not :undecided and name == meter_name and share_time(other, facts_of(span))
+        @saved.keeps(old @saved, name, other, is_replaced)
       }
     }
   }
@@ -223,7 +234,17 @@ spec fn is_about(change: Change, meters: [Meter], meter_name: Str, facts: Facts)
     and facts_of(repair.span) == facts
 }
 
-// Each gap has what the last of the changes about it says, or if there's none, what it had.
+// The change accepts a decision for this meter, and for part of the time of these facts.
+spec fn replaces(change: Change, meters: [Meter], meter_name: Str, facts: Facts) -> Bool {
+  change.decision is not :undecided
+    and meters.get(change.place.meter_index) is some(meter)
+    and meter.name == meter_name
+    and meter.repairs.get(change.place.repair_index) is some(repair)
+    and share_time(facts, facts_of(repair.span))
+}
+
+// Each gap has what the last of the changes about it says, or if there's none, what it had, unless
+// one of them replaces that.
 spec fn Saved.follows(
   self,
   was: Saved,
@@ -232,10 +253,13 @@ spec fn Saved.follows(
   name: Str,
   facts: Facts,
 ) -> Bool {
-  (decision, batch) = (@decision_on(name, facts), @batch_on(name, facts))
   change = changes.last_where(each => is_about(each, meters, name, facts))
-    else return decision == was.decision_on(name, facts) and batch == was.batch_on(name, facts)
-  decision == change.decision and (decision is :undecided or batch == change.batch)
+    else return @keeps(was, name, facts, any each in changes {
+      replaces(each, meters, name, facts)
+    })
+
+  @decision_on(name, facts) == change.decision
+    and (change.decision is :undecided or @batch_on(name, facts) == change.batch)
 }
 
 // Like `record`, for many gaps. They go in one save, so the file has all of them or none.

@@ -1,7 +1,9 @@
+import random
 import system { FakeDisk }
 import tasks
 import ./fixtures { span_of }
 import ./repair { Fill, Repair }
+import ./totals { Wh }
 
 with Fs, Disk, FileInfo, FileControl = FakeDisk.new()
 
@@ -198,4 +200,76 @@ test "a session doesn't take what its own failed saves left for somebody else's"
   Fs.syncs_before_failure = none
   expected[2] = fill
   expect session.try_to_decide(2, fill, true) and at_next_start() == expected
+}
+
+// A gap of up to three missing readings. Two at the same time may have different totals.
+data Sketch { offset: Int, size: Int, closing: Wh }
+
+fn span_for(sketch: Sketch) -> Span {
+  span = span_of(0, List<Wh?>.filled(sketch.size, none), sketch.closing)
+  Span { ..span, start: span.start + sketch.offset }
+}
+
+fn quarters_of(sketch: Sketch) -> Set<Int> {
+  Set.of(List.filled_by(sketch.size, at => sketch.offset + at))
+}
+
+fn any_sketch(edit rng: random.Rng, offset: Int) -> Sketch {
+  Sketch { offset, size: 1 + rng.below(3), closing: rng.below(2) }
+}
+
+fn meter_of(name: Str, sketches: [Sketch]) -> Meter {
+  Meter { name, repairs: sketches.map(sketch => Repair.new(span_for(sketch))) }
+}
+
+// Returns whether the gap has its visit at the next start, and whether it's counted as changed.
+fn fate(name: Str, sketch: Sketch) -> (Bool, Bool) {
+  var meters: List<Meter> = [meter_of(name, [sketch])]
+  changed = open("work").restore(edit meters)
+  (meters[0].repairs[0].decision is :visit, changed.size == 1)
+}
+
+fn expect_visits(name: Str, visits: [Sketch], on: [Sketch]) {
+  for sketch in on {
+    is_near = visits.any(visit => quarters_of(visit).has_any(quarters_of(sketch)))
+    expect fate(name, sketch) == (visits.has(sketch), is_near and not visits.has(sketch))
+  }
+}
+
+// An earlier version kept what was replaced, so its decisions may overlap, in any order.
+test "in any folder, a decision lasts just until it's undone, or another takes part of its time" (
+  seed: Int,
+  by_hand: Bool,
+) {
+  var rng = random.new(seed), earlier = List<Sketch>(), today = List<Sketch>(), end = 0
+  for _ in 0..rng.below(8) { earlier.push_unique(any_sketch(edit rng, rng.below(8))) }
+  while end < 9 {
+    today.push(any_sketch(edit rng, end))
+    end += today[today.size - 1].size
+  }
+
+  entries = earlier.map(sketch => Entry { facts: facts_of(span_for(sketch)), decision: :visit })
+  io.make_folders("work")
+  io.save("work/decisions.json", json.encode(Saved {
+    by_meter: Map.of_pairs([("L", entries), ("M", entries)]),
+  }))
+
+  expect_visits("M", earlier, earlier + today)
+
+  var session = open("work"), changes = List<Change>(), visits = copy earlier
+  for repair_index, sketch in today {
+    if rng.below(2) == 0 { continue }
+    decision: Decision = if rng.below(2) == 0 { :visit } else { :undecided }
+    changes.push(Change { place: Place { meter_index: 0, repair_index }, decision, batch: none })
+    if by_hand { session.record("M", span_for(sketch), decision) }
+    visits.retain(visit => visit != sketch)
+    if decision is :visit {
+      visits =
+        visits.filter(visit => not quarters_of(visit).has_any(quarters_of(sketch))) + [sketch]
+    }
+  }
+
+  if not by_hand { session.record_all([meter_of("M", today)], changes) }
+  expect_visits("M", visits, earlier + today)
+  expect_visits("L", earlier, earlier + today)
 }

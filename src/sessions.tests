@@ -147,6 +147,15 @@ fn Model.standing(self, gap: Stretch) -> Accepted? {
   accepted
 }
 
+fn share_time(a: Stretch, b: Stretch) -> Bool {
+  a.meter == b.meter and a.from < b.to() and b.from < a.to()
+}
+
+fn Model.accept(edit self, gap: Stretch, take decision: Accepted) {
+  @accepted.retain((was, _) => not share_time(was.outline, gap))
+  @accepted[grounds(gap)] = decision
+}
+
 fn Model.state(self, gap: Stretch) -> Str {
   accepted = @standing(gap) else return undecided_state(gap)
   if accepted.choice is :visit {
@@ -247,11 +256,7 @@ fn Model.fill_batch(edit self, limit: Int, place: Place) -> List<Typing> {
 
   @batches += 1
   for gap in routine {
-    @accepted[grounds(gap)] = Accepted {
-      choice: :fill("", "shaped"),
-      batch: @batches,
-      max_wh: @max_wh,
-    }
+    @accept(gap, Accepted { choice: :fill("", "shaped"), batch: @batches, max_wh: @max_wh })
   }
 
   @follow_batch(routine)
@@ -308,11 +313,11 @@ fn Model.press_on_gap(edit self, key: Key, row: Int) -> List<Text> {
     }
     :visit => @preview = Accepted { choice: :visit }
     :accept => {
-      @accepted[grounds(gap)] = Accepted { ..@preview, batch: none }
+      @accept(gap, Accepted { ..@preview, batch: none })
       @select(row)
     }
     :undo => {
-      _ = @accepted.swap_remove(grounds(gap))
+      if @standing(gap) is not none { _ = @accepted.swap_remove(grounds(gap)) }
       @select(row)
     }
     else => panic("that key is for the list")
@@ -324,9 +329,7 @@ fn Model.press_on_gap(edit self, key: Key, row: Int) -> List<Text> {
 // The gaps that have no decision, but overlap one that was decided.
 fn Model.reopened(self) -> List<Stretch> {
   @queue.filter(
-    gap => @standing(gap) is none and @accepted.keys().any(was => {
-      was.outline.meter == gap.meter and was.outline.from < gap.to() and gap.from < was.outline.to()
-    })
+    gap => @standing(gap) is none and @accepted.keys().any(was => share_time(was.outline, gap))
   )
 }
 
@@ -467,7 +470,7 @@ fn run_on_changing_files(seed: Int, place: Place, maxima: [MaxWh?]) {
     model.run(edit rng, everyone, place, maxima)
   }
 
-  // Decisions on the first files were kept, and hold again.
+  // Decisions on the first files hold again, unless they've been replaced.
   model.run(edit rng, original, place, maxima)
 }
 

@@ -213,6 +213,10 @@ fn maximum(app: App) {
 }
 
 fn commit(edit app: App, edit saved: Decisions, decision: Decision) {
+  // Only a decision that the gap shows is undone, and never one that's set aside.
+  spec shown = (old app).repair((old app).selected).decision
+  claim if decision is :undecided and shown is :undecided { Decisions.record never called }
+
   saved.record(app.meter(app.selected).name, app.repair(app.selected).span, decision) catch e {
     app.notice = :refused("Not saved: {e}")
     return
