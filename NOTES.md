@@ -15,7 +15,8 @@
 4. Every estimate in the export is marked as one.
 5. Nothing is estimated unless the analyst picked it, by hand or in a batch, for the readings and
    totals as they are now.
-6. A decision that the screen has confirmed is never lost.
+6. A decision that the screen has confirmed is lost only when the analyst undoes or replaces it, and one
+   that she replaced never comes back.
 7. No estimate rests on a suspect total, or on an unexplained change of serial number, even one that
    blanks hide.
 8. A fill that the rules here don't forbid is offered.
@@ -81,6 +82,14 @@
   sum keeps the decision.
 - A saved fill or explanation that the totals around its gap now forbid is set aside, and counted in
   that notice. It stays in the folder until the gap is decided again, and holds if they allow it again.
+- Accepting a decision, by hand or in a batch, drops in the same save every earlier one of that meter
+  that overlaps its gap in time. Gaps that only meet don't overlap. If the old data returns, its gap is
+  undecided, and counted in that notice while the new decision is saved. Undoing the new one doesn't
+  bring the old one back. A decision that was only set aside holds again when its data returns.
+- `u` drops only the decision that its gap shows. If that's none, it saves nothing, and only goes back to
+  what was first on offer.
+- A folder from an earlier version may hold decisions that overlap. Each holds for its own data, until a
+  decision that overlaps it is accepted.
 - The list can be narrowed to one state, and to the meters whose names contain some text, ignoring the
   capitals A to Z. The two apply together. `/` starts empty each time, and spaces in its text count.
   The counts by state and the export cover every gap, listed or not.
@@ -100,8 +109,7 @@
   save fails, the screen says so and nothing is filled.
 - `U` undoes the fills in force of the latest batch that has any, listed or not, even after a restart.
   Saved fills that are set aside, or whose gaps aren't in today's files, stay in their batch. A gap
-  that has been accepted or undone by hand has left its batch, even if the fill is the same. A fill that
-  was set aside at the time is still its batch's, if the old data comes back.
+  that has been accepted or undone by hand has left its batch, even if the fill is the same.
 - While `/`, `a` or `U` is asking, Escape only cancels the question, and no key acts on the queue.
 - Every row of a decided gap, even a real reading's or a visit's, has `batch` or `hand` in series.csv's
   `decided`. What was saved before there were batches is `hand`.

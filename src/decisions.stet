@@ -222,6 +222,7 @@ pub fn Decisions.record(edit self, meter_name: Str, span: Span, decision: Decisi
   claim if fails { identical(@saved, old @saved) }
 
   var updated = @saved
+  if decision is not :undecided { updated.drop_overlapping(meter_name, facts_of(span)) }
   updated.put(meter_name, Entry { facts: facts_of(span), decision, batch: none })
   @save(updated)
 }
@@ -282,17 +283,24 @@ pub fn Decisions.record_all(edit self, meters: [Meter], changes: [Change]) {
   claim if fails { identical(@saved, old @saved) }
 
   var updated = @saved
-  for at, change in changes {
-    invariant every name: Text {
-      every facts: Facts { updated.follows(@saved, meters, changes[..at], name, facts) }
-    }
+  for change in changes {
+    if change.decision is :undecided { continue }
+    meter = meters[change.place.meter_index]
+    updated.drop_overlapping(meter.name, facts_of(meter.repairs[change.place.repair_index].span))
+  }
 
+  for change in changes {
     meter = meters[change.place.meter_index]
     facts = facts_of(meter.repairs[change.place.repair_index].span)
     updated.put(meter.name, Entry { facts, decision: change.decision, batch: change.batch })
   }
 
   @save(updated)
+}
+
+fn Saved.drop_overlapping(edit self, meter_name: Str, facts: Facts) {
+  edit entries = @by_meter.get(meter_name) else return
+  entries.retain(entry => entry.facts.end <= facts.start or facts.end <= entry.facts.start)
 }
 
 fn Saved.put(edit self, meter_name: Str, take entry: Entry) {

@@ -217,6 +217,10 @@ fn commit(edit app: App, edit saved: Decisions, decision: Decision) {
   spec shown = (old app).repair((old app).selected).decision
   claim if decision is :undecided and shown is :undecided { Decisions.record never called }
 
+  if decision is :undecided and app.repair(app.selected).decision is :undecided {
+    return app.select(app.selected)
+  }
+
   saved.record(app.meter(app.selected).name, app.repair(app.selected).span, decision) catch e {
     app.notice = :refused("Not saved: {e}")
     return
