@@ -1058,3 +1058,33 @@ test "u on a gap that shows no decision leaves the one that's set aside" with sc
     expect session("").contains("1 filled") and decided() == ["Oak hand 20 40 60 80"]
   })
 }
+
+// Returns the exit status, and what was written to the terminal once the screen had closed.
+fn last_words(process: HostProcess) -> (Int?, Text) {
+  status = process.wait_for_exit(5s)
+  (_, after) = process.terminal_output().cut_text("\x1b[?1049l")
+  (status, (after else panic("the screen didn't close")).trim())
+}
+
+const series_is_folder = "metergaps: the export failed: \"work/series.csv\": it's a folder"
+
+test "quitting right after an export that fails says so" with scenarios {
+  with_oak(() => {
+    io.make_folders("work/series.csv")
+    (key, status) = each(("q", 1), ("\x03", 130))
+    process = start_in_utc("1 open")
+    process.type_text("e{key}")
+    expect last_words(process) == (status, series_is_folder)
+  })
+}
+
+test "quitting is silent once a later export has succeeded" with scenarios {
+  with_oak(() => {
+    io.make_folders("work/series.csv")
+    process = start_in_utc("1 open")
+    press(process, "e", "Not exported")
+    io.remove("work/series.csv")
+    process.type_text("eq")
+    expect last_words(process) == (0, "")
+  })
+}
