@@ -1088,3 +1088,68 @@ test "quitting is silent once a later export has succeeded" with scenarios {
     expect last_words(process) == (0, "")
   })
 }
+
+type Obstacle = nothing | series_is_folder | referrals_is_folder | backup_restored
+type Doing = export(Obstacle) | accept | undo | look_around
+type Leaving = quit | ctrl_c | terminated
+
+// Exports with the obstacle in place, and returns why that has to fail.
+fn export_despite(process: HostProcess, obstacle: Obstacle) -> Text? {
+  (path, reason): (Path, Text?) = match obstacle {
+    :nothing => ("work/other", none)
+    :series_is_folder => ("work/series.csv", "\"work/series.csv\": it's a folder")
+    :referrals_is_folder => ("work/referrals.csv", "\"work/referrals.csv\": it's a folder")
+    :backup_restored => ("work/decisions.json", start_again)
+  }
+
+  io.remove(path)
+  if obstacle is :backup_restored {
+    io.save(path, earlier_decisions)
+  } else {
+    io.make_folders(path)
+  }
+
+  process.type_text("e")
+  scenarios.wait(1s)
+  io.remove(path)
+  reason
+}
+
+test "however a session ends, it says why its latest export failed, and nothing if it didn't" (
+  doings: List<Doing>,
+  leaving: Leaving,
+) with scenarios {
+  set_time_limit(120s)
+  with_files(() => {
+    process = start_showing("1 open")
+    var reason: Text? = none
+    for doing in doings {
+      match doing {
+        :export(obstacle) => reason = export_despite(process, obstacle)
+        :accept => process.type_text("\r")
+        :undo => process.type_text("u")
+        :look_around => process.type_text("nt")
+      }
+
+      scenarios.wait(1s)
+    }
+
+    status = match leaving {
+      :quit => {
+        process.type_text("q")
+        if reason is none { 0 } else { 1 }
+      }
+      :ctrl_c => {
+        process.type_text("\x03")
+        130
+      }
+      :terminated => {
+        process.signal(:term)
+        143
+      }
+    }
+
+    said: Text = if reason is some(why) { "metergaps: the export failed: {why}" } else { "" }
+    expect last_words(process) == (status, said)
+  })
+}
