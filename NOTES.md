@@ -27,6 +27,7 @@
 12. With `--max-wh`, no newly offered estimate is above it.
 13. Starting with another `--max-wh`, or with none, never changes a saved fill.
 14. Where the serial numbers tell which meter was in service, estimates add up to what that meter counted.
+15. The program never quits in silence after its latest export failed.
 
 ## Other rules
 - A gap is everything between two consecutive totals, so all the missing readings there share one

@@ -61,6 +61,9 @@ The export writes two files in the folder:
   or `hand` on every row of a decided gap, and is otherwise blank.
 - **referrals.csv** lists the gaps that are under investigation, and the visits that were ordered.
 
+If a session's latest export failed or was refused, the program says why on standard error once the
+screen has closed, however you leave it. `q` then exits with 1 and not 0. Ctrl-C always exits with 130.
+
 ## Limits
 - A total is *suspect* if its neighbors are in order and it isn't between them, and no gap beside it
   can be filled. That won't find every wrong total. It misses a meter's first and last, one next to a

@@ -37,6 +37,8 @@ pub type App {
   pub notice: Notice? = none,
   // An earlier session's export may be of other decisions or other files, so it doesn't count.
   pub is_export_behind: Bool = true,
+  // Why this session's latest export failed or was refused, if it did.
+  pub export_failure: Text? = none,
 }
   // Nothing but a decision changes a meter or the queue.
   claim every method except [decide, decide_all] { @meters == old @meters and @queue == old @queue }

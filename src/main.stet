@@ -78,6 +78,12 @@ fn discard_early_keys() {
   while tasks.limit_waits(pause_in_typing, () => ScreenIo.read(4096)) is :bytes(_) {}
 }
 
+// The screen said so too, but a key that was typed ahead may have taken that away unread.
+fn report_failed_export(app: App) {
+  reason = app.export_failure else return
+  Log.line("metergaps: the export failed: {system.unquoted_line(reason)}")
+}
+
 // The view edits the app in place, since the readings are too large to copy at each key.
 fn run_on_screen(edit app: App, edit saved: Decisions) -> ui.Ending {
   (ending, received) = terminal.full_screen(time_to_stop, screen => with ScreenIo = screen.io() {
@@ -86,8 +92,11 @@ fn run_on_screen(edit app: App, edit saved: Decisions) -> ui.Ending {
       view.show(edit app, edit saved)
     })
   }) catch e {
+    report_failed_export(app)
     fail Failure { message: "can't use the terminal: {e}" }
   }
+
+  report_failed_export(app)
 
   // If a signal stopped the program, it exits by that signal once main has returned.
   if received is some(signal) { Signals.exit_with_signal(signal) }
@@ -102,7 +111,8 @@ fn check_not_exported_over(input: Path, folder: Path) {
   }
 }
 
-fn run(options: Options) -> ui.Ending {
+// Returns the exit status.
+fn run(options: Options) -> u8 {
   local = customers_zone(options.zone)
   var meters = load.meters(options.readings.path(), options.totals.path())
   folder = options.folder.path()
@@ -123,12 +133,15 @@ fn run(options: Options) -> ui.Ending {
     app.notice = :refused("The data has changed for {gaps} that you decided, so decide again.")
   }
 
-  run_on_screen(edit app, edit saved)
+  match run_on_screen(edit app, edit saved) {
+    :quit => if app.export_failure is none { 0 } else { 1 }
+    :interrupted => 130  // as a shell reports Ctrl-C
+  }
 }
 
 fn main() -> u8 {
   options = cli.read<Options>("metergaps") catch e { return cli.report(e) }
-  ending = run(options) catch e {
+  run(options) catch e {
     message: Text = match e {
       Failure(failure) => failure.message
       load.BadInput(bad) => bad.message
@@ -136,11 +149,6 @@ fn main() -> u8 {
       io.Error(problem) => problem.unquoted()
     }
 
-    return io.report(1, "metergaps: {system.unquoted_line(message)}")
-  }
-
-  match ending {
-    :quit => 0
-    :interrupted => 130  // as a shell reports Ctrl-C
+    io.report(1, "metergaps: {system.unquoted_line(message)}")
   }
 }

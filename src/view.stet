@@ -245,11 +245,13 @@ fn export_all(edit app: App, saved: Decisions) {
     _ = saved.check_unchanged()
     export.save(folder, app.meters, app.local)
   } catch e {
+    app.export_failure = "{e}"
     app.notice = :refused("Not exported: {e}")
     return
   }
 
   app.is_export_behind = false
+  app.export_failure = none
   app.notice =
     :done("Wrote {export.series_name} and {export.referrals_name} in {folder.display()}.")
 }
