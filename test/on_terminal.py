@@ -30,7 +30,7 @@ def session(*options):
     command = [os.environ["PROGRAM"], *options, "r.csv", "t.csv", "work", "--zone", "Europe/Berlin"]
     child = subprocess.Popen(command, stdin=its_end, stdout=its_end, stderr=its_end)
     try:
-        press(terminal, b"", b"quit")
+        press(terminal, b"", b"listed")
         yield terminal
         os.write(terminal, b"q")
         while child.poll() is None:
