@@ -5,6 +5,7 @@ import io
 import json { Json }
 import ./meter { Change, Meter, Place }
 import ./neighbors { Context }
+import ./periods { Period, Periods }
 import ./quarters
 import ./repair { BatchNumber, Decision, Repair }
 import ./span { Hole, Span }
@@ -22,6 +23,10 @@ data Facts {
 }
 
 data Entry { facts: Facts, decision: Decision, batch: BatchNumber? = none }
+
+// What has just been decided or undone for one meter's gaps.
+data Verdict { decision: Decision, batch: BatchNumber? }
+type News = Map<Facts, Verdict>
 
 // This keeps decisions about gaps that aren't in today's files, too.
 data Saved { by_meter: Map<Text, List<Entry>> = Map() }
@@ -60,6 +65,8 @@ fn facts_of(span: Span) -> Facts {
     holes: span.holes(),
   }
 }
+
+fn Facts.period(self) -> Period { Period { start: @start, end: @end } }
 
 // Two spans have the same facts only if they have the same times, totals, missing readings and sum
 // of real readings. So a decision that was saved for one never comes back for another that differs.
@@ -151,6 +158,23 @@ fn could_have_been_accepted(span: Span, decision: Decision) -> Bool {
     or repair.allows(Span { ..span, context: new_meter }, decision)
 }
 
+fn positions_by_facts(entries: [Entry]) -> Map<Facts, Size> {
+  claim every facts: Facts {
+    result.get(facts) == entries.find_where(entry => entry.facts == facts)
+  }
+
+  var positions = Map<Facts, Size>()
+  for at, entry in entries {
+    invariant every facts: Facts {
+      positions.get(facts) == entries[..at].find_where(each => each.facts == facts)
+    }
+
+    _ = positions.get_or_insert(entry.facts, at)
+  }
+
+  positions
+}
+
 // Gives each gap the decision that was made on its present facts. Returns the gaps that are left
 // without one because their facts have changed, or because the totals around them now forbid it.
 pub fn Decisions.restore(self, edit meters: List<Meter>) -> Set<Place> {
@@ -164,6 +188,8 @@ pub fn Decisions.restore(self, edit meters: List<Meter>) -> Set<Place> {
     invariant every at in meter_index..meters.size { meters[at] == (old meters)[at] }
 
     entries = @saved.by_meter.get(meter.name) else continue
+    positions = positions_by_facts(entries)
+    decided = Periods.new(entries.map(entry => entry.facts.period()))
     spec loaded = meter
     for index, edit repair in meter.repairs {
       invariant every at in 0..index {
@@ -174,7 +200,8 @@ pub fn Decisions.restore(self, edit meters: List<Meter>) -> Set<Place> {
 
       if repair.span.problem() is none { continue }
       facts = facts_of(repair.span)
-      if entries.first_where(entry => entry.facts == facts) is some(entry) {
+      if positions.get(facts) is some(position) {
+        entry = entries[position]
         repair.decide(entry.decision, entry.batch) catch _ {
           if not could_have_been_accepted(repair.span, entry.decision) {
             fail Damaged {
@@ -184,9 +211,7 @@ pub fn Decisions.restore(self, edit meters: List<Meter>) -> Set<Place> {
 
           changed.add(Place { meter_index, repair_index: index })
         }
-      } else if entries.any(
-        entry => entry.facts.start < facts.end and facts.start < entry.facts.end
-      ) {
+      } else if decided.overlaps(facts.period()) {
         changed.add(Place { meter_index, repair_index: index })
       }
     }
@@ -222,8 +247,9 @@ pub fn Decisions.record(edit self, meter_name: Str, span: Span, decision: Decisi
   claim if fails { identical(@saved, old @saved) }
 
   var updated = @saved
-  if decision is not :undecided { updated.drop_overlapping(meter_name, facts_of(span)) }
-  updated.put(meter_name, Entry { facts: facts_of(span), decision, batch: none })
+  var news = News()
+  news[facts_of(span)] = Verdict { decision, batch: none }
+  updated.put(meter_name, news)
   @save(updated)
 }
 
@@ -283,42 +309,34 @@ pub fn Decisions.record_all(edit self, meters: [Meter], changes: [Change]) {
   claim if fails { identical(@saved, old @saved) }
 
   var updated = @saved
-  for change in changes {
-    if change.decision is :undecided { continue }
-    meter = meters[change.place.meter_index]
-    updated.drop_overlapping(meter.name, facts_of(meter.repairs[change.place.repair_index].span))
-  }
-
-  for change in changes {
-    meter = meters[change.place.meter_index]
-    facts = facts_of(meter.repairs[change.place.repair_index].span)
-    updated.put(meter.name, Entry { facts, decision: change.decision, batch: change.batch })
-  }
-
+  for name, news in news_by_meter(meters, changes) { updated.put(name, news) }
   @save(updated)
 }
 
-fn Saved.drop_overlapping(edit self, meter_name: Str, facts: Facts) {
-  edit entries = @by_meter.get(meter_name) else return
-  entries.retain(entry => entry.facts.end <= facts.start or facts.end <= entry.facts.start)
-}
-
-fn Saved.put(edit self, meter_name: Str, take entry: Entry) {
-  claim @decision_on(meter_name, entry.facts) == entry.decision
-  claim @batch_on(meter_name, entry.facts)
-    == if entry.decision is :undecided { none } else { entry.batch }
-  claim every name: Text {
-    every other: Facts {
-      if name != meter_name or other != entry.facts {
-        @decision_on(name, other) == (old self).decision_on(name, other)
-          and @batch_on(name, other) == (old self).batch_on(name, other)
-      }
-    }
+fn news_by_meter(meters: [Meter], changes: [Change]) -> Map<Text, News> {
+  var by_meter = Map<Text, News>()
+  for change in changes {
+    meter = meters[change.place.meter_index]
+    facts = facts_of(meter.repairs[change.place.repair_index].span)
+    edit news = by_meter.get_or_insert(meter.name, News())
+    news[facts] = Verdict { decision: change.decision, batch: change.batch }
   }
 
+  by_meter
+}
+
+// It goes through the meter's entries just once, however many gaps are decided.
+fn Saved.put(edit self, meter_name: Str, news: News) {
+  var accepted = List<Entry>()
+  for facts, verdict in news {
+    if verdict.decision is :undecided { continue }
+    accepted.push(Entry { facts, decision: verdict.decision, batch: verdict.batch })
+  }
+
+  replaced = Periods.new(accepted.map(entry => entry.facts.period()))
   edit entries = @by_meter.get_or_insert(meter_name, [])
-  entries.retain(other => other.facts != entry.facts)
-  if entry.decision is not :undecided { entries.push(entry) }
+  entries.retain(entry => not news.has(entry.facts) and not replaced.overlaps(entry.facts.period()))
+  entries.append(accepted)
 }
 
 // Returns the file as it is now, unless it holds something that this session didn't read or write.
