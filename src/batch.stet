@@ -1,6 +1,6 @@
 // Which gaps are routine, and so can be filled together, and which are reopened to take that back.
 import zone { Zone }
-import ./history { Day }
+import ./history { Past }
 import ./meter { Change, Meter, Place }
 import ./repair { BatchNumber, Fill, MaxWh }
 import ./review { Review }
@@ -50,7 +50,7 @@ pub fn candidates(
     if gap.shaped is some(fill) { repair.is_within(fill, max_wh) }
   }
 
-  var found = List<Candidate>(), past = List<Frozen<Day>>()
+  var found = List<Candidate>(), past = Past.empty()
   for at, place in places {
     meter = meters[place.meter_index]
 

@@ -12,13 +12,24 @@ const max_comparable_days = 5
 // A day's real readings, one for each slot. Estimates never count as history.
 pub data Day { date: Date, readings: List<Wh?> }
 
+// A meter's weekdays or its weekend days, in order. `with_reading` has, for each slot, the
+// positions of those that have a reading there.
+type DaysOfKind {
+  days: List<Frozen<Day>> = [],
+  with_reading: List<List<Size>> = List.filled(slots_per_day, []),
+}
+
+pub type Past { weekdays: DaysOfKind = DaysOfKind {}, weekends: DaysOfKind = DaysOfKind {} }
+
+pub fn Past.empty() -> Past { Past {} }
+
 // A day that a gap falls on. `slots` has the slot of each of the gap's missing readings on that
 // day, and `comparable` begins with the most recent day.
 pub data GapDay { date: Date, slots: List<Slot>, comparable: List<Frozen<Day>> = [] }
 
 // Returns the days on which the span has missing readings, or all of its days if it has none.
 // `past` is its meter's `real_days`, up to the span's end or any later time.
-pub fn gap_days(past: [Frozen<Day>], span: Span, local: Zone) -> List<GapDay> {
+pub fn gap_days(past: Past, span: Span, local: Zone) -> List<GapDay> {
   is_complete = span.missing() == 0
   var days = List<GapDay>()
   for offset, reading in span.readings {
@@ -29,17 +40,15 @@ pub fn gap_days(past: [Frozen<Day>], span: Span, local: Zone) -> List<GapDay> {
   }
 
   for edit day in days {
-    for candidate in reverse past {
-      if day.comparable.size == max_comparable_days { break }
-      if is_comparable(candidate.value, day) { day.comparable.push(candidate) }
-    }
+    of_its_kind = if is_weekend(day.date) { past.weekends } else { past.weekdays }
+    day.comparable = of_its_kind.comparable(day)
   }
 
   days
 }
 
-// Returns the meter's days that have any real reading before `end`, in order.
-pub fn real_days(meter: Meter, end: Int, local: Zone) -> List<Frozen<Day>> {
+// Returns the meter's days that have any real reading before `end`.
+pub fn real_days(meter: Meter, end: Int, local: Zone) -> Past {
   var days = List<Day>()
   for repair in meter.repairs {
     if repair.span.start >= end { break }
@@ -55,15 +64,47 @@ pub fn real_days(meter: Meter, end: Int, local: Zone) -> List<Frozen<Day>> {
     }
   }
 
-  days.map(day => Frozen.of(day))
+  var past = Past {}
+  for day in take days {
+    edit of_its_kind = if is_weekend(day.date) { past.weekends } else { past.weekdays }
+    of_its_kind.add(day)
+  }
+
+  past
+}
+
+fn DaysOfKind.add(edit self, take day: Day) {
+  for slot, reading in day.readings {
+    if reading is not none { @with_reading[slot].push(@days.size) }
+  }
+
+  @days.push(Frozen.of(day))
+}
+
+// A batch asks this for each gap, so it looks only at days that have the gap's rarest reading.
+fn DaysOfKind.comparable(self, day: GapDay) -> List<Frozen<Day>> {
+  rarest = day.slots.min_by(slot => @with_reading[slot].size)
+    else return @latest_comparable(List.filled_by(@days.size, at => at), day)
+  @latest_comparable(@with_reading[rarest], day)
+}
+
+fn DaysOfKind.latest_comparable(self, positions: [Size], day: GapDay) -> List<Frozen<Day>> {
+  // Dates are out of order where a clock goes back across midnight, but only by a day. So no day
+  // that's before the gap's comes after one that's past it.
+  later = positions.partition_point(at => @days[at].date <= day.date)
+  var found = List<Frozen<Day>>()
+  for at in reverse positions[..later] {
+    if found.size == max_comparable_days { break }
+    if is_comparable(@days[at].value, day) { found.push(@days[at]) }
+  }
+
+  found
 }
 
 fn is_weekend(date: Date) -> Bool { date.weekday() >= 6 }
 
 fn is_comparable(candidate: Day, day: GapDay) -> Bool {
-  candidate.date < day.date
-    and is_weekend(candidate.date) == is_weekend(day.date)
-    and day.slots.all(slot => candidate.readings[slot] is not none)
+  candidate.date < day.date and day.slots.all(slot => candidate.readings[slot] is not none)
 }
 
 // Returns the median of the comparable days, so that one odd day doesn't shape the fill.

@@ -1,6 +1,8 @@
+import random
 import tzdata
 import ./fixtures { quarter }
-import ./meter { Reading }
+import ./meter { Reading, TimedTotal }
+import ./totals { Total }
 
 const berlin: Zone = tzdata.load("Europe/Berlin") else panic("that's a zone")
 
@@ -55,4 +57,41 @@ test "seven o'clock is compared with seven o'clock after the clocks go forward" 
 test "the hour that comes twice when the clocks go back gets its usual readings twice" {
   days = days_in(10, (day, slot) => if day == 25 and 7 <= slot <= 12 { none } else { slot })
   expect usual_readings(days) == [7, 8, 9, 10, 11, 8, 9, 10, 11, 12]
+}
+
+// On Sunday 7 November 2010, the clocks there went back from 00:01 to 23:01 on Saturday.
+const st_johns: Zone = tzdata.load("America/St_Johns") else panic("that's a zone")
+
+test "the comparable days are the ones that going through every day would find" (seed: Int) {
+  var rng = random.new(seed), readings = List<Reading>(), days = List<Day>()
+  start = quarter("2010-10-28T00:00:00Z")
+  one_in = 2 + rng.below(30)
+  for at in start..start + 21 * 96 {
+    if rng.below(one_in) == 0 { continue }
+    readings.push(Reading { at, wh: at - start })
+    (date, slot) = quarters.on_the_clock(at, st_johns)
+    if days.last()?.date != date {
+      days.push(Day { date, readings: List<Wh?>.filled(96, none) })
+    }
+
+    days[days.size - 1].readings[slot] = at - start
+  }
+
+  apart = 1 + rng.below(30)
+  timed = List.filled_by(21 * 96 / apart, at => TimedTotal {
+    at: start + at * apart,
+    total: Total { wh: 0 },
+  })
+
+  one = Meter.new("M", readings, timed)
+  past = real_days(one, Int.max_value(), st_johns)
+  for day in one.repairs.flat_map(repair => gap_days(past, repair.span, st_johns)) {
+    fitting = days.filter(other => {
+      other.date < day.date
+        and (other.date.weekday() >= 6) == (day.date.weekday() >= 6)
+        and day.slots.all(slot => other.readings[slot] is not none)
+    })
+
+    expect day.comparable.map(each => each.value) == fitting.last_items(5).reversed()
+  }
 }

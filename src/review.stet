@@ -1,6 +1,6 @@
 // The gap that the analyst is looking at, and what she's trying on it before she accepts.
 import zone { Zone }
-import ./history { Day, GapDay }
+import ./history { GapDay, Past }
 import ./meter { Meter }
 import ./repair { Decision, Fill, MaxWh, Method, Repair }
 import ./span { Span }
@@ -59,12 +59,7 @@ pub fn Review.new(meter: Meter, current: Repair, local: Zone, max_wh: MaxWh?) ->
   Review.with_past(history.real_days(meter, current.span.end(), local), current, local, max_wh)
 }
 
-pub fn Review.with_past(
-  past: [Frozen<Day>],
-  current: Repair,
-  local: Zone,
-  max_wh: MaxWh?,
-) -> Review {
+pub fn Review.with_past(past: Past, current: Repair, local: Zone, max_wh: MaxWh?) -> Review {
   claim begins_with(result, current, max_wh)
 
   days = history.gap_days(past, current.span, local)
