@@ -24,9 +24,10 @@ data Facts {
 
 data Entry { facts: Facts, decision: Decision, batch: BatchNumber? = none }
 
-// What has just been decided or undone for one meter's gaps.
 data Verdict { decision: Decision, batch: BatchNumber? }
-type News = Map<Facts, Verdict>
+
+// What one save decides or undoes for a meter's gaps, and the times of those that it decides.
+data News { verdicts: Map<Facts, Verdict> = Map(), accepted: List<Period> = [] }
 
 // This keeps decisions about gaps that aren't in today's files, too.
 data Saved { by_meter: Map<Text, List<Entry>> = Map() }
@@ -247,8 +248,8 @@ pub fn Decisions.record(edit self, meter_name: Str, span: Span, decision: Decisi
   claim if fails { identical(@saved, old @saved) }
 
   var updated = @saved
-  var news = News()
-  news[facts_of(span)] = Verdict { decision, batch: none }
+  var news = News {}
+  news.add(facts_of(span), Verdict { decision, batch: none })
   updated.put(meter_name, news)
   @save(updated)
 }
@@ -309,38 +310,146 @@ pub fn Decisions.record_all(edit self, meters: [Meter], changes: [Change]) {
   claim if fails { identical(@saved, old @saved) }
 
   var updated = @saved
-  for name, news in news_by_meter(meters, changes) { updated.put(name, news) }
+  by_meter = news_by_meter(meters, changes)
+  for meter_name, news in by_meter {
+    invariant every name: Text {
+      every facts: Facts {
+        if by_meter.get(name) is some(done) and not _rest.has(name) {
+          updated.has_taken(@saved, name, done, facts)
+        } else {
+          updated.keeps(@saved, name, facts, false)
+        }
+      }
+    }
+
+    updated.put(meter_name, news)
+  }
+
   @save(updated)
 }
 
+fn News.add(edit self, take facts: Facts, take verdict: Verdict) {
+  if verdict.decision is not :undecided { @accepted.push(facts.period()) }
+  @verdicts[facts] = verdict
+}
+
+spec fn News.replaces(self, facts: Facts) -> Bool {
+  any period in @accepted { facts.start < period.end and period.start < facts.end }
+}
+
+// A meter's news says of these facts just what the changes do.
+spec fn sums_up(news: News?, meters: [Meter], changes: [Change], name: Str, facts: Facts) -> Bool {
+  verdict = news?.verdicts.get(facts)
+  (news is some(known) and known.replaces(facts))
+      == (any each in changes { replaces(each, meters, name, facts) })
+    and match changes.last_where(each => is_about(each, meters, name, facts)) {
+      some(change) =>
+        verdict is some(given) and given.decision == change.decision and given.batch == change.batch
+      none => verdict is none
+    }
+}
+
 fn news_by_meter(meters: [Meter], changes: [Change]) -> Map<Text, News> {
+  claim every name: Text {
+    every facts: Facts { sums_up(result.get(name), meters, changes, name, facts) }
+  }
+
   var by_meter = Map<Text, News>()
-  for change in changes {
+  for at, change in changes {
+    invariant every name: Text {
+      every facts: Facts {
+        sums_up(by_meter.get(name), meters, changes[..at], name, facts)
+      }
+    }
+
     meter = meters[change.place.meter_index]
     facts = facts_of(meter.repairs[change.place.repair_index].span)
-    edit news = by_meter.get_or_insert(meter.name, News())
-    news[facts] = Verdict { decision: change.decision, batch: change.batch }
+    edit news = by_meter.get_or_insert(meter.name, News {})
+    news.add(facts, Verdict { decision: change.decision, batch: change.batch })
   }
 
   by_meter
 }
 
+spec fn Saved.has_taken(self, was: Saved, name: Str, news: News, facts: Facts) -> Bool {
+  verdict = news.verdicts.get(facts) else return @keeps(was, name, facts, news.replaces(facts))
+  @decision_on(name, facts) == verdict.decision
+    and @batch_on(name, facts) == if verdict.decision is :undecided { none } else { verdict.batch }
+}
+
 // It goes through the meter's entries just once, however many gaps are decided.
 fn Saved.put(edit self, meter_name: Str, news: News) {
-  var accepted = List<Entry>()
-  for facts, verdict in news {
-    if verdict.decision is :undecided { continue }
-    accepted.push(Entry { facts, decision: verdict.decision, batch: verdict.batch })
+  claim every facts: Facts { @has_taken(old self, meter_name, news, facts) }
+  claim every name: Text {
+    every facts: Facts {
+      if name != meter_name { @keeps(old self, name, facts, false) }
+    }
   }
 
-  replaced = Periods.new(accepted.map(entry => entry.facts.period()))
   edit entries = @by_meter.get_or_insert(meter_name, [])
-  entries.retain(entry => not news.has(entry.facts) and not replaced.overlaps(entry.facts.period()))
-  entries.append(accepted)
+  drop_outdated(edit entries, news)
+  add_accepted(edit entries, news)
+}
+
+spec fn entry_for(entries: [Entry], facts: Facts) -> Entry? {
+  entries.first_where(entry => entry.facts == facts)
+}
+
+fn drop_outdated(edit entries: List<Entry>, news: News) {
+  claim every facts: Facts {
+    if news.verdicts.has(facts) or news.replaces(facts) {
+      entry_for(entries, facts) is none
+    } else {
+      entry_for(entries, facts) == entry_for(old entries, facts)
+    }
+  }
+
+  replaced = Periods.new(news.accepted)
+  entries.retain(
+    entry => not news.verdicts.has(entry.facts) and not replaced.overlaps(entry.facts.period())
+  )
+}
+
+spec fn gains(entries: [Entry], was: [Entry], facts: Facts, verdict: Verdict?) -> Bool {
+  if entry_for(was, facts) is none and verdict is some(given) and given.decision is not :undecided {
+    entry_for(entries, facts) is some(entry)
+      and entry.decision == given.decision
+      and entry.batch == given.batch
+  } else {
+    entry_for(entries, facts) == entry_for(was, facts)
+  }
+}
+
+fn add_accepted(edit entries: List<Entry>, news: News) {
+  claim every facts: Facts { gains(entries, old entries, facts, news.verdicts.get(facts)) }
+
+  for facts, verdict in news.verdicts {
+    invariant every each: Facts {
+      gains(
+        entries,
+        old entries,
+        each,
+        if _rest.has(each) { none } else { news.verdicts.get(each) },
+      )
+    }
+
+    if verdict.decision is :undecided { continue }
+    entries.push(Entry { facts, decision: verdict.decision, batch: verdict.batch })
+  }
 }
 
 // Returns the file as it is now, unless it holds something that this session didn't read or write.
 pub fn Decisions.check_unchanged(self) -> Snapshot {
+  claim if succeeds {
+    last file_changes.snapshot(path, _) returned found
+      and path == file_in(@folder)
+      and found.bytes == result.bytes
+  }
+
+  claim if succeeds and result.bytes is some(contents) {
+    contents == @contents or @leftovers.has(contents)
+  }
+
   found = file_changes.snapshot(file_in(@folder))
   if found.bytes is some(contents) and contents != @contents and not @leftovers.has(contents) {
     fail ChangedOutside {}

@@ -2,6 +2,7 @@
 //
 // A repair queue for missing electricity readings.
 import cli
+import file_changes { Snapshot }
 import io
 import screen_io { ScreenIo }
 import system
@@ -38,6 +39,13 @@ claim never uses files except [
   Decisions.record_all,
   export.save,
 ]
+
+// The decisions are replaced only if the file is as it was when it was found to be this session's.
+claim never uses io.save except [export.save]
+
+claim before Snapshot.replace_if_unchanged(expected, _, _) {
+  last Decisions.check_unchanged returned found and found.bytes == expected.bytes
+}
 
 // Shows the gaps in quarter-hour meter readings, and fills them to match the running totals.
 data Options {

@@ -260,6 +260,20 @@ fn in_order(timed_totals: [TimedTotal]) -> List<TimedTotal> {
     seen = (min(seen.0, timed.at), max(seen.1, timed.at))
   }
 
+  var sorted = by_time(timed_totals, service)
+  guess_old_meters(edit sorted, service)
+  follow_serial_numbers(edit sorted)
+  sorted
+}
+
+// Totals that share a time are in the order of their meters' times of service.
+fn by_time(timed_totals: [TimedTotal], service: Service) -> List<TimedTotal> {
+  claim if succeeds {
+    is_in_time_order(result) and has_all_but_echoes(result, timed_totals)
+  }
+
+  claim fails == totals_conflict(timed_totals)
+
   var sorted = without_echoes(timed_totals).sorted_by(timed => {
     (timed.at, service[timed.total.serial], timed.total.serial else "")
   })
@@ -290,8 +304,6 @@ fn in_order(timed_totals: [TimedTotal]) -> List<TimedTotal> {
     prove totals.serial_changed(sorted[later - 1].total, sorted[later].total)
   }
 
-  guess_old_meters(edit sorted, service)
-  follow_serial_numbers(edit sorted)
   sorted
 }
 
@@ -316,9 +328,9 @@ fn follow_serial_numbers(edit sorted: List<TimedTotal>) {
 
 // Totals that share a time all have serial numbers, so each such time is in the result.
 fn handovers_in(sorted: [TimedTotal]) -> Map<Quarter, Handover> {
-  by_time = sorted.chunks_by(timed => timed.at)
-  if by_time.size == sorted.size { return Map() }
-  named = by_time.filter(same => same[0].total.serial is not none)
+  together = sorted.chunks_by(timed => timed.at)
+  if together.size == sorted.size { return Map() }
+  named = together.filter(same => same[0].total.serial is not none)
   settled = handover.settle(named.map(same => Set.of(same.filter_map(timed => timed.total.serial))))
   Map.of_pairs(List.filled_by(named.size, index => (named[index][0].at, settled[index])))
 }

@@ -53,6 +53,9 @@ pub fn show(edit app: App, edit saved: Decisions) {
     }
   }
 
+  // Nothing is exported until the saved decisions have been found to be this session's.
+  claim before export.save(_, _, _) { last Decisions.check_unchanged returned _ }
+
   // A notice lasts until the next key.
   ui.intercept_keys(_ => {
     app.notice = none
