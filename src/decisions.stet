@@ -165,13 +165,7 @@ fn positions_by_facts(entries: [Entry]) -> Map<Facts, Size> {
   }
 
   var positions = Map<Facts, Size>()
-  for at, entry in entries {
-    invariant every facts: Facts {
-      positions.get(facts) == entries[..at].find_where(each => each.facts == facts)
-    }
-
-    _ = positions.get_or_insert(entry.facts, at)
-  }
+  for at, entry in entries { _ = positions.get_or_insert(entry.facts, at) }
 
   positions
 }

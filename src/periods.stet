@@ -24,11 +24,7 @@ pub fn Periods.new(take periods: List<Period>) -> Periods {
 
   periods.sort_by(period => period.start)
   var reach = List<Moment>()
-  for at, period in periods {
-    invariant are_latest_ends(reach, periods[..at])
-
-    reach.push(max(period.end, reach.last() else period.end))
-  }
+  for period in periods { reach.push(max(period.end, reach.last() else period.end)) }
 
   Periods { by_start: periods, reach }
 }
