@@ -273,3 +273,15 @@ test "in any folder, a decision lasts just until it's undone, or another takes p
   expect_visits("M", visits, earlier + today)
   expect_visits("L", earlier, earlier + today)
 }
+
+// The file may already hold these very bytes, though nothing has made them last.
+test "a decision that's confirmed at the second try survives a power cut" {
+  if each(false, true) { record("L", :visit) } else { io.make_folders("work") }
+  var session = open("work")
+  Fs.syncs_before_failure = each(0..2)
+  expect not session.try_to_decide(1, fill, true)
+  Fs.syncs_before_failure = none
+  expect session.try_to_decide(1, fill, true)
+  Disk.restart(each(0..10))
+  expect at_next_start()[1] == fill
+}
