@@ -1,10 +1,7 @@
 # Notes
 
 ## Open questions
-- What should become of a gap that has more left than `--max-wh` times its missing readings? The ticket
-  doesn't say, and any fill would break rule 1 or rule 12. So none is offered, and the screen says why
-  and offers a visit. The gap keeps its state, since the maximum is for one start, so an `open` one
-  isn't in referrals.csv unless that visit is ordered. Should it be under investigation instead?
+None.
 
 ## Rules that must always hold
 1. The estimates and real readings between two running totals add up to what the meter counted
@@ -71,7 +68,8 @@
   share equals it isn't capped. What's lost goes to the others by their usual, or evenly if that's all
   zero, which may cap them in turn. Only then are shares rounded. Capping gives no warning.
 - If a gap has more left than the maximum times its missing readings, no fill is offered, flat or
-  shaped. An explanation that would leave it that much is refused too.
+  shaped. An explanation that would leave it that much is refused too. The gap keeps its state, since the
+  maximum is for one start, so an `open` one is in referrals.csv only if a visit is ordered.
 - The screen shows the maximum, and how many quarter-hours are capped in the fill or the batch that's
   on offer. That count isn't saved, so a saved fill is shown without it.
 - The maximum doesn't apply to real readings or to saved fills. Enter on a saved fill keeps its
