@@ -77,6 +77,8 @@ screen has closed, however you leave it. `q` then exits with 1 and not 0. Ctrl-C
 - If two meters were read at one time and no other serial number tells them apart, which is the old
   one is a guess that isn't shown. With 500, then 510 and 520 at once, then 540, it takes the order
   that counts less: 30 Wh and not 50.
+- Two meters that go on reporting side by side look like one change after another. If a total before or
+  after them names one, and so leaves an order with no unexplained change, they're taken in turns.
 - A file needn't end with a line break, so one that's cut inside its last number isn't noticed. It
   gives 15 for 153, as a real reading.
 - After a failed save, the old decisions are written back. If the disk fails again then, or the program
@@ -98,8 +100,8 @@ that return, so they don't rule out a crash.
   as suspect just when the rule in NOTES.md says so. None is if the counter never goes down.
 - The rows are refused just when they give two numbers for one time, other than two meters' totals.
 
-Where two meters were read at the same time, which of them is the old one is only tested. So is finding
-the latest end of any meter's reports.
+Where two meters were read at the same time, which of them is the old one is only tested, against made-up
+histories and a search of every order. Finding the latest end of any meter's reports is only tested too.
 
 **Proved, for each span** (src/repair.stet, src/totals.stet):
 - Once it's filled, its estimates and real readings add up to the difference between the totals,
@@ -142,21 +144,27 @@ ran backward.
 These are only tested: reading the option, that the selected gap is given that maximum, that Enter saves
 the fill on offer, and what the screen says.
 
-**Proved, for decisions** (src/decisions.stet, src/app.stet, src/view.stet):
+**Proved, for decisions** (src/decisions.stet, src/app.stet, src/view.stet, src/main.stet):
 - The screen makes a decision only after a durable save of it has succeeded, for that meter and that
-  gap. The decision changes no other gap, and no reading or total.
-- The saved file has that decision, as one by hand, and every other gap's as this session last read or
-  saved it. It reads back as it was written.
+  gap. The decision changes no other gap on the screen, and no reading or total.
+- The saved file has that decision, as one by hand. Unless it's an undo, the file has no other of that
+  meter's that overlaps it in time. Every other decision is as this session last read or saved it. The
+  file reads back as it was written.
+- An undo by hand saves nothing if its gap shows no decision.
+- Before each save and each export, the file is read, and has to be missing or hold bytes that the session
+  keeps as its own. A save is then made on condition that the file is still the same.
 - A gap gets back the decision that was saved for its meter, with its batch, and only if its times, its
   totals with their serial numbers, its missing times and the sum of its real readings are all the
   same. A fill that the gap no longer allows is left out.
 
-Which key makes a decision, that it's the one on the screen, the count of decisions that were set
-aside, and that an intact file is never refused as damaged are only tested.
+These are only tested: which key makes a decision, that it's the one on the screen, the count of decisions
+that were set aside, that an intact file is never refused as damaged, and that the bytes which a session
+keeps as its own are just those that it read or tried to write.
 
 **Proved, for batches and the list** (src/batch.stet, and the same three files):
 - The screen fills or reopens a batch's gaps only after one durable save of them all has succeeded.
-  No other gap's decision changes, on the screen or in the file, and no reading or total does.
+  No other gap's decision changes on the screen, and no reading or total does. The file loses the earlier
+  decisions that the fills overlap, on their own meters, and no other changes there.
 - The gaps that are judged for a batch are just the listed `open` ones. The batch has a fill for each
   that isn't `changed`, is within the limit and was found to have a shaped fill with no warning, and
   for no other. That's as many as are counted as routine.
@@ -181,8 +189,8 @@ fills that the program offers are proved to pass it.
 
 **Also only tested:** reading the CSV files, refusing unknown marks and names that differ in capitals,
 grouping the rows by meter, naming each gap's problem, finding comparable days and the usual shape,
-drawing the screen, the reminder to export, ignoring keys that are typed during the load, keeping a
-second session out, and the code in main that joins the proved parts.
+drawing the screen, the reminder to export, saying on quitting that an export failed, ignoring keys that
+are typed during the load, keeping a second session out, and the code in main that joins the proved parts.
 - Generated sessions run from the input files to the export. Those in src/sessions.tests have up to
   four meters, three time zones, a clock change, shuffled and repeated rows, blank serial numbers, wrong
   totals, silent meters, narrowing, batches, and files and maxima that change between runs. A model says
@@ -190,8 +198,10 @@ second session out, and the code in main that joins the proved parts.
   reopens.
 - Simulated kills, power cuts and disk faults during a save or an export check that no confirmed
   decision is lost, that a batch is saved or undone whole, and that series.csv is never left half
-  written.
+  written. Sessions that share a file, with backups restored into it, check that a save changes only its
+  own gap.
 
 A year of readings for 500 meters loads in about 4 seconds and 430 MB, and exports in about 8. A batch
 of 5,100 gaps from a year for 300 meters takes under a second, and one of 177,500 for 500 meters about 2.
-Capping a gap of a hundred years takes under a second.
+For 104,448 gaps on one meter, the batch, the next start and the undo each take under a second, and so
+does capping a gap of a hundred years.
