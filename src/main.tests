@@ -1,8 +1,10 @@
 // These tests run the real main on a simulated machine.
 import csv
 import io
-import extra/tui
-import server/scenarios { CommandResult, HostProcess, becomes_true, run_command, start_command }
+import server/scenarios { CommandResult, HostProcess, becomes_true, run_command }
+import ./scenes/analyst {
+  arguments, escape, export_now, launch, press, quit, screen, session, start,
+}
 
 const readings = """
   meter,start,wh
@@ -19,28 +21,8 @@ const totals = """
   B,2026-03-02T00:30:00Z,109
   """
 
-const arguments = "r.csv t.csv work --zone Europe/Berlin"
-
 fn with_files(scene: fn()) {
   scenarios.run(main, autostart: false, files: [("r.csv", readings), ("t.csv", totals)], scene)
-}
-
-fn screen(process: HostProcess) -> Text {
-  var pane = tui.Pane.new(80, 24, 0)
-  _ = pane.push(process.terminal_output().bytes)
-  pane.frame(0).text()
-}
-
-// Types the keys, and waits for the screen to show the text.
-fn press(process: HostProcess, keys: Str, expected: Str) {
-  process.type_text(keys)
-  expect becomes_true(5s, () => screen(process).contains(expected))
-}
-
-fn start_showing(expected: Str) -> HostProcess {
-  process = start_command(arguments, has_terminal: true)
-  press(process, "", expected)
-  process
 }
 
 fn refusal(message: Str) -> CommandResult {
@@ -50,7 +32,7 @@ fn refusal(message: Str) -> CommandResult {
 test "gaps are shown in the customers' time, q quits, and Ctrl-C isn't a success" with scenarios {
   with_files(() => {
     (key, exit_code) = each(("q", 0), ("\x03", 130))
-    process = start_showing("Mon  2 Mar 2026 01:15")
+    process = start("Mon  2 Mar 2026 01:15", "Europe/Berlin")
     process.type_text(key)
     expect process.wait_for_exit(5s) == exit_code
   })
@@ -58,30 +40,31 @@ test "gaps are shown in the customers' time, q quits, and Ctrl-C isn't a success
 
 test "it says why it can't start" with scenarios {
   with_files(() => {
-    expect run_command(arguments).stderr.contains("can't use the terminal")
-    expect run_command(arguments.replace("r.csv", "x.csv"))
+    expect run_command(arguments()).stderr.contains("can't use the terminal")
+    expect run_command(arguments().replace("r.csv", "x.csv"))
       == refusal("x.csv: no such file or folder")
-    expect run_command(arguments.replace("r.csv", "t.csv"))
+    expect run_command(arguments().replace("r.csv", "t.csv"))
       == refusal("t.csv, line 1: there's no column named start")
-    expect run_command(arguments + "x") == refusal("there's no time zone named Europe/Berlinx")
+    expect run_command(arguments("Europe/Berlinx"))
+      == refusal("there's no time zone named Europe/Berlinx")
   })
 }
 
 test "a decision survives a power cut, until the data changes" with scenarios {
   with_files(() => {
-    press(start_showing("1 open"), "\r", "1 filled")
+    press(start("1 open"), "\r", "1 filled")
     scenarios.power_loss()
-    start_showing("1 filled").signal(:kill)
+    start("1 filled").signal(:kill)
 
     scenarios.write_file("r.csv", readings + "\nA,2026-03-02T00:15:00Z,1")
-    press(start_showing("1 open"), "", "The data has changed for 1 gap")
+    press(start("1 open"), "", "The data has changed for 1 gap")
   })
 }
 
 test "whatever fails during a save, no decision that the screen confirmed is lost" with scenarios {
   set_time_limit(120s)
   with_files(() => {
-    process = start_showing("1 open")
+    process = start("1 open")
     press(process, "\r", "1 filled")
     is_confirmed = simulate(() => {
       process.type_text("n\r")
@@ -89,7 +72,7 @@ test "whatever fails during a save, no decision that the screen confirmed is los
     })
 
     scenarios.power_loss()
-    restarted = start_showing("1 filled")
+    restarted = start("1 filled")
     if is_confirmed { expect screen(restarted).contains("1 visit") }
   })
 }
@@ -97,8 +80,8 @@ test "whatever fails during a save, no decision that the screen confirmed is los
 test "whatever fails during an export, series.csv is the old one or the new one" with scenarios {
   set_time_limit(120s)
   with_files(() => {
-    process = start_showing("1 open")
-    press(process, "e", "Wrote series.csv")
+    process = start("1 open")
+    export_now(process)
     unfilled = scenarios.read_file("work/series.csv")
     press(process, "\r", "1 filled")
     is_confirmed = simulate(() => {
@@ -108,7 +91,7 @@ test "whatever fails during an export, series.csv is the old one or the new one"
 
     scenarios.power_loss()
     left = scenarios.read_file("work/series.csv")
-    press(start_showing("1 filled"), "e", "Wrote series.csv")
+    export_now(start("1 filled"))
     filled = scenarios.read_file("work/series.csv")
     expect filled != unfilled
     expect left == filled or left == unfilled and not is_confirmed
@@ -117,10 +100,7 @@ test "whatever fails during an export, series.csv is the old one or the new one"
 
 test "of two sessions that start at once in one folder, one is refused" with scenarios {
   with_files(() => {
-    both = [
-      start_command(arguments, has_terminal: true),
-      start_command(arguments, has_terminal: true),
-    ]
+    both = [launch(), launch()]
     expect becomes_true(5s, () => both.count(process => screen(process).contains("1 open")) == 1)
     expect becomes_true(5s, () => both.count(process => process.exit_code() == 1) == 1)
     expect both.any(process => screen(process).contains("work is open in another session"))
@@ -130,14 +110,14 @@ test "of two sessions that start at once in one folder, one is refused" with sce
 test "a damaged file of decisions is left alone" with scenarios {
   with_files(() => {
     scenarios.write_file("work/decisions.json", "shopping list")
-    expect run_command(arguments).stderr.starts_with("metergaps: work/decisions.json is damaged")
+    expect run_command(arguments()).stderr.starts_with("metergaps: work/decisions.json is damaged")
     expect scenarios.read_file("work/decisions.json") == "shopping list"
   })
 }
 
 test "the export marks each estimate, and refers the negative gap unasked" with scenarios {
   with_files(() => {
-    press(start_showing("1 open"), "\re", "Wrote series.csv")
+    press(start("1 open", "Europe/Berlin"), "\re", "Wrote series.csv")
     expect scenarios.read_file("work/series.csv") == """
       meter,start,wh,quality,method,explanation,state,decided
       A,2026-03-02T01:00:00+01:00,10,real,,,filled,hand
@@ -157,7 +137,7 @@ test "the export marks each estimate, and refers the negative gap unasked" with 
 
 test "a visit is referred, and a fill that was only looked at isn't exported" with scenarios {
   with_files(() => {
-    press(start_showing("1 open"), "v\rfe", "Wrote series.csv")
+    press(start("1 open", "Europe/Berlin"), "v\rfe", "Wrote series.csv")
     expect scenarios.holds(scenarios.read_file("work/referrals.csv"), ",visit,readings missing,2,")
     expect scenarios.holds(
       scenarios.read_file("work/series.csv"),
@@ -169,21 +149,21 @@ test "a visit is referred, and a fill that was only looked at isn't exported" wi
 test "an input that the export would overwrite is refused" with scenarios {
   with_files(() => {
     scenarios.write_file("work/series.csv", readings)
-    expect run_command(arguments.replace("r.csv", "work/series.csv"))
+    expect run_command(arguments().replace("r.csv", "work/series.csv"))
       == refusal("an export would overwrite work/series.csv, so use another folder")
   })
 }
 
 test "a u that was typed while the files were loading doesn't undo a decision" with scenarios {
   with_files(() => {
-    first = start_showing("1 open")
+    first = start("1 open")
     press(first, "\r", "1 filled")
     first.signal(:kill)
 
-    second = start_command(arguments, has_terminal: true)
+    second = launch()
     second.type_text("u")
     press(second, "", "Meter gaps")
-    press(second, "e", "Wrote series.csv")
+    export_now(second)
     expect screen(second).contains("1 filled")
   })
 }
@@ -192,16 +172,16 @@ test "whatever is typed before the screen appears changes nothing" with scenario
   set_time_limit(120s)
   with_files(() => {
     // A has a decision, and B's is open again, which the first screen has to say.
-    first = start_showing("1 open")
+    first = start("1 open")
     press(first, "\rn\r", "1 visit")
     first.signal(:kill)
     scenarios.write_file("r.csv", readings.replace("B,2026-03-02T00:00:00Z,10", ""))
     saved = scenarios.read_file("work/decisions.json")
-    untouched = start_showing("The data has changed for 1 gap")
+    untouched = start("The data has changed for 1 gap")
     first_screen = screen(untouched)
     untouched.signal(:kill)
 
-    impatient = start_command(arguments, has_terminal: true)
+    impatient = launch()
     key = each(
       "\r",
       "\n",
@@ -232,11 +212,11 @@ test "whatever is typed before the screen appears changes nothing" with scenario
 
 test "after a restart, an export that has an undone fill isn't taken for current" with scenarios {
   with_files(() => {
-    first = start_showing("1 open")
+    first = start("1 open")
     press(first, "\re", "Wrote series.csv")
     press(first, "u", "not exported")
     first.signal(:kill)
-    expect screen(start_showing("1 open")).contains("not exported")
+    expect screen(start("1 open")).contains("not exported")
   })
 }
 
@@ -258,19 +238,6 @@ fn write_hours(counts: [Str], complete_hour: Int? = none) {
 
   scenarios.write_file("r.csv", reading_rows)
   scenarios.write_file("t.csv", total_rows)
-}
-
-// Runs a whole session in UTC, which ends with an export. Returns the screen after the keys.
-fn session(keys: Str, options: Str = "") -> Text {
-  process = start_command("r.csv t.csv work --zone UTC {options}".trim(), has_terminal: true)
-  press(process, "", "Meter gaps")
-  process.type_text(keys)
-  scenarios.wait(1s)
-  shown = screen(process)
-  press(process, "e", "Wrote series.csv")
-  process.type_text("q")
-  expect process.wait_for_exit(5s) == 0
-  shown
 }
 
 fn exported(name: Str) -> List<List<Text>> {
@@ -518,8 +485,8 @@ fn write_grove(ash_total: Int = 3000) {
   for (name, missing, last_total) in grove {
     for at in 0..2 * 96 {
       if 96 <= at < 96 + missing or at < 96 and name == "Fir" { continue }
-      start = Moment.from_ms(1_772_409_600_000) + 15m * at
-      reading_rows.add("{name},{start},{if at == 1 { 30 } else { 10 }}\n")
+      time = Moment.from_ms(1_772_409_600_000) + 15m * at
+      reading_rows.add("{name},{time},{if at == 1 { 30 } else { 10 }}\n")
     }
 
     if name != "Fir" { total_rows.add("{name},2026-03-02T00:00:00Z,1000\n") }
@@ -540,22 +507,6 @@ fn with_grove(scene: fn()) {
   })
 }
 
-fn start_in_utc(expected: Str) -> HostProcess {
-  process = start_command("r.csv t.csv work --zone UTC", has_terminal: true)
-  press(process, "", expected)
-  process
-}
-
-fn escape(process: HostProcess) {
-  process.type_text("\x1b")
-  scenarios.wait(1s)
-}
-
-fn quit(process: HostProcess) {
-  process.type_text("q")
-  expect process.wait_for_exit(5s) == 0
-}
-
 // The meters in the rows of the list that are in sight.
 fn listed(process: HostProcess) -> List<Text> {
   rows = screen(process).lines().filter(line => line.contains(" Tue  3 Mar 2026 00:00  "))
@@ -571,15 +522,13 @@ fn decided() -> List<Text> {
   })
 }
 
-fn export_now(process: HostProcess) { press(process, "e", "Wrote series.csv") }
-
 const ash_in_batch = "Ash batch 20 60"
 const birch_in_batch = "Birch batch 10 30 10 10 10 10 10 10"
 const dash_in_batch = "Dash batch 30 90"
 
 test "a batch fills the routine gaps, and says why the others are left out" with scenarios {
   with_grove(() => {
-    process = start_in_utc("6 open  1 investigating")
+    process = start("6 open  1 investigating")
     press(process, "a", "3 routine gaps, with 300 Wh")
     expect screen(process).contains("0 changed, 1 too long, 1 no usual, 1 unusual")
     press(process, "\r", "Filled 3 gaps.")
@@ -597,7 +546,7 @@ test "a batch fills the routine gaps, and says why the others are left out" with
 
 test "the counts follow the limit, and a refused or canceled batch decides nothing" with scenarios {
   with_grove(() => {
-    process = start_in_utc("6 open")
+    process = start("6 open")
     press(process, "a\x7f9", "4 routine gaps, with 410 Wh")
     press(process, "\x7f1", "0 routine gaps, with 0 Wh")
     expect screen(process).contains("0 changed, 6 too long, 0 no usual, 0 unusual")
@@ -614,7 +563,7 @@ test "the counts follow the limit, and a refused or canceled batch decides nothi
 
 test "a batch keeps to the listed names, and the counts and the export don't" with scenarios {
   with_grove(() => {
-    process = start_in_utc("7 of 7 gaps listed")
+    process = start("7 of 7 gaps listed")
     press(process, "/ASH\r", "2 of 7 gaps listed")
     expect listed(process) == ["Ash", "Dash"]
     press(process, "a", "2 routine gaps, with 200 Wh")
@@ -637,7 +586,7 @@ test "a batch keeps to the listed names, and the counts and the export don't" wi
 
 test "a batch passes over a gap that was decided by hand, and lists afresh" with scenarios {
   with_grove(() => {
-    process = start_in_utc("6 open")
+    process = start("6 open")
     press(process, "t", "6 of 7 gaps listed: open")
     press(process, "v\r\r", "5 open  1 investigating  1 visit")
     expect listed(process)[..2] == ["Ash", "Birch"] and screen(process).contains("Ash, ")
@@ -655,7 +604,7 @@ test "a gap whose data changed is left out, even once it's decided and reopened"
   with_grove(() => {
     _ = session("\r")
     write_grove(ash_total: 3004)
-    process = start_in_utc("The data has changed for 1 gap")
+    process = start("The data has changed for 1 gap")
     press(process, "{each("", "\ru")}a", "2 routine gaps, with 220 Wh")
     expect screen(process).contains("1 changed, 1 too long")
   })
@@ -663,7 +612,7 @@ test "a gap whose data changed is left out, even once it's decided and reopened"
 
 test "U takes back each batch in turn after a restart, and no decision by hand" with scenarios {
   with_grove(() => {
-    first = start_in_utc("6 open")
+    first = start("6 open")
     press(first, "a\r", "Filled 3 gaps.")
     press(first, "a\x7f9\r", "Filled 1 gap.")
     first.type_text("\r")
@@ -671,7 +620,7 @@ test "U takes back each batch in turn after a restart, and no decision by hand" 
     expect decided()[0] == "Ash hand 20 60" and decided()[2].starts_with("Cedar batch")
     quit(first)
 
-    second = start_in_utc("4 filled")
+    second = start("4 filled")
     press(second, "U", "This reopens 1 gap,")
     press(second, "\r", "Reopened 1 gap.")
     export_now(second)
@@ -690,7 +639,7 @@ test "U leaves a fill that's set aside, which comes back in its batch" with scen
   with_grove(() => {
     _ = session("a\r")
     write_grove(ash_total: 3004)
-    second = start_in_utc("The data has changed for 1 gap")
+    second = start("The data has changed for 1 gap")
     press(second, "U", "This reopens 2 gaps")
     press(second, "\r", "6 open")
     press(second, "a", "2 routine gaps, with 220 Wh")
@@ -699,7 +648,7 @@ test "U leaves a fill that's set aside, which comes back in its batch" with scen
     quit(second)
 
     write_grove()
-    third = start_in_utc("1 filled")
+    third = start("1 filled")
     export_now(third)
     expect decided() == [ash_in_batch]
     press(third, "U", "This reopens 1 gap,")
@@ -743,7 +692,7 @@ test "an earlier version's fill is by hand, and the new export loads again" with
 
 test "a batch on a full disk says so, fills nothing, and can be tried again" with scenarios {
   with_grove(() => {
-    process = start_in_utc("6 open")
+    process = start("6 open")
     scenarios.main_host().edit_disk((edit disk) => { disk.free_bytes = 0 })
     press(process, "a\r", "Not saved")
     expect screen(process).contains("6 open")
@@ -755,7 +704,7 @@ test "a batch on a full disk says so, fills nothing, and can be tried again" wit
 test "whatever fails, a batch is saved or undone whole, as the screen says" with scenarios {
   set_time_limit(120s)
   with_grove(() => {
-    process = start_in_utc("6 open")
+    process = start("6 open")
     press(process, "/elm\r\r", "5 open")
     escape(process)
     var before: List<Text> = ["Elm hand 30 91"]
@@ -789,15 +738,15 @@ fn write_oak(
   noon: Int = 10,
   counts: [Int; 3] = [1000, 2020, 3140],
 ) {
-  start = Moment.from_ms(1_772_409_600_000)
+  first = Moment.from_ms(1_772_409_600_000)
   var reading_rows = "meter,start,wh\n", total_rows = "meter,time,total_wh\n"
   for at in 0..2 * 96 {
     if 96 <= at < 100 { continue }
     wh = if at < 4 { monday[at] } else if at == 96 + 48 { noon } else { 10 }
-    reading_rows.add("Oak,{start + 15m * at},{wh}\n")
+    reading_rows.add("Oak,{first + 15m * at},{wh}\n")
   }
 
-  for day, count in counts { total_rows.add("Oak,{start + 24h * day},{count}\n") }
+  for day, count in counts { total_rows.add("Oak,{first + 24h * day},{count}\n") }
   scenarios.write_file("r.csv", reading_rows)
   scenarios.write_file("t.csv", total_rows)
 }
@@ -852,8 +801,7 @@ test "what's lost goes evenly to quarter-hours whose usual is all zero" with sce
 
 test "a batch's fill is capped" with scenarios {
   with_oak(() => {
-    process = start_command("r.csv t.csv work --zone UTC --max-wh 74", has_terminal: true)
-    press(process, "", "Meter gaps")
+    process = start(options: "--max-wh 74")
     press(process, "a", "1 routine gap, with 200 Wh")
     expect screen(process).contains("│ 1 quarter-hour is capped")
     press(process, "\r", "Filled 1 gap.")
@@ -915,7 +863,7 @@ test "a saved fill stands even if the maximum leaves no room for a new one" with
 test "a maximum that isn't a whole number from 1 to 999999 stops the program" with scenarios {
   with_files(() => {
     given = each("0", "-5", "7.5", "lots", "1000000", "1e3", "0x10", "1,000", "9".repeat(30), "")
-    stopped = run_command("{arguments} --max-wh {given}".trim())
+    stopped = run_command(arguments(options: "--max-wh {given}"))
     expect stopped.exit_code == 2 and stopped.stderr.lines()[0].contains("--max-wh")
   })
 }
@@ -989,7 +937,7 @@ const pine_by_hand = "Pine hand 20 40 60 80"
 
 test "a session whose folder was moved doesn't save or export over another's" with scenarios {
   with_oak_and_pine(() => {
-    first = start_in_utc("2 open")
+    first = start("2 open")
     io.rename("work", "old")
     _ = session("n\r")
     before = files_in_work()
@@ -1005,7 +953,7 @@ test "a session doesn't save over a backup that's restored while it's open" with
   with_oak_and_pine(() => {
     _ = session("n\r")
     io.rename("work", "backup")
-    process = start_in_utc("2 open")
+    process = start("2 open")
     io.copy_file("backup/decisions.json", "work/decisions.json")
     press(process, "a\r", "Not saved: {start_again}")
     quit(process)
@@ -1037,7 +985,7 @@ test "undoing a decision doesn't bring back the one that it replaced" with scena
     _ = session("\r")
     write_oak_ending_at(3150)
     _ = session("\ru")
-    process = start_in_utc("1 open")
+    process = start("1 open")
     expect not screen(process).contains("The data has changed")
     press(process, "a", "1 routine gap, with 210 Wh")
     process.signal(:kill)
@@ -1072,7 +1020,7 @@ test "quitting right after an export that fails says so" with scenarios {
   with_oak(() => {
     io.make_folders("work/series.csv")
     (key, status) = each(("q", 1), ("\x03", 130))
-    process = start_in_utc("1 open")
+    process = start("1 open")
     process.type_text("e{key}")
     expect last_words(process) == (status, series_is_folder)
   })
@@ -1081,7 +1029,7 @@ test "quitting right after an export that fails says so" with scenarios {
 test "quitting is silent once a later export has succeeded" with scenarios {
   with_oak(() => {
     io.make_folders("work/series.csv")
-    process = start_in_utc("1 open")
+    process = start("1 open")
     press(process, "e", "Not exported")
     io.remove("work/series.csv")
     process.type_text("eq")
@@ -1121,7 +1069,7 @@ test "however a session ends, it says why its latest export failed, and nothing 
 ) with scenarios {
   set_time_limit(120s)
   with_files(() => {
-    process = start_showing("1 open")
+    process = start("1 open")
     var reason: Text? = none
     for doing in doings {
       match doing {
