@@ -1,9 +1,11 @@
 // These tests run the real main on a simulated machine.
-import csv
 import io
 import server/scenarios { CommandResult, HostProcess, becomes_true, run_command }
 import ./scenes/analyst {
   arguments, escape, export_now, launch, press, quit, screen, session, start,
+}
+import ./scenes/outputs {
+  decided, estimates, exported, line_at, on_the_hour, referred, series, state_by_hour,
 }
 
 const readings = """
@@ -240,20 +242,6 @@ fn write_hours(counts: [Str], complete_hour: Int? = none) {
   scenarios.write_file("t.csv", total_rows)
 }
 
-fn exported(name: Str) -> List<List<Text>> {
-  csv.rows(scenarios.read_file("work/{name}") else panic("it wasn't exported"), ',')[1..]
-}
-
-fn estimates() -> List<Text> {
-  exported("series.csv").filter(row => row[3] == "estimated").map(row => row[2])
-}
-
-fn state_by_hour() -> List<Text> {
-  exported("series.csv").filter(row => row[1].contains(":00:00+")).map(row => row[6])
-}
-
-fn referred() -> List<Text> { exported("referrals.csv").map(row => "{row[3]}: {row[4]}") }
-
 test "a blank serial number doesn't hide a new meter" with scenarios {
   with_files(() => {
     write_hours(["100 A", "9000", "9020 B"])
@@ -262,7 +250,7 @@ test "a blank serial number doesn't hide a new meter" with scenarios {
     _ = session("f\rnf\r")
     expect estimates() == [] and state_by_hour() == ["visit", "visit"]
     _ = session("m110\r8990\r\r")
-    expect estimates() == ["5", "5"]
+    expect estimates() == [5, 5]
 
     write_hours(["100 A", "9000", "9020 B"], complete_hour: 1)
     _ = session("")
@@ -276,7 +264,7 @@ test "a blank between two of one serial number counts as that one" with scenario
     expect session("").contains("1 open  1 investigating")
     expect session("m").contains("doesn't fit these totals")
     _ = session("n\r")
-    expect referred() == ["investigate: total went down"] and estimates() == ["5", "5"]
+    expect referred() == ["investigate: total went down"] and estimates() == [5, 5]
   })
 }
 
@@ -287,7 +275,7 @@ test "a fill up to a blank is set aside only if the next serial number differs" 
 
     write_hours(["100 A", "120", "140 A"])
     expect not session("").contains("The data has changed")
-    expect estimates() == ["5", "5"]
+    expect estimates() == [5, 5]
 
     write_hours(["100 A", "120", "140 B"])
     expect session("").contains("The data has changed for 1 gap ")
@@ -324,9 +312,8 @@ test "an earlier version's visits and allowed fills are kept" with scenarios {
     scenarios.write_file("work/decisions.json", earlier_decisions)
     expect session("").contains("The data has changed for 2 gaps")
     expect state_by_hour() == ["investigating", "filled", "investigating", "visit"]
-    expect exported("series.csv").map(row => row[7]).chunks(4).map(hour => hour[0])
-      == ["", "hand", "", "hand"]
-    expect estimates() == ["5", "5"]
+    expect on_the_hour().map(row => row.decided) == ["", "hand", "", "hand"]
+    expect estimates() == [5, 5]
   })
 }
 
@@ -334,7 +321,7 @@ test "nothing fills or explains a gap at a total that's wrongly 0" with scenario
   with_files(() => {
     write_hours(["95000000", "0", "0", "95000060", "95000080"])
     _ = session("nnn\r")
-    expect estimates() == ["5", "5"]
+    expect estimates() == [5, 5]
     expect referred() == [
       "investigate: total went down",
       "investigate: readings over total",
@@ -343,7 +330,7 @@ test "nothing fills or explains a gap at a total that's wrongly 0" with scenario
 
     gap = each(0..3)
     _ = session("n".repeat(gap) + each("f", "s", "r", "m") + "\r")
-    expect estimates() == ["5", "5"] and state_by_hour()[gap] == "visit"
+    expect estimates() == [5, 5] and state_by_hour()[gap] == "visit"
   })
 }
 
@@ -351,7 +338,7 @@ test "a rollover makes no total suspect" with scenarios {
   with_files(() => {
     write_hours(["970", "990", "10", "30"])
     _ = session("nr\r")
-    expect estimates() == ["5", "5"] and state_by_hour() == ["open", "filled", "open"]
+    expect estimates() == [5, 5] and state_by_hour() == ["open", "filled", "open"]
   })
 }
 
@@ -359,7 +346,7 @@ test "a fill is set aside once a later total makes its own suspect" with scenari
   with_files(() => {
     write_hours(["100", "900000"])
     _ = session("\r")
-    expect estimates() == ["449945", "449945"]
+    expect estimates() == [449945, 449945]
 
     write_hours(["100", "900000", "140"])
     expect session("").contains("The data has changed for 1 gap ")
@@ -395,7 +382,7 @@ test "totals aren't compared across a change of serial number" with scenarios {
   with_files(() => {
     write_hours(["100 A", "900 A", each("140 B", "140"), "160 B"])
     _ = session("\r")
-    expect estimates() == ["395", "395"]
+    expect estimates() == [395, 395]
   })
 }
 
@@ -423,14 +410,14 @@ test "a meter that has been silent for a day is queued, and its visit lasts" wit
 
     _ = session("v\r")
     expect referred() == ["visit: fell silent"]
-    rows = exported("series.csv").filter(row => row[0] == "M")
-    expect rows.map(row => row[3])
+    rows = series().filter(row => row.meter == "M")
+    expect rows.map(row => row.quality)
       == List<Text>.filled(4, "real") + List<Text>.filled(96, "missing")
-    expect rows[99][1] == "2026-03-03T00:45:00+00:00"
+    expect rows[99].start == "2026-03-03T00:45:00+00:00"
 
     add_reading("N,2026-03-09T00:00:00Z,5")
     expect not session("").contains("The data has changed")
-    expect exported("series.csv").filter(row => row[0] == "M") == rows
+    expect series().filter(row => row.meter == "M") == rows
     expect referred() == ["visit: fell silent"]
   })
 }
@@ -459,12 +446,12 @@ test "an export with real, estimated and silent rows loads again" with scenarios
   with_files(() => {
     write_hours(["100", "120"])
     add_reading("N,2026-03-03T00:45:00Z,5")
-    expect session("\r").contains("fell silent") and estimates() == ["5", "5"]
-    series = scenarios.read_file("work/series.csv") else panic("it was exported")
+    expect session("\r").contains("fell silent") and estimates() == [5, 5]
+    first_export = exported("series.csv")
 
-    scenarios.write_file("r.csv", series)
+    scenarios.write_file("r.csv", first_export)
     _ = session("")
-    expect scenarios.read_file("work/series.csv") == series
+    expect exported("series.csv") == first_export
   })
 }
 
@@ -513,15 +500,6 @@ fn listed(process: HostProcess) -> List<Text> {
   rows.map(line => "{line.cut(' ').0}")
 }
 
-// Describes each exported gap that has a decision, as in "Ash batch 20 60".
-fn decided() -> List<Text> {
-  rows = exported("series.csv").filter(row => row[7] != "")
-  rows.chunks_by(row => row[0]).map(gap => {
-    numbers = gap.filter(row => row[3] == "estimated").map(row => row[2])
-    ([gap[0][0], gap[0][7]] + numbers).join(" ")
-  })
-}
-
 const ash_in_batch = "Ash batch 20 60"
 const birch_in_batch = "Birch batch 10 30 10 10 10 10 10 10"
 const dash_in_batch = "Dash batch 30 90"
@@ -536,10 +514,12 @@ test "a batch fills the routine gaps, and says why the others are left out" with
 
     export_now(process)
     expect decided() == [ash_in_batch, birch_in_batch, dash_in_batch]
-    rows = exported("series.csv")
-    expect rows[96].join(",") == "Ash,2026-03-03T00:00:00+00:00,20,estimated,shaped,,filled,batch"
-    expect rows[..96].all(row => row[7] == "") and rows[96..192].all(row => row[7] == "batch")
-    expect rows.filter(row => row[1].starts_with("2026-03-03T00:00")).map(row => row[6])
+    rows = series()
+    expect line_at("2026-03-03T00:00")
+      == "Ash,2026-03-03T00:00:00+00:00,20,estimated,shaped,,filled,batch"
+    expect rows[..96].all(row => row.decided == "")
+      and rows[96..192].all(row => row.decided == "batch")
+    expect rows.filter(row => row.start.starts_with("2026-03-03T00:00")).map(row => row.state)
       == ["filled", "filled", "open", "filled", "open", "open", "investigating"]
   })
 }
@@ -571,7 +551,7 @@ test "a batch keeps to the listed names, and the counts and the export don't" wi
     press(process, "\r", "4 open  1 investigating  2 filled")
     export_now(process)
     expect decided() == [ash_in_batch, dash_in_batch]
-    expect Set.of(exported("series.csv").map(row => row[0])).size == 7
+    expect Set.of(series().map(row => row.meter)).size == 7
 
     saved = scenarios.read_file("work/decisions.json")
     scenarios.write_file("work/series.csv", "untouched")
@@ -680,10 +660,10 @@ test "an earlier version's fill is by hand, and the new export loads again" with
     _ = session("a\r")
     expect decided() == ["Ash hand 40 40", birch_in_batch, dash_in_batch]
 
-    series = scenarios.read_file("work/series.csv") else panic("it was exported")
-    scenarios.write_file("r.csv", series)
+    first_export = exported("series.csv")
+    scenarios.write_file("r.csv", first_export)
     _ = session("")
-    expect scenarios.read_file("work/series.csv") == series
+    expect exported("series.csv") == first_export
 
     _ = session("U\r")
     expect decided() == ["Ash hand 40 40"]
@@ -758,8 +738,6 @@ fn with_oak(scene: fn()) {
   })
 }
 
-fn oak_at_00_45() -> Text { exported("series.csv")[99].join(",") }
-
 test "a fill with no share above the maximum is unchanged" with scenarios {
   with_oak(() => {
     options = each("", "--max-wh 80", "--max-wh 999999")
@@ -776,7 +754,8 @@ test "a capped fill is exported as shaped, and a flat one is still even" with sc
     expect shown.contains("200 Wh over 4 quarter-hours. The usual is 100 Wh.")
     _ = session("\r", "--max-wh 74")
     expect decided() == ["Oak hand 21 42 63 74"]
-    expect oak_at_00_45() == "Oak,2026-03-03T00:45:00+00:00,74,estimated,shaped,,filled,hand"
+    expect line_at("2026-03-03T00:45")
+      == "Oak,2026-03-03T00:45:00+00:00,74,estimated,shaped,,filled,hand"
     _ = session("f\r", "--max-wh 74")
     expect decided() == ["Oak hand 50 50 50 50"]
   })
@@ -816,7 +795,7 @@ test "a fill under an explanation is capped" with scenarios {
     (keys, explanation) = each(("r", "rolled over"), ("m10000\r0\r", "meter replaced"))
     _ = session("{keys}\r", "--max-wh 74")
     expect decided() == ["Oak hand 21 42 63 74"]
-    expect oak_at_00_45().ends_with(",shaped,{explanation},filled,hand")
+    expect line_at("2026-03-03T00:45").ends_with(",shaped,{explanation},filled,hand")
   })
 }
 
@@ -837,7 +816,7 @@ test "a real reading above the maximum is exported as it is" with scenarios {
     write_oak(noon: 500, counts: [1000, 2020, 3630])
     _ = session("\r", "--max-wh 74")
     expect decided() == ["Oak hand 21 42 63 74"]
-    expect exported("series.csv")[96 + 48][2..4] == ["500", "real"]
+    expect line_at("2026-03-03T12:00").starts_with("Oak,2026-03-03T12:00:00+00:00,500,real,")
   })
 }
 
@@ -845,7 +824,7 @@ test "a gap with too much left for the maximum stays open, and Enter orders a vi
     with scenarios {
   with_oak(() => {
     expect session("", "--max-wh 49").contains("would need estimates above --max-wh")
-    expect oak_at_00_45().ends_with(",,missing,,,open,")
+    expect line_at("2026-03-03T00:45").ends_with(",,missing,,,open,")
     _ = session("{each("", "f", "s")}\r", "--max-wh 49")
     expect estimates() == [] and referred() == ["visit: readings missing"]
   })

@@ -46,6 +46,10 @@ table Key  | typed: Str {
 // began at 0.
 const last_count = 12
 
+// The model expects whole rows, so that it checks the order of the columns too.
+const wh_column = 2       // in series.csv
+const problem_column = 4  // in referrals.csv
+
 // `explanation` and `method` are as the export words them.
 type Choice = visit | fill(explanation: Text, method: Text)
 
@@ -357,7 +361,7 @@ fn Model.check_rows(edit self, gap: Stretch, rows: [List<Text>], place: Place) {
     if reading is some(wh) {
       cells = ["{wh}", "real", ""]
     } else if choice is some(:fill(_, method)) {
-      wh = rows[offset][2].parse_digits(10) else panic("an estimate is missing or negative")
+      wh = rows[offset][wh_column].parse_digits(10) else panic("an estimate is missing or negative")
       estimates.push(wh)
       cells = ["{wh}", "estimated", method]
     }
@@ -413,9 +417,9 @@ fn Model.check_export(edit self, stretches: [Stretch], place: Place) {
     ])
   }
 
-  // The fifth column only words the problem.
+  // How the problem is worded is left out.
   referrals = csv.rows(io.read_text("work/referrals.csv"), ',')
-  expect referrals[1..].map(row => row[..4] + row[5..]) == referred
+  expect referrals[1..].map(row => row[..problem_column] + row[problem_column + 1..]) == referred
 }
 
 // Starts the program's parts as main does, types some keys and exports.
