@@ -1,17 +1,21 @@
 // Values that the tests of several modules share.
+import time
 import ./meter { Meter, Reading, TimedTotal }
 import ./quarters { Quarter }
 import ./span { Span }
 import ./totals { Total, Wh }
 
-pub fn quarter(time: Str) -> Quarter {
-  quarters.parse(time) catch _ { panic("that isn't a time") }
+// Most tests' readings begin at midnight UTC on Monday 2 March 2026.
+pub const monday: Moment = time.parse("2026-03-02T00:00:00Z") else panic("that's a time")
+
+pub fn quarter(text: Str) -> Quarter {
+  quarters.parse(text) catch _ { panic("that isn't a time") }
 }
 
-// A span that starts at midnight UTC on Monday 2 March 2026.
+// A span that starts at `monday`.
 pub fn span_of(opening: Wh?, readings: [Wh?], closing: Wh?) -> Span {
   Span {
-    start: quarter("2026-03-02T00:00:00Z"),
+    start: quarter("{monday}"),
     readings,
     opening: opening.map(wh => Total { wh }),
     closing: closing.map(wh => Total { wh }),
@@ -21,9 +25,9 @@ pub fn span_of(opening: Wh?, readings: [Wh?], closing: Wh?) -> Span {
 // A meter with a total at each midnight from Monday 2 March to Thursday 5 March 2026. It reads 100
 // Wh a quarter-hour, but 300 at 07:00, and on Wednesday it misses 07:00 and 07:15.
 pub fn household(name: Str, wednesday_total: Wh, thursday_total: Wh) -> Meter {
-  monday = quarter("2026-03-02T00:00:00Z")
+  start = quarter("{monday}")
   readings = List.filled_by(3 * 96, offset => Reading {
-    at: monday + offset,
+    at: start + offset,
     wh: if offset - 2 * 96 is 28 | 29 { none } else if offset % 96 == 28 { 300 } else { 100 },
   })
 
@@ -34,7 +38,7 @@ pub fn household(name: Str, wednesday_total: Wh, thursday_total: Wh) -> Meter {
     thursday_total,
   ]
   timed =
-    List.filled_by(4, day => TimedTotal { at: monday + day * 96, total: Total { wh: counts[day] } })
+    List.filled_by(4, day => TimedTotal { at: start + day * 96, total: Total { wh: counts[day] } })
   Meter.new(name, readings, timed) catch _ { panic("nothing conflicts") }
 }
 

@@ -1,29 +1,18 @@
 // These tests run the real main on a simulated machine.
 import io
 import server/scenarios { CommandResult, HostProcess, becomes_true, run_command }
+import ./fixtures { monday }
 import ./scenes/analyst {
   arguments, escape, export_now, launch, press, quit, screen, session, start,
 }
+import ./scenes/inputs { Inputs, Total, a_and_b, grove, hours, oak, tuesday, wednesday, write }
 import ./scenes/outputs {
   decided, estimates, exported, line_at, on_the_hour, referred, series, state_by_hour,
 }
 
-const readings = """
-  meter,start,wh
-  A,2026-03-02T00:00:00Z,10
-  B,2026-03-02T00:00:00Z,10
-  """
-
-// A has 5 Wh left for two missing readings, and B would need -1 Wh for one.
-const totals = """
-  meter,time,total_wh
-  A,2026-03-02T00:00:00Z,100
-  A,2026-03-02T00:45:00Z,115
-  B,2026-03-02T00:00:00Z,100
-  B,2026-03-02T00:30:00Z,109
-  """
-
-fn with_files(scene: fn()) {
+// Runs the scene on a machine that has these inputs as r.csv and t.csv.
+fn with_inputs(given: Inputs, scene: fn()) {
+  (readings, totals) = (given.readings_csv(), given.totals_csv())
   scenarios.run(main, autostart: false, files: [("r.csv", readings), ("t.csv", totals)], scene)
 }
 
@@ -32,7 +21,7 @@ fn refusal(message: Str) -> CommandResult {
 }
 
 test "gaps are shown in the customers' time, q quits, and Ctrl-C isn't a success" with scenarios {
-  with_files(() => {
+  with_inputs(a_and_b(), () => {
     (key, exit_code) = each(("q", 0), ("\x03", 130))
     process = start("Mon  2 Mar 2026 01:15", "Europe/Berlin")
     process.type_text(key)
@@ -41,7 +30,7 @@ test "gaps are shown in the customers' time, q quits, and Ctrl-C isn't a success
 }
 
 test "it says why it can't start" with scenarios {
-  with_files(() => {
+  with_inputs(a_and_b(), () => {
     expect run_command(arguments()).stderr.contains("can't use the terminal")
     expect run_command(arguments().replace("r.csv", "x.csv"))
       == refusal("x.csv: no such file or folder")
@@ -53,19 +42,19 @@ test "it says why it can't start" with scenarios {
 }
 
 test "a decision survives a power cut, until the data changes" with scenarios {
-  with_files(() => {
+  with_inputs(a_and_b(), () => {
     press(start("1 open"), "\r", "1 filled")
     scenarios.power_loss()
     start("1 filled").signal(:kill)
 
-    scenarios.write_file("r.csv", readings + "\nA,2026-03-02T00:15:00Z,1")
+    write(a_and_b().with_reading("A", monday + 15m, 1))
     press(start("1 open"), "", "The data has changed for 1 gap")
   })
 }
 
 test "whatever fails during a save, no decision that the screen confirmed is lost" with scenarios {
   set_time_limit(120s)
-  with_files(() => {
+  with_inputs(a_and_b(), () => {
     process = start("1 open")
     press(process, "\r", "1 filled")
     is_confirmed = simulate(() => {
@@ -81,7 +70,7 @@ test "whatever fails during a save, no decision that the screen confirmed is los
 
 test "whatever fails during an export, series.csv is the old one or the new one" with scenarios {
   set_time_limit(120s)
-  with_files(() => {
+  with_inputs(a_and_b(), () => {
     process = start("1 open")
     export_now(process)
     unfilled = scenarios.read_file("work/series.csv")
@@ -101,7 +90,7 @@ test "whatever fails during an export, series.csv is the old one or the new one"
 }
 
 test "of two sessions that start at once in one folder, one is refused" with scenarios {
-  with_files(() => {
+  with_inputs(a_and_b(), () => {
     both = [launch(), launch()]
     expect becomes_true(5s, () => both.count(process => screen(process).contains("1 open")) == 1)
     expect becomes_true(5s, () => both.count(process => process.exit_code() == 1) == 1)
@@ -110,7 +99,7 @@ test "of two sessions that start at once in one folder, one is refused" with sce
 }
 
 test "a damaged file of decisions is left alone" with scenarios {
-  with_files(() => {
+  with_inputs(a_and_b(), () => {
     scenarios.write_file("work/decisions.json", "shopping list")
     expect run_command(arguments()).stderr.starts_with("metergaps: work/decisions.json is damaged")
     expect scenarios.read_file("work/decisions.json") == "shopping list"
@@ -118,7 +107,7 @@ test "a damaged file of decisions is left alone" with scenarios {
 }
 
 test "the export marks each estimate, and refers the negative gap unasked" with scenarios {
-  with_files(() => {
+  with_inputs(a_and_b(), () => {
     press(start("1 open", "Europe/Berlin"), "\re", "Wrote series.csv")
     expect scenarios.read_file("work/series.csv") == """
       meter,start,wh,quality,method,explanation,state,decided
@@ -138,7 +127,7 @@ test "the export marks each estimate, and refers the negative gap unasked" with 
 }
 
 test "a visit is referred, and a fill that was only looked at isn't exported" with scenarios {
-  with_files(() => {
+  with_inputs(a_and_b(), () => {
     press(start("1 open", "Europe/Berlin"), "v\rfe", "Wrote series.csv")
     expect scenarios.holds(scenarios.read_file("work/referrals.csv"), ",visit,readings missing,2,")
     expect scenarios.holds(
@@ -149,15 +138,15 @@ test "a visit is referred, and a fill that was only looked at isn't exported" wi
 }
 
 test "an input that the export would overwrite is refused" with scenarios {
-  with_files(() => {
-    scenarios.write_file("work/series.csv", readings)
+  with_inputs(a_and_b(), () => {
+    scenarios.write_file("work/series.csv", a_and_b().readings_csv())
     expect run_command(arguments().replace("r.csv", "work/series.csv"))
       == refusal("an export would overwrite work/series.csv, so use another folder")
   })
 }
 
 test "a u that was typed while the files were loading doesn't undo a decision" with scenarios {
-  with_files(() => {
+  with_inputs(a_and_b(), () => {
     first = start("1 open")
     press(first, "\r", "1 filled")
     first.signal(:kill)
@@ -172,12 +161,12 @@ test "a u that was typed while the files were loading doesn't undo a decision" w
 
 test "whatever is typed before the screen appears changes nothing" with scenarios {
   set_time_limit(120s)
-  with_files(() => {
+  with_inputs(a_and_b(), () => {
     // A has a decision, and B's is open again, which the first screen has to say.
     first = start("1 open")
     press(first, "\rn\r", "1 visit")
     first.signal(:kill)
-    scenarios.write_file("r.csv", readings.replace("B,2026-03-02T00:00:00Z,10", ""))
+    write(a_and_b().without_reading("B", monday))
     saved = scenarios.read_file("work/decisions.json")
     untouched = start("The data has changed for 1 gap")
     first_screen = screen(untouched)
@@ -213,7 +202,7 @@ test "whatever is typed before the screen appears changes nothing" with scenario
 }
 
 test "after a restart, an export that has an undone fill isn't taken for current" with scenarios {
-  with_files(() => {
+  with_inputs(a_and_b(), () => {
     first = start("1 open")
     press(first, "\re", "Wrote series.csv")
     press(first, "u", "not exported")
@@ -222,29 +211,8 @@ test "after a restart, an export that has an undone fill isn't taken for current
   })
 }
 
-// Gives meter M a total for each hour from midnight on 2 March 2026, such as "100", or "100 A" with
-// a serial number. Each hour's readings are 5, missing, 5, missing, but four 5s in `complete_hour`.
-fn write_hours(counts: [Str], complete_hour: Int? = none) {
-  var reading_rows = "meter,start,wh\n", total_rows = "meter,time,total_wh,serial\n"
-  for hour, count in counts {
-    (wh, serial) = count.cut(' ')
-    total_rows.add("M,2026-03-02T0{hour}:00:00Z,{wh},{serial else ""}\n")
-  }
-
-  for hour in 0..counts.size - 1 {
-    for minute in 0..60 by 15 {
-      if minute % 30 != 0 and hour != complete_hour { continue }
-      reading_rows.add("M,2026-03-02T0{hour}:{minute.zero_pad(2)}:00Z,5\n")
-    }
-  }
-
-  scenarios.write_file("r.csv", reading_rows)
-  scenarios.write_file("t.csv", total_rows)
-}
-
 test "a blank serial number doesn't hide a new meter" with scenarios {
-  with_files(() => {
-    write_hours(["100 A", "9000", "9020 B"])
+  with_inputs(hours(["100 A", "9000", "9020 B"]), () => {
     _ = session("")
     expect referred() == ["investigate: serial changed", "investigate: serial changed"]
     _ = session("f\rnf\r")
@@ -252,15 +220,14 @@ test "a blank serial number doesn't hide a new meter" with scenarios {
     _ = session("m110\r8990\r\r")
     expect estimates() == [5, 5]
 
-    write_hours(["100 A", "9000", "9020 B"], complete_hour: 1)
+    write(hours(["100 A", "9000", "9020 B"], complete_hour: 1))
     _ = session("")
     expect state_by_hour() == ["filled", "sound"]
   })
 }
 
 test "a blank between two of one serial number counts as that one" with scenarios {
-  with_files(() => {
-    write_hours(["100 A", "20", "40 A"])
+  with_inputs(hours(["100 A", "20", "40 A"]), () => {
     expect session("").contains("1 open  1 investigating")
     expect session("m").contains("doesn't fit these totals")
     _ = session("n\r")
@@ -269,34 +236,31 @@ test "a blank between two of one serial number counts as that one" with scenario
 }
 
 test "a fill up to a blank is set aside only if the next serial number differs" with scenarios {
-  with_files(() => {
-    write_hours(["100 A", "120"])
+  with_inputs(hours(["100 A", "120"]), () => {
     _ = session("\r")
 
-    write_hours(["100 A", "120", "140 A"])
+    write(hours(["100 A", "120", "140 A"]))
     expect not session("").contains("The data has changed")
     expect estimates() == [5, 5]
 
-    write_hours(["100 A", "120", "140 B"])
+    write(hours(["100 A", "120", "140 B"]))
     expect session("").contains("The data has changed for 1 gap ")
     expect estimates() == [] and state_by_hour() == ["investigating", "investigating"]
   })
 }
 
 test "a replacement is set aside if the serial number behind it is corrected" with scenarios {
-  with_files(() => {
-    write_hours(["100 A", "9000", "9020 B"])
+  with_inputs(hours(["100 A", "9000", "9020 B"]), () => {
     _ = session("m110\r8990\r\r")
 
-    write_hours(["100 A", "9000", each("9020 A", "9020")])
+    write(hours(["100 A", "9000", each("9020 A", "9020")]))
     expect session("").contains("The data has changed for 1 gap ")
     expect estimates() == [] and state_by_hour() == ["open", "open"]
   })
 }
 
 test "blanks before the first serial number or after the last aren't judged" with scenarios {
-  with_files(() => {
-    write_hours(["100", "20", "40 A", "60", "20"])
+  with_inputs(hours(["100", "20", "40 A", "60", "20"]), () => {
     _ = session("nn\rnm60\r0\r\r")
     expect state_by_hour() == ["investigating", "open", "filled", "filled"]
   })
@@ -307,8 +271,7 @@ test "blanks before the first serial number or after the last aren't judged" wit
 const earlier_decisions: [u8] = embed "golden/decisions.json"
 
 test "an earlier version's visits and allowed fills are kept" with scenarios {
-  with_files(() => {
-    write_hours(["100 A", "20", "40 A", "9000", "9020 B"])
+  with_inputs(hours(["100 A", "20", "40 A", "9000", "9020 B"]), () => {
     scenarios.write_file("work/decisions.json", earlier_decisions)
     expect session("").contains("The data has changed for 2 gaps")
     expect state_by_hour() == ["investigating", "filled", "investigating", "visit"]
@@ -318,8 +281,7 @@ test "an earlier version's visits and allowed fills are kept" with scenarios {
 }
 
 test "nothing fills or explains a gap at a total that's wrongly 0" with scenarios {
-  with_files(() => {
-    write_hours(["95000000", "0", "0", "95000060", "95000080"])
+  with_inputs(hours(["95000000", "0", "0", "95000060", "95000080"]), () => {
     _ = session("nnn\r")
     expect estimates() == [5, 5]
     expect referred() == [
@@ -335,20 +297,18 @@ test "nothing fills or explains a gap at a total that's wrongly 0" with scenario
 }
 
 test "a rollover makes no total suspect" with scenarios {
-  with_files(() => {
-    write_hours(["970", "990", "10", "30"])
+  with_inputs(hours(["970", "990", "10", "30"]), () => {
     _ = session("nr\r")
     expect estimates() == [5, 5] and state_by_hour() == ["open", "filled", "open"]
   })
 }
 
 test "a fill is set aside once a later total makes its own suspect" with scenarios {
-  with_files(() => {
-    write_hours(["100", "900000"])
+  with_inputs(hours(["100", "900000"]), () => {
     _ = session("\r")
     expect estimates() == [449945, 449945]
 
-    write_hours(["100", "900000", "140"])
+    write(hours(["100", "900000", "140"]))
     expect session("").contains("The data has changed for 1 gap ")
     expect referred() == ["investigate: suspect total", "investigate: total went down"]
     expect estimates() == []
@@ -356,55 +316,47 @@ test "a fill is set aside once a later total makes its own suspect" with scenari
 }
 
 test "a visit stands when its total becomes suspect" with scenarios {
-  with_files(() => {
-    write_hours(["100", "900000"])
+  with_inputs(hours(["100", "900000"]), () => {
     _ = session("v\r")
 
-    write_hours(["100", "900000", "140"])
+    write(hours(["100", "900000", "140"]))
     expect not session("").contains("The data has changed")
     expect referred() == ["visit: suspect total", "investigate: total went down"]
   })
 }
 
 test "the screen says which total is suspect, and that it's why a key is refused" with scenarios {
-  with_files(() => {
-    write_hours(["61000000", "0", "61000040"])
+  with_inputs(hours(["61000000", "0", "61000040"]), () => {
     expect session("").contains("The closing total, 0 Wh, is suspect")
     expect session("n").contains("The opening total, 0 Wh, is suspect")
     expect session(each("f", "s", "r", "m")).contains("suspect total can't be filled or explained")
 
-    write_hours(["100", "0", "900", "140"])
+    write(hours(["100", "0", "900", "140"]))
     expect session("n").contains("Both totals are suspect, 0 Wh and 900 Wh")
   })
 }
 
 test "totals aren't compared across a change of serial number" with scenarios {
-  with_files(() => {
-    write_hours(["100 A", "900 A", each("140 B", "140"), "160 B"])
+  with_inputs(hours(["100 A", "900 A", each("140 B", "140"), "160 B"]), () => {
     _ = session("\r")
     expect estimates() == [395, 395]
   })
 }
 
 test "a sound span stays sound beside a suspect total" with scenarios {
-  with_files(() => {
-    write_hours(["100", "120", "110"], complete_hour: 0)
+  with_inputs(hours(["100", "120", "110"], complete_hour: 0), () => {
     expect session("").contains("The opening total, 120 Wh, is suspect")
     expect state_by_hour() == ["sound", "investigating"]
   })
 }
 
-fn add_reading(row: Str) {
-  scenarios.write_file(
-    "r.csv",
-    "{scenarios.read_file("r.csv") else panic("it was written")}{row}\n",
-  )
-}
+const next_monday = monday + 7 * 24h
+
+fn complete_hour() -> Inputs { hours(["100", "120"], complete_hour: 0) }
 
 test "a meter that has been silent for a day is queued, and its visit lasts" with scenarios {
-  with_files(() => {
-    write_hours(["100", "120"], complete_hour: 0)
-    add_reading("N,2026-03-03T00:45:00Z,5")
+  a_day_behind = complete_hour().with_reading("N", tuesday + 45m, 5)
+  with_inputs(a_day_behind, () => {
     shown = session("")
     expect shown.contains("1 waiting") and shown.contains("96 fell silent")
 
@@ -415,7 +367,7 @@ test "a meter that has been silent for a day is queued, and its visit lasts" wit
       == List<Text>.filled(4, "real") + List<Text>.filled(96, "missing")
     expect rows[99].start == "2026-03-03T00:45:00+00:00"
 
-    add_reading("N,2026-03-09T00:00:00Z,5")
+    write(a_day_behind.with_reading("N", next_monday, 5))
     expect not session("").contains("The data has changed")
     expect series().filter(row => row.meter == "M") == rows
     expect referred() == ["visit: fell silent"]
@@ -423,74 +375,30 @@ test "a meter that has been silent for a day is queued, and its visit lasts" wit
 }
 
 test "a meter that has been silent for less than a day isn't queued" with scenarios {
-  with_files(() => {
-    write_hours(["100", "120"], complete_hour: 0)
-    add_reading("N,2026-03-03T00:30:00Z,5")
+  with_inputs(complete_hour().with_reading("N", tuesday + 30m, 5), () => {
     expect session("").contains("There are no gaps in 2 meters")
   })
 }
 
 test "a waiting gap is to be decided again once its meter falls silent" with scenarios {
-  with_files(() => {
-    write_hours(["100", "120"], complete_hour: 0)
-    add_reading("M,2026-03-02T01:15:00Z,5")
+  waiting = complete_hour().with_reading("M", monday + 75m, 5)
+  with_inputs(waiting, () => {
     _ = session("v\r")
 
-    add_reading("N,2026-03-09T00:00:00Z,5")
+    write(waiting.with_reading("N", next_monday, 5))
     shown = session("")
     expect shown.contains("The data has changed for 1 gap ") and shown.contains("97 fell silent")
   })
 }
 
 test "an export with real, estimated and silent rows loads again" with scenarios {
-  with_files(() => {
-    write_hours(["100", "120"])
-    add_reading("N,2026-03-03T00:45:00Z,5")
+  with_inputs(hours(["100", "120"]).with_reading("N", tuesday + 45m, 5), () => {
     expect session("\r").contains("fell silent") and estimates() == [5, 5]
     first_export = exported("series.csv")
 
     scenarios.write_file("r.csv", first_export)
     _ = session("")
     expect exported("series.csv") == first_export
-  })
-}
-
-// The meters of the ticket about batches, with how many of Tuesday's first readings each lacks.
-const grove: List<(Text, Int, Int)> = [
-  ("Ash", 2, 3000),
-  ("Birch", 8, 2960),
-  ("Cedar", 9, 2960),
-  ("Dash", 2, 3040),
-  ("Elm", 2, 3041),
-  ("Fir", 2, 2960),
-  ("Gum", 2, 2919),
-]
-
-// Every reading is 10, but Monday's at 00:15 is 30. Fir has nothing for Monday.
-fn write_grove(ash_total: Int = 3000) {
-  var reading_rows = "meter,start,wh\n", total_rows = "meter,time,total_wh\n"
-  for (name, missing, last_total) in grove {
-    for at in 0..2 * 96 {
-      if 96 <= at < 96 + missing or at < 96 and name == "Fir" { continue }
-      time = Moment.from_ms(1_772_409_600_000) + 15m * at
-      reading_rows.add("{name},{time},{if at == 1 { 30 } else { 10 }}\n")
-    }
-
-    if name != "Fir" { total_rows.add("{name},2026-03-02T00:00:00Z,1000\n") }
-    total_rows.add("{name},2026-03-03T00:00:00Z,1980\n")
-    total_rows.add(
-      "{name},2026-03-04T00:00:00Z,{if name == "Ash" { ash_total } else { last_total }}\n"
-    )
-  }
-
-  scenarios.write_file("r.csv", reading_rows)
-  scenarios.write_file("t.csv", total_rows)
-}
-
-fn with_grove(scene: fn()) {
-  with_files(() => {
-    write_grove()
-    scene()
   })
 }
 
@@ -505,7 +413,7 @@ const birch_in_batch = "Birch batch 10 30 10 10 10 10 10 10"
 const dash_in_batch = "Dash batch 30 90"
 
 test "a batch fills the routine gaps, and says why the others are left out" with scenarios {
-  with_grove(() => {
+  with_inputs(grove(), () => {
     process = start("6 open  1 investigating")
     press(process, "a", "3 routine gaps, with 300 Wh")
     expect screen(process).contains("0 changed, 1 too long, 1 no usual, 1 unusual")
@@ -525,7 +433,7 @@ test "a batch fills the routine gaps, and says why the others are left out" with
 }
 
 test "the counts follow the limit, and a refused or canceled batch decides nothing" with scenarios {
-  with_grove(() => {
+  with_inputs(grove(), () => {
     process = start("6 open")
     press(process, "a\x7f9", "4 routine gaps, with 410 Wh")
     press(process, "\x7f1", "0 routine gaps, with 0 Wh")
@@ -542,7 +450,7 @@ test "the counts follow the limit, and a refused or canceled batch decides nothi
 }
 
 test "a batch keeps to the listed names, and the counts and the export don't" with scenarios {
-  with_grove(() => {
+  with_inputs(grove(), () => {
     process = start("7 of 7 gaps listed")
     press(process, "/ASH\r", "2 of 7 gaps listed")
     expect listed(process) == ["Ash", "Dash"]
@@ -565,7 +473,7 @@ test "a batch keeps to the listed names, and the counts and the export don't" wi
 }
 
 test "a batch passes over a gap that was decided by hand, and lists afresh" with scenarios {
-  with_grove(() => {
+  with_inputs(grove(), () => {
     process = start("6 open")
     press(process, "t", "6 of 7 gaps listed: open")
     press(process, "v\r\r", "5 open  1 investigating  1 visit")
@@ -581,9 +489,9 @@ test "a batch passes over a gap that was decided by hand, and lists afresh" with
 }
 
 test "a gap whose data changed is left out, even once it's decided and reopened" with scenarios {
-  with_grove(() => {
+  with_inputs(grove(), () => {
     _ = session("\r")
-    write_grove(ash_total: 3004)
+    write(grove(ash_total: 3004))
     process = start("The data has changed for 1 gap")
     press(process, "{each("", "\ru")}a", "2 routine gaps, with 220 Wh")
     expect screen(process).contains("1 changed, 1 too long")
@@ -591,7 +499,7 @@ test "a gap whose data changed is left out, even once it's decided and reopened"
 }
 
 test "U takes back each batch in turn after a restart, and no decision by hand" with scenarios {
-  with_grove(() => {
+  with_inputs(grove(), () => {
     first = start("6 open")
     press(first, "a\r", "Filled 3 gaps.")
     press(first, "a\x7f9\r", "Filled 1 gap.")
@@ -616,9 +524,9 @@ test "U takes back each batch in turn after a restart, and no decision by hand" 
 }
 
 test "U leaves a fill that's set aside, which comes back in its batch" with scenarios {
-  with_grove(() => {
+  with_inputs(grove(), () => {
     _ = session("a\r")
-    write_grove(ash_total: 3004)
+    write(grove(ash_total: 3004))
     second = start("The data has changed for 1 gap")
     press(second, "U", "This reopens 2 gaps")
     press(second, "\r", "6 open")
@@ -627,7 +535,7 @@ test "U leaves a fill that's set aside, which comes back in its batch" with scen
     escape(second)
     quit(second)
 
-    write_grove()
+    write(grove())
     third = start("1 filled")
     export_now(third)
     expect decided() == [ash_in_batch]
@@ -636,16 +544,12 @@ test "U leaves a fill that's set aside, which comes back in its batch" with scen
 }
 
 test "a fill that comes back doesn't join a batch that was made while it was away" with scenarios {
-  with_grove(() => {
+  with_inputs(grove(), () => {
     _ = session("/ash\ra\x7f2\r")
-    for name in ["r.csv", "t.csv"] {
-      rows = (scenarios.read_file(name) else panic("it was written")).lines()
-      scenarios.write_file(name, rows.filter(row => not row.contains("sh,")).join("\n"))
-    }
-
+    write(grove().without_meters(["Ash", "Dash"]))
     expect session("U").contains("There's no batch to undo.")
     _ = session("a\r")
-    write_grove()
+    write(grove())
     _ = session("U\r")
     expect decided() == [ash_in_batch, dash_in_batch]
   })
@@ -655,7 +559,7 @@ test "a fill that comes back doesn't join a batch that was made while it was awa
 const decisions_before_batches: [u8] = embed "golden/before_batches.json"
 
 test "an earlier version's fill is by hand, and the new export loads again" with scenarios {
-  with_grove(() => {
+  with_inputs(grove(), () => {
     scenarios.write_file("work/decisions.json", decisions_before_batches)
     _ = session("a\r")
     expect decided() == ["Ash hand 40 40", birch_in_batch, dash_in_batch]
@@ -671,7 +575,7 @@ test "an earlier version's fill is by hand, and the new export loads again" with
 }
 
 test "a batch on a full disk says so, fills nothing, and can be tried again" with scenarios {
-  with_grove(() => {
+  with_inputs(grove(), () => {
     process = start("6 open")
     scenarios.main_host().edit_disk((edit disk) => { disk.free_bytes = 0 })
     press(process, "a\r", "Not saved")
@@ -683,7 +587,7 @@ test "a batch on a full disk says so, fills nothing, and can be tried again" wit
 
 test "whatever fails, a batch is saved or undone whole, as the screen says" with scenarios {
   set_time_limit(120s)
-  with_grove(() => {
+  with_inputs(grove(), () => {
     process = start("6 open")
     press(process, "/elm\r\r", "5 open")
     escape(process)
@@ -711,35 +615,8 @@ test "whatever fails, a batch is saved or undone whole, as the screen says" with
   })
 }
 
-// The meter of the ticket about --max-wh. Every reading is 10, but for Monday's first four and
-// Tuesday's at noon. Tuesday's first four are missing, and these totals leave 200 Wh for them.
-fn write_oak(
-  monday: [Int; 4] = [10, 20, 30, 40],
-  noon: Int = 10,
-  counts: [Int; 3] = [1000, 2020, 3140],
-) {
-  first = Moment.from_ms(1_772_409_600_000)
-  var reading_rows = "meter,start,wh\n", total_rows = "meter,time,total_wh\n"
-  for at in 0..2 * 96 {
-    if 96 <= at < 100 { continue }
-    wh = if at < 4 { monday[at] } else if at == 96 + 48 { noon } else { 10 }
-    reading_rows.add("Oak,{first + 15m * at},{wh}\n")
-  }
-
-  for day, count in counts { total_rows.add("Oak,{first + 24h * day},{count}\n") }
-  scenarios.write_file("r.csv", reading_rows)
-  scenarios.write_file("t.csv", total_rows)
-}
-
-fn with_oak(scene: fn()) {
-  with_files(() => {
-    write_oak()
-    scene()
-  })
-}
-
 test "a fill with no share above the maximum is unchanged" with scenarios {
-  with_oak(() => {
+  with_inputs(oak(), () => {
     options = each("", "--max-wh 80", "--max-wh 999999")
     expect not session("", options).contains("capped")
     _ = session("\r", options)
@@ -748,7 +625,7 @@ test "a fill with no share above the maximum is unchanged" with scenarios {
 }
 
 test "a capped fill is exported as shaped, and a flat one is still even" with scenarios {
-  with_oak(() => {
+  with_inputs(oak(), () => {
     shown = session("", "--max-wh 74")
     expect shown.contains("at most 74 Wh. 1 quarter-hour is capped.")
     expect shown.contains("200 Wh over 4 quarter-hours. The usual is 100 Wh.")
@@ -762,7 +639,7 @@ test "a capped fill is exported as shaped, and a flat one is still even" with sc
 }
 
 test "quarter-hours that are lifted above the maximum are capped in turn" with scenarios {
-  with_oak(() => {
+  with_inputs(oak(), () => {
     expect session("", "--max-wh 55").contains("3 quarter-hours are capped")
     _ = session("\r", "--max-wh 55")
     expect decided() == ["Oak hand 35 55 55 55"]
@@ -770,8 +647,7 @@ test "quarter-hours that are lifted above the maximum are capped in turn" with s
 }
 
 test "what's lost goes evenly to quarter-hours whose usual is all zero" with scenarios {
-  with_files(() => {
-    write_oak(monday: [0, 0, 50, 50])
+  with_inputs(oak(first_four: [0, 0, 50, 50]), () => {
     expect session("", "--max-wh 70").contains("2 quarter-hours are capped")
     _ = session("\r", "--max-wh 70")
     expect decided() == ["Oak hand 30 30 70 70"]
@@ -779,7 +655,7 @@ test "what's lost goes evenly to quarter-hours whose usual is all zero" with sce
 }
 
 test "a batch's fill is capped" with scenarios {
-  with_oak(() => {
+  with_inputs(oak(), () => {
     process = start(options: "--max-wh 74")
     press(process, "a", "1 routine gap, with 200 Wh")
     expect screen(process).contains("│ 1 quarter-hour is capped")
@@ -790,8 +666,7 @@ test "a batch's fill is capped" with scenarios {
 }
 
 test "a fill under an explanation is capped" with scenarios {
-  with_files(() => {
-    write_oak(counts: [8800, 9820, 940])
+  with_inputs(oak(counts: [8800, 9820, 940]), () => {
     (keys, explanation) = each(("r", "rolled over"), ("m10000\r0\r", "meter replaced"))
     _ = session("{keys}\r", "--max-wh 74")
     expect decided() == ["Oak hand 21 42 63 74"]
@@ -800,7 +675,7 @@ test "a fill under an explanation is capped" with scenarios {
 }
 
 test "a saved fill keeps its numbers until another is tried and accepted" with scenarios {
-  with_oak(() => {
+  with_inputs(oak(), () => {
     _ = session("\r")
     expect not session(each("", "\r", "s"), "--max-wh 74").contains("The data has changed")
     expect decided() == ["Oak hand 20 40 60 80"]
@@ -812,8 +687,7 @@ test "a saved fill keeps its numbers until another is tried and accepted" with s
 }
 
 test "a real reading above the maximum is exported as it is" with scenarios {
-  with_files(() => {
-    write_oak(noon: 500, counts: [1000, 2020, 3630])
+  with_inputs(oak(counts: [1000, 2020, 3630]).with_reading("Oak", tuesday + 12h, 500), () => {
     _ = session("\r", "--max-wh 74")
     expect decided() == ["Oak hand 21 42 63 74"]
     expect line_at("2026-03-03T12:00").starts_with("Oak,2026-03-03T12:00:00+00:00,500,real,")
@@ -822,7 +696,7 @@ test "a real reading above the maximum is exported as it is" with scenarios {
 
 test "a gap with too much left for the maximum stays open, and Enter orders a visit"
     with scenarios {
-  with_oak(() => {
+  with_inputs(oak(), () => {
     expect session("", "--max-wh 49").contains("would need estimates above --max-wh")
     expect line_at("2026-03-03T00:45").ends_with(",,missing,,,open,")
     _ = session("{each("", "f", "s")}\r", "--max-wh 49")
@@ -831,7 +705,7 @@ test "a gap with too much left for the maximum stays open, and Enter orders a vi
 }
 
 test "a saved fill stands even if the maximum leaves no room for a new one" with scenarios {
-  with_oak(() => {
+  with_inputs(oak(), () => {
     _ = session("\r")
     shown = session(each("", "f\r", "s\r"), "--max-wh 49")
     expect shown.contains("200 Wh over 4 quarter-hours") and not shown.contains("can't be filled")
@@ -840,7 +714,7 @@ test "a saved fill stands even if the maximum leaves no room for a new one" with
 }
 
 test "a maximum that isn't a whole number from 1 to 999999 stops the program" with scenarios {
-  with_files(() => {
+  with_inputs(a_and_b(), () => {
     given = each("0", "-5", "7.5", "lots", "1000000", "1e3", "0x10", "1,000", "9".repeat(30), "")
     stopped = run_command(arguments(options: "--max-wh {given}"))
     expect stopped.exit_code == 2 and stopped.stderr.lines()[0].contains("--max-wh")
@@ -848,61 +722,41 @@ test "a maximum that isn't a whole number from 1 to 999999 stops the program" wi
 }
 
 test "the help describes the maximum" with scenarios {
-  with_files(() => {
+  with_inputs(a_and_b(), () => {
     expect run_command("--help").stdout.contains("--max-wh N   the most that")
   })
 }
 
-// B stands in for A for the last hour of Monday, and both are read at each change.
-const stand_in: List<Text> = [
-  "Oak,2026-03-02T00:00:00Z,1000,A",
-  "Oak,2026-03-02T23:00:00Z,1980,A",
-  "Oak,2026-03-02T23:00:00Z,1990,B",
-  "Oak,2026-03-03T00:00:00Z,2030,B",
-  "Oak,2026-03-03T00:00:00Z,1980,A",
-  "Oak,2026-03-04T00:00:00Z,3100,",
-]
-
-fn write_totals(rows: [Text]) {
-  scenarios.write_file("t.csv", "meter,time,total_wh,serial\n{rows.join("\n")}\n")
+// B stands in for Oak's meter A for the last hour of Monday, and both are read at each change.
+fn stand_in(first_count: Int) -> List<Total> {
+  [
+    Total { meter: "Oak", time: monday + 23h, wh: 1980, serial: "A" },
+    Total { meter: "Oak", time: monday + 23h, wh: first_count, serial: "B" },
+    Total { meter: "Oak", time: tuesday, wh: first_count + 40, serial: "B" },
+    Total { meter: "Oak", time: tuesday, wh: 1980, serial: "A" },
+  ]
 }
 
-fn lines_of(path: Str) -> List<Text> {
-  (scenarios.read_file(path) else panic("it was written")).lines().map(line => "{line}")
-}
+const first_total = Total { meter: "Oak", time: monday, wh: 1000, serial: "A" }
+const last_total = Total { meter: "Oak", time: wednesday, wh: 3100 }
 
 test "a meter that comes back is filled from its own total, told earlier or later" with scenarios {
-  with_oak(() => {
-    rows = if each(true, false) { stand_in } else { stand_in[1..5] + ["{stand_in[5]}A"] }
-    write_totals(if each(true, false) { rows } else { rows.reversed() })
+  told_earlier = [first_total] + stand_in(1990) + [last_total]
+  told_later = stand_in(1990) + [Total { ..last_total, serial: "A" }]
+  var totals = if each(true, false) { told_earlier } else { told_later }
+  if each(false, true) { totals.reverse() }
+  with_inputs(Inputs { ..oak(), totals }, () => {
     expect session("a\r").contains("1 of 1 gap listed")
     expect decided() == ["Oak batch 20 40 60 80"] and referred() == []
   })
 }
 
 test "a gap in a stand-in's hour is open, though no total follows" with scenarios {
-  with_oak(() => {
-    monday =
-      lines_of("r.csv").filter(row => not row.contains("03-03T") and not row.contains("T23:15"))
-    scenarios.write_file("r.csv", monday.join("\n"))
-    write_totals(stand_in[..5].map(row => row.replace("1990", "500000").replace("2030", "500040")))
+  readings = oak().readings.filter(row => row.start < tuesday and row.start != monday + 23h + 15m)
+  with_inputs(Inputs { readings, totals: [first_total] + stand_in(500_000) }, () => {
     expect session("").lines()[0].trim().ends_with("not exported  1 open")
     _ = session("f\r")
     expect decided() == ["Oak hand 10"] and referred() == []
-  })
-}
-
-fn with_oak_and_pine(scene: fn()) {
-  with_oak(() => {
-    for path in ["r.csv", "t.csv"] {
-      rows = lines_of(path)
-      scenarios.write_file(
-        path,
-        (rows + rows[1..].map(row => row.replace("Oak", "Pine"))).join("\n"),
-      )
-    }
-
-    scene()
   })
 }
 
@@ -915,7 +769,7 @@ const start_again = "the saved decisions changed outside this session, so start 
 const pine_by_hand = "Pine hand 20 40 60 80"
 
 test "a session whose folder was moved doesn't save or export over another's" with scenarios {
-  with_oak_and_pine(() => {
+  with_inputs(oak().plus(oak(meter: "Pine")), () => {
     first = start("2 open")
     io.rename("work", "old")
     _ = session("n\r")
@@ -929,7 +783,7 @@ test "a session whose folder was moved doesn't save or export over another's" wi
 }
 
 test "a session doesn't save over a backup that's restored while it's open" with scenarios {
-  with_oak_and_pine(() => {
+  with_inputs(oak().plus(oak(meter: "Pine")), () => {
     _ = session("n\r")
     io.rename("work", "backup")
     process = start("2 open")
@@ -940,48 +794,45 @@ test "a session doesn't save over a backup that's restored while it's open" with
   })
 }
 
-fn write_oak_ending_at(last_total: Int) { write_oak(counts: [1000, 2020, last_total]) }
-
 test "a fill that was replaced doesn't come back with its data" with scenarios {
-  with_oak(() => {
+  with_inputs(oak(), () => {
     _ = session("\r")
-    write_oak_ending_at(3150)
+    write(oak(counts: [1000, 2020, 3150]))
     _ = session("v\r")
 
-    write_oak_ending_at(3140)
+    write(oak())
     shown = session("")
     expect shown.contains("1 open") and shown.contains("The data has changed for 1 gap ")
     expect estimates() == []
 
-    write_oak_ending_at(3150)
+    write(oak(counts: [1000, 2020, 3150]))
     expect not session("").contains("The data has changed")
     expect referred() == ["visit: readings missing"]
   })
 }
 
 test "undoing a decision doesn't bring back the one that it replaced" with scenarios {
-  with_oak(() => {
+  with_inputs(oak(), () => {
     _ = session("\r")
-    write_oak_ending_at(3150)
+    write(oak(counts: [1000, 2020, 3150]))
     _ = session("\ru")
     process = start("1 open")
     expect not screen(process).contains("The data has changed")
     press(process, "a", "1 routine gap, with 210 Wh")
     process.signal(:kill)
 
-    write_oak_ending_at(3140)
+    write(oak())
     expect session("").contains("1 open")
   })
 }
 
 test "u on a gap that shows no decision leaves the one that's set aside" with scenarios {
-  with_oak(() => {
+  with_inputs(oak(), () => {
     _ = session("\r")
-    rows = lines_of("t.csv")
-    scenarios.write_file("t.csv", (rows + ["Oak,2026-03-05T00:00:00Z,3000"]).join("\n"))
+    write(oak().with_total("Oak", wednesday + 24h, 3000))
     expect session("u").contains("The closing total, 3,140 Wh, is suspect")
 
-    scenarios.write_file("t.csv", rows.join("\n"))
+    write(oak())
     expect session("").contains("1 filled") and decided() == ["Oak hand 20 40 60 80"]
   })
 }
@@ -996,7 +847,7 @@ fn last_words(process: HostProcess) -> (Int?, Text) {
 const series_is_folder = "metergaps: the export failed: \"work/series.csv\": it's a folder"
 
 test "quitting right after an export that fails says so" with scenarios {
-  with_oak(() => {
+  with_inputs(oak(), () => {
     io.make_folders("work/series.csv")
     (key, status) = each(("q", 1), ("\x03", 130))
     process = start("1 open")
@@ -1006,7 +857,7 @@ test "quitting right after an export that fails says so" with scenarios {
 }
 
 test "quitting is silent once a later export has succeeded" with scenarios {
-  with_oak(() => {
+  with_inputs(oak(), () => {
     io.make_folders("work/series.csv")
     process = start("1 open")
     press(process, "e", "Not exported")
@@ -1047,7 +898,7 @@ test "however a session ends, it says why its latest export failed, and nothing 
   leaving: Leaving,
 ) with scenarios {
   set_time_limit(120s)
-  with_files(() => {
+  with_inputs(a_and_b(), () => {
     process = start("1 open")
     var reason: Text? = none
     for doing in doings {

@@ -7,6 +7,7 @@ import zone { Zone }
 import extra/term_ui as ui
 import ./app { App }
 import ./decisions
+import ./fixtures { monday }
 import ./load
 import ./view
 
@@ -33,9 +34,7 @@ table Action | keys: Str {
 data Row { start: Text, wh: Int?, quality: Text, explanation: Text, state: Text }
 Row is csv.Csv
 
-fn time(step: Int) -> Text {
-  zone.format("%FT%T+00:00", Moment.from_ms(1_772_409_600_000) + 15m * step)
-}
+fn time(step: Int) -> Text { zone.format("%FT%T+00:00", monday + 15m * step) }
 
 // Returns each total of a two-digit counter, with the number of steps before it.
 fn totals_of(first: Count, steps: [Step]) -> List<(Int, Int)> {
