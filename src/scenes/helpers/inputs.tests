@@ -5,6 +5,13 @@ import /src/fixtures { monday }
 pub const tuesday = monday + 24h
 pub const wednesday = monday + 48h
 
+// This was saved by a version that judged each span alone. It has a replacement, two fills and a
+// visit.
+pub const earlier_decisions: [u8] = embed "../../golden/decisions.json"
+
+// The version before batches saved this, for a flat fill of Ash.
+pub const decisions_before_batches: [u8] = embed "../../golden/before_batches.json"
+
 pub data Reading { meter: Text, start: Moment, wh: Int }
 pub data Total { meter: Text, time: Moment, wh: Int, serial: Text = "" }
 pub data Inputs { readings: List<Reading> = [], totals: List<Total> = [] }
