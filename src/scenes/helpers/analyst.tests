@@ -2,6 +2,8 @@
 import extra/tui
 import server/scenarios { HostProcess, becomes_true, start_command }
 
+pub const start_again = "the saved decisions changed outside this session, so start again."
+
 pub fn arguments(zone_name: Str = "UTC", options: Str = "") -> Text {
   "r.csv t.csv work --zone {zone_name} {options}".trim()
 }
