@@ -2,8 +2,9 @@
 import io
 import server/scenarios { HostProcess, becomes_true }
 import /src/main { with_inputs }
-import ./helpers/analyst { export_now, press, screen, start, start_again }
-import ./helpers/inputs { a_and_b, earlier_decisions, oak }
+import ./helpers/analyst { export_now, press, screen, session, start, start_again }
+import ./helpers/inputs { Inputs, a_and_b, earlier_decisions, oak }
+import ./helpers/outputs { referrals, series }
 
 const series_is_folder = "metergaps: the export failed: \"work/series.csv\": it's a folder"
 
@@ -71,6 +72,15 @@ test "a visit is referred, and a fill that was only looked at isn't exported" wi
   })
 }
 
+test "a name loses its spaces, and only referrals.csv keeps it from being a formula"
+    with scenarios {
+  with_inputs(Inputs { ..oak(meter: "=Oak"), readings: oak(meter: " =Oak ").readings }, () => {
+    expect session("v\r").contains("1 of 1 gap listed")
+    expect series().map(row => row.meter) == List<Text>.filled(2 * 96, "=Oak")
+    expect referrals().map(row => row.meter) == ["'=Oak"]
+  })
+}
+
 test "after a restart, an export that has an undone fill isn't taken for current" with scenarios {
   with_inputs(a_and_b(), () => {
     first = start("1 open")
@@ -109,6 +119,18 @@ test "quitting right after an export that fails says so" with scenarios {
     process = start("1 open")
     process.type_text("e{key}")
     expect last_words(process) == (status, series_is_folder)
+  })
+}
+
+test "a failed export is reported after SIGHUP too, and leaves no series.csv" with scenarios {
+  with_inputs(oak(), () => {
+    io.make_folders("work/referrals.csv")
+    process = start("1 open")
+    press(process, "e", "Not exported")
+    process.signal(:hup)
+    expect last_words(process)
+      == (129, "metergaps: the export failed: \"work/referrals.csv\": it's a folder")
+    expect scenarios.read_file("work/series.csv") is none
   })
 }
 

@@ -103,3 +103,35 @@ test "a gap in a stand-in's hour is open, though no total follows" with scenario
     expect decided() == ["Oak hand 10"] and referred() == []
   })
 }
+
+test "if nothing tells the old meter, the order that counts less is taken" with scenarios {
+  (lower, higher) = each(("A", "B"), ("B", "A"))
+  totals_only = Inputs {}
+    .with_total("M", monday, 500)
+    .with_total("M", monday + 15m, 510, lower)
+    .with_total("M", monday + 15m, 520, higher)
+    .with_total("M", monday + 30m, 540)
+  with_inputs(totals_only, () => {
+    _ = session("\rn\r")
+    expect estimates() == [10, 20]
+  })
+}
+
+test "meters that report side by side are taken in turns only once a total names one"
+    with scenarios {
+  var side_by_side = Inputs {}
+  for step in 1..=3 {
+    side_by_side = side_by_side
+      .with_total("M", monday + 15m * step, 100 + step, "A")
+      .with_total("M", monday + 15m * step, 500 + 10 * step, "B")
+  }
+
+  with_inputs(side_by_side, () => {
+    expect session("").lines()[0].trim().ends_with("not exported  2 investigating")
+
+    write(side_by_side.with_total("M", monday, 100, "A"))
+    expect session("").contains("3 open")
+    _ = session("\rn\rn\r")
+    expect estimates() == [1, 10, 1]
+  })
+}

@@ -3,7 +3,7 @@ import server/scenarios
 import /src/fixtures { monday }
 import /src/main { with_inputs }
 import ./helpers/analyst { session }
-import ./helpers/inputs { Inputs, hours, tuesday, write }
+import ./helpers/inputs { Inputs, hours, oak, tuesday, write }
 import ./helpers/outputs { estimates, exported, referred, series }
 
 const next_monday = monday + 7 * 24h
@@ -55,5 +55,18 @@ test "an export with real, estimated and silent rows loads again" with scenarios
     scenarios.write_file("r.csv", first_export)
     _ = session("")
     expect exported("series.csv") == first_export
+  })
+}
+
+test "a meter that's still behind gets a second silent day when its export is loaded"
+    with scenarios {
+  late_on_friday = monday + 5 * 24h - 15m
+  with_inputs(oak().with_reading("Pine", late_on_friday, 10), () => {
+    _ = session("")
+    expect series().count(row => row.meter == "Oak") == 288
+
+    scenarios.write_file("r.csv", exported("series.csv"))
+    expect session("").contains("192 fell silent")
+    expect series().count(row => row.meter == "Oak") == 384
   })
 }
