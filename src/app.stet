@@ -1,6 +1,7 @@
 // The queue of gaps, and where the analyst is in it.
 import zone { Zone }
 import ./batch { Candidate }
+import ./decisions { Decisions }
 import ./meter { Change, Meter, Place }
 import ./narrowing { Narrowing }
 import ./question { Question }
@@ -73,6 +74,23 @@ pub fn App.new(
 
   var app = App { meters, local, max_wh, queue, changed }
   app.list_afresh()
+  app
+}
+
+// Starts on meters that were just loaded, with the saved decisions that still hold for them.
+pub fn App.resume(
+  take meters: List<Meter>,
+  saved: Decisions,
+  take local: Zone,
+  max_wh: MaxWh?,
+) -> App {
+  changed = saved.restore(edit meters)
+  var app = App.new(meters, local, changed, max_wh)
+  if app.changed.size > 0 {
+    gaps = app.changed.size.with_noun("gap", "gaps")
+    app.notice = :refused("The data has changed for {gaps} that you decided, so decide again.")
+  }
+
   app
 }
 

@@ -122,7 +122,7 @@ fn check_not_exported_over(input: Path, folder: Path) {
 // Returns the exit status.
 fn run(options: Options) -> u8 {
   local = customers_zone(options.zone)
-  var meters = load.meters(options.readings.path(), options.totals.path())
+  meters = load.meters(options.readings.path(), options.totals.path())
   folder = options.folder.path()
   io.make_folders(folder)
   check_not_exported_over(options.readings.path(), folder)
@@ -134,13 +134,7 @@ fn run(options: Options) -> u8 {
   }
 
   var saved = decisions.open(folder)
-  changed = saved.restore(edit meters)
-  var app = App.new(meters, local, changed, options.max_wh)
-  if changed.size > 0 {
-    gaps = changed.size.with_noun("gap", "gaps")
-    app.notice = :refused("The data has changed for {gaps} that you decided, so decide again.")
-  }
-
+  var app = App.resume(meters, saved, local, options.max_wh)
   match run_on_screen(edit app, edit saved) {
     :quit => if app.export_failure is none { 0 } else { 1 }
     :interrupted => 130  // as a shell reports Ctrl-C

@@ -3,13 +3,10 @@
 import csv
 import io
 import system { FakeDisk }
-import zone { Zone }
-import extra/term_ui as ui
-import ./app { App }
-import ./decisions
+import zone
 import ./fixtures { monday }
+import ./headless { Headless }
 import ./load
-import ./view
 
 with Fs, Disk, FileInfo, FileControl = FakeDisk.new()
 
@@ -63,22 +60,15 @@ fn write_inputs(steps: [Step], totals: [(Int, Int)]) {
   for (at, wh) in totals { totals_text.add("M,{time(at)},{wh}\n") }
   io.save("r.csv", readings_text)
   io.save("t.csv", totals_text)
-  io.make_folders("work")
 }
 
-// Starts the program's parts as main does, types the keys and exports.
+// Starts the program, types the keys and exports.
 fn session_with(actions: [Action]) -> List<Row> {
-  var meters = load.meters("r.csv", "t.csv"), saved = decisions.open("work")
-  expect saved.restore(edit meters).size == 0
-  var state = App.new(meters, Zone.new_utc()), session = ui.Session.new((40, 12))
+  var program = Headless.start(load.meters("r.csv", "t.csv"), (40, 12))
+  expect program.app.changed.size == 0
 
   // Escape closes a form that refused its totals.
-  for keys in actions.flat_map(action => [action.keys, "\x1b"]) + ["e"] {
-    session.send_keys(keys)
-    _ = session.render((edit provider) => with ui.View = edit provider {
-      view.show(edit state, edit saved)
-    })
-  }
+  for keys in actions.flat_map(action => [action.keys, "\x1b"]) + ["e"] { _ = program.press(keys) }
 
   csv.decode<Row>(io.read_text("work/series.csv"), ',')
 }

@@ -6,15 +6,12 @@ import random { Rng }
 import system { FakeDisk }
 import tzdata
 import zone
-import extra/term_ui as ui
-import ./app { App }
 import ./capping
-import ./decisions
 import ./generated { Customer, Stretch, instant, pick }
+import ./headless { Headless }
 import ./load
 import ./repair { MaxWh }
 import ./share { Shares }
-import ./view
 
 with Fs, Disk, FileInfo, FileControl = FakeDisk.new()
 
@@ -422,7 +419,7 @@ fn Model.check_export(edit self, stretches: [Stretch], place: Place) {
   expect referrals[1..].map(row => row[..problem_column] + row[problem_column + 1..]) == referred
 }
 
-// Starts the program's parts as main does, types some keys and exports.
+// Starts the program, types some keys and exports.
 fn Model.run(edit self, edit rng: Rng, everyone: [Customer], place: Place, maxima: [MaxWh?]) {
   @max_wh = pick(edit rng, maxima)
   generated.write_files(edit rng, everyone)
@@ -433,9 +430,10 @@ fn Model.run(edit self, edit rng: Rng, everyone: [Customer], place: Place, maxim
   (@state_to_list, @text, @selected) = (0, "", none)
   @list_afresh()
 
-  var meters = load.meters("r.csv", "t.csv"), saved = decisions.open("work")
-  changed = saved.restore(edit meters)
-  expect changed.size == @changed.size
+  local = tzdata.load(place.zone_name) else panic("that zone exists")
+  size = if @max_wh is none { (64, 12) } else { (80, 14) }
+  var program = Headless.start(load.meters("r.csv", "t.csv"), size, local, @max_wh)
+  expect program.app.changed.size == @changed.size
 
   var typed = List<Typing>()
   for _ in 0..rng.below(45) {
@@ -446,16 +444,9 @@ fn Model.run(edit self, edit rng: Rng, everyone: [Customer], place: Place, maxim
     typed.append(@press(edit rng, key, place))
   }
 
-  local = tzdata.load(place.zone_name) else panic("that zone exists")
-  size = if @max_wh is none { (64, 12) } else { (80, 14) }
-  var state = App.new(meters, local, changed, @max_wh), session = ui.Session.new(size)
   for typing in typed + [Typing { keys: "e" }] {
-    session.send_keys(typing.keys)
-    frame = session.render((edit provider) => with ui.View = edit provider {
-      view.show(edit state, edit saved)
-    })
-
-    for text in typing.shown { expect frame.text().contains(text) }
+    screen = program.press(typing.keys)
+    for text in typing.shown { expect screen.contains(text) }
   }
 
   @check_export(stretches, place)
@@ -465,7 +456,6 @@ fn Model.run(edit self, edit rng: Rng, everyone: [Customer], place: Place, maxim
 fn run_on_changing_files(seed: Int, place: Place, maxima: [MaxWh?]) {
   var rng = random.new(seed), model = Model {}
   original = generated.customers(edit rng)
-  io.make_folders("work")
   model.run(edit rng, original, place, maxima)
 
   var everyone = copy original

@@ -3,6 +3,7 @@ import io
 import system { FakeDisk }
 import zone { Zone }
 import ./fixtures { household, span_of, street }
+import ./headless { Headless }
 import ./meter { Meter }
 import ./repair { MaxWh, Repair }
 import ./span { Span }
@@ -364,11 +365,8 @@ test "a saved fill is marked as the choice, whatever the maximum" {
     ("nnr\r", "[s shaped] v visit [r rolled over] m meter replaced   saved"),
   )
   _ = screen_after(keys)
-  var meters = street(), session = ui.Session.new((80, 24))
-  _ = decisions.open("work").restore(edit meters)
-  var app = App.new(meters, Zone.new_utc(), max_wh: 1)
-  session.send_keys("\x1b[F")
-  expect render(edit session, edit app).lines().any(line => line.trim() == choices)
+  var program = Headless.start(street(), (80, 24), max_wh: 1)
+  expect program.press("\x1b[F").lines().any(line => line.trim() == choices)
 }
 
 test "the largest maximum, a long capped fill, its chart and the help fit 80 by 24" {
@@ -407,24 +405,24 @@ test "with a maximum, a batch's long counts and the maximum are all in sight" {
   expect screen.contains("0 unusual") and screen.contains("at most 599 Wh")
 }
 
-type Move =
-  | accept
-  | batch
-  | undo_batch
-  | visit
-  | undo
-  | next
-  | export
-  | restart
-  | restart_on_other_files
+table Move               | keys: Str {
+  accept                 | "\r"
+  batch                  | "a\r\x1b"  // Escape closes the question if it was refused.
+  undo_batch             | "U\r"
+  visit                  | "v\r"
+  undo                   | "u"
+  next                   | "n"
+  export                 | "e"
+  restart                | ""
+  restart_on_other_files | ""
+}
 
-// Starts the program's parts as main does. `extra` changes what's left for the first gap.
-fn start(extra: Wh) -> App {
-  io.make_folders("work")
+// `extra` changes what's left for the first gap. The screen is narrow, since a long queue's counts
+// leave as little room on a wide one.
+fn start(extra: Wh) -> Headless {
   var meters = street()
   meters[0] = household("Plain", 50_000, 60_200 + extra)
-  _ = decisions.open("work").restore(edit meters)
-  App.new(meters, Zone.new_utc())
+  Headless.start(meters, (40, 12))
 }
 
 fn exported(folder: Str) -> List<List<u8>?> {
@@ -435,32 +433,15 @@ test "unless the screen says not exported, the export is what e would write now"
   moves: List<Move>,
 ) {
   set_time_limit(120s)
-
-  // The screen is narrow, since a long queue's counts leave as little room on a wide one.
-  var extra: Wh = 0, app = start(extra), session = ui.Session.new((40, 12))
+  var extra: Wh = 0, program = start(extra)
   io.make_folders("fresh")
   for move in [Move.export] + moves {
-    match move {
-      :accept => session.send_keys("\r")
-      :batch => {
-        // Escape closes the question if it was refused.
-        session.send_keys("a\r\x1b")
-      }
-      :undo_batch => session.send_keys("U\r")
-      :visit => session.send_keys("v\r")
-      :undo => session.send_keys("u")
-      :next => session.send_keys("n")
-      :export => session.send_keys("e")
-      :restart | :restart_on_other_files => {
-        if move is :restart_on_other_files { extra += 1 }
-        (app, session) = (start(extra), ui.Session.new((40, 12)))
-      }
-    }
-
-    if render(edit session, edit app).contains("not exported") {
+    if move is :restart_on_other_files { extra += 1 }
+    if move is :restart | :restart_on_other_files { program = start(extra) }
+    if program.press(move.keys).contains("not exported") {
       expect move is not :export
     } else {
-      export.save("fresh", app.meters, app.local)
+      export.save("fresh", program.app.meters, program.app.local)
       expect exported("work") == exported("fresh")
     }
   }
