@@ -2,19 +2,16 @@
 import zone { Zone }
 import ./batch { Candidate }
 import ./decisions { Decisions }
-import ./meter { Change, Meter, Place }
+import ./meter { Meter }
 import ./narrowing { Narrowing }
 import ./question { Question }
 import ./repair { Decision, MaxWh, Repair, State }
 import ./replacement_form { Form }
 import ./review { Review }
+import ./place { Change, Place }
 
 // A gap in the queue. Its state is kept here, since working that out reads the whole span.
-pub data Gap { meter_index: Size, repair_index: Size, state: State }
-
-pub fn Gap.place(self) -> Place {
-  Place { meter_index: @meter_index, repair_index: @repair_index }
-}
+pub data Gap { place: Place, state: State }
 
 // The outcome of the last key.
 pub type Notice = done(Text) | refused(Text)
@@ -49,7 +46,9 @@ spec fn lists_gaps(queue: [Gap], meter_index: Int, meter: Meter, count: Int) -> 
   every at, repair in meter.repairs {
     if at < count and repair.state() is not :sound {
       any gap in queue {
-        gap.meter_index == meter_index and gap.repair_index == at and gap.state == repair.state()
+        gap.place.meter_index == meter_index
+          and gap.place.repair_index == at
+          and gap.state == repair.state()
       }
     }
   }
@@ -68,7 +67,9 @@ pub fn App.new(
   for meter_index, meter in meters {
     for repair_index, repair in meter.repairs {
       state = repair.state()
-      if state is not :sound { queue.push(Gap { meter_index, repair_index, state }) }
+      if state is not :sound {
+        queue.push(Gap { place: Place { meter_index, repair_index }, state })
+      }
     }
   }
 
@@ -94,9 +95,11 @@ pub fn App.resume(
   app
 }
 
-pub fn App.meter(self, row: Size) -> read Meter { @meters[@queue[row].meter_index] }
+pub fn App.meter(self, row: Size) -> read Meter { @meters[@queue[row].place.meter_index] }
 
-pub fn App.repair(self, row: Size) -> read Repair { @meter(row).repairs[@queue[row].repair_index] }
+pub fn App.repair(self, row: Size) -> read Repair {
+  @meter(row).repairs[@queue[row].place.repair_index]
+}
 
 pub fn App.count(self, state: State) -> Size { @queue.count(gap => gap.state == state) }
 
@@ -158,7 +161,7 @@ pub fn App.try_out(edit self, change: fn(edit Review) fails review.Refusal) {
 // `decision` has to be one that was offered for the selected gap, or :undecided to reopen it.
 pub fn App.decide(edit self, take decision: Decision) {
   // The selected gap gets the decision, by hand. No other does, and no reading or total changes.
-  spec chosen = old @queue[@selected]
+  spec chosen = old @queue[@selected].place
   claim @meters.size == old @meters.size
   claim every meter_index, meter in @meters {
     was = (old @meters)[meter_index]
@@ -174,12 +177,12 @@ pub fn App.decide(edit self, take decision: Decision) {
 
   // It stays in the queue, with its new state.
   claim @queue == (old @queue).with_item_at(old @selected, Gap {
-    ..chosen,
+    place: chosen,
     state: @repair(old @selected).state(),
   })
 
   edit gap = @queue[@selected]
-  edit current = @meters[gap.meter_index].repairs[gap.repair_index]
+  edit current = @meters[gap.place.meter_index].repairs[gap.place.repair_index]
   current.decide(decision) catch _ { panic("what's offered balances") }
   gap.state = current.state()
   @is_export_behind = true
@@ -190,13 +193,13 @@ pub fn App.candidates(self) -> List<Candidate> {
   // They're the listed gaps that are open, and no others.
   claim every each in result {
     any row in @listed {
-      @queue[row].state is :open and @queue[row].place() == each.place
+      @queue[row].state is :open and @queue[row].place == each.place
     }
   }
 
   claim every row in @listed {
     if @queue[row].state is :open {
-      any each in result { each.place == @queue[row].place() }
+      any each in result { each.place == @queue[row].place }
     }
   }
 
@@ -205,7 +208,7 @@ pub fn App.candidates(self) -> List<Candidate> {
   }
 
   open = @listed.map(row => @queue[row]).filter(gap => gap.state is :open)
-  batch.candidates(@meters, open.map(gap => gap.place()), @changed, @local, @max_wh)
+  batch.candidates(@meters, open.map(gap => gap.place), @changed, @local, @max_wh)
 }
 
 // Each span has what the last of the changes to it says, and nothing else is different.
@@ -234,7 +237,7 @@ pub fn App.decide_all(edit self, changes: [Change]) {
   // The queue has the same gaps, each in its new state.
   claim @queue.size == old @queue.size
   claim every row, gap in @queue {
-    gap.place() == (old @queue)[row].place() and gap.state == @repair(row).state()
+    gap.place == (old @queue)[row].place and gap.state == @repair(row).state()
   }
 
   for at, change in changes {
@@ -245,12 +248,12 @@ pub fn App.decide_all(edit self, changes: [Change]) {
   }
 
   for edit gap in @queue {
-    gap.state = @meters[gap.meter_index].repairs[gap.repair_index].state()
+    gap.state = @meters[gap.place.meter_index].repairs[gap.place.repair_index].state()
   }
 
   @is_export_behind = true
   @list_afresh()
-  if not @listed.is_empty() and changes.any(change => change.place == @queue[@selected].place()) {
+  if not @listed.is_empty() and changes.any(change => change.place == @queue[@selected].place) {
     @select(@selected)
   }
 }

@@ -1,10 +1,11 @@
 // Which gaps are routine, and so can be filled together, and which are reopened to take that back.
 import zone { Zone }
 import ./history { Past }
-import ./meter { Change, Meter, Place }
+import ./meter { Meter }
 import ./repair { BatchNumber, Fill, MaxWh }
 import ./review { Review }
 import ./wording
+import ./place { Change, Place }
 
 // The most missing readings that a routine gap may have.
 pub type Limit = Int where 1 <= it <= 9999

@@ -3,13 +3,14 @@
 import file_changes { Snapshot }
 import io
 import json { Json }
-import ./meter { Change, Meter, Place }
+import ./meter { Meter }
 import ./neighbors { Context }
 import ./periods { Period, Periods }
 import ./quarters
 import ./repair { BatchNumber, Decision, Repair }
 import ./span { Hole, Span }
 import ./totals { Total }
+import ./place { Change, Place }
 
 const file_name = "decisions.json"
 

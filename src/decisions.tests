@@ -130,6 +130,7 @@ fn Decisions.try_to_decide(
 ) -> Bool {
   meters = three_meters()
   change = Change { place: Place { meter_index, repair_index: 0 }, decision, batch: @next_batch() }
+
   {
     if by_hand {
       @record(meters[meter_index].name, gap(), decision)
@@ -261,6 +262,7 @@ test "in any folder, a decision lasts just until it's undone, or another takes p
     if rng.below(2) == 0 { continue }
     decision: Decision = if rng.below(2) == 0 { :visit } else { :undecided }
     changes.push(Change { place: Place { meter_index: 0, repair_index }, decision, batch: none })
+
     if by_hand { session.record("M", span_for(sketch), decision) }
     visits.retain(visit => visit != sketch)
     if decision is :visit {

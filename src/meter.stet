@@ -2,7 +2,7 @@
 import ./handover { Handover }
 import ./neighbors
 import ./quarters { Quarter }
-import ./repair { BatchNumber, Decision, Repair }
+import ./repair { Repair }
 import ./span { Span }
 import ./totals { Total, Wh }
 
@@ -16,12 +16,6 @@ pub data TimedTotal { at: Quarter, total: Total }
 
 // The repairs are in time order, and cover every quarter-hour from the first report to the last.
 pub data Meter { name: Text, repairs: List<Repair> }
-
-// Where a span is, among all the meters'.
-pub data Place { meter_index: Size, repair_index: Size }
-
-// A new decision for one span.
-pub data Change { place: Place, decision: Decision, batch: BatchNumber? }
 
 // The files give two values for one time. Choosing either would drop a real one.
 pub data Conflict { at: Quarter, kind: ReportKind }

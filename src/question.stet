@@ -2,9 +2,9 @@
 import extra/term_ui as ui
 import extra/tui { Style }
 import ./batch { Candidate, Limit, Reason }
-import ./meter { Change }
 import ./repair { BatchNumber }
 import ./wording
+import ./place { Change }
 
 pub type Question = name(Text) | batch(BatchForm) | undo(count: Size)
 

@@ -6,13 +6,13 @@ import ./batch
 import ./chart { Chart }
 import ./decisions { Decisions }
 import ./export
-import ./meter { Change }
 import ./narrowing { Narrowing }
 import ./question { BatchForm }
 import ./repair { Decision, State }
 import ./replacement_form
 import ./review { Review }
 import ./wording
+import ./place { Change }
 
 const queue_columns = [
   ui.TableColumn { title: "Meter" },
