@@ -3,6 +3,7 @@
 import file_changes { Snapshot }
 import io
 import json { Json }
+import ./decisions_file { DecisionsFile, file_in }
 import ./meter { Meter }
 import ./neighbors { Context }
 import ./periods { Period, Periods }
@@ -11,8 +12,6 @@ import ./repair { BatchNumber, Decision, Repair }
 import ./span { Hole, Span }
 import ./totals { Total }
 import ./place { Change, Place }
-
-const file_name = "decisions.json"
 
 data Facts {
   start: Moment,
@@ -36,26 +35,8 @@ Saved is Json { is_saved = true }
 
 pub data Damaged { message: Text }
 
-// Another session has written the file, or a backup was restored. The lock on the folder doesn't
-// prevent that, since a copy ignores it, and it goes with the folder if that's moved.
-pub data ChangedOutside {}
-
-ChangedOutside is Shown {
-  fn text(self) -> LogLine {
-    "the saved decisions changed outside this session, so start again."
-  }
-}
-
-pub type Decisions {
-  pub readonly folder: Path,
-  saved: Saved,
-  // The file that has `saved`, as this session read or wrote it.
-  contents: List<u8>,
-  // What this session's failed saves may have left there instead.
-  leftovers: List<List<u8>> = [],
-}
-
-fn file_in(folder: Path) -> Path { "{folder}/{file_name}" }
+// `saved` is what this session last read from the file or wrote to it.
+pub type Decisions { pub readonly file: DecisionsFile, saved: Saved }
 
 fn facts_of(span: Span) -> Facts {
   Facts {
@@ -111,7 +92,7 @@ spec fn Saved.keeps(self, was: Saved, name: Str, facts: Facts, is_replaced: Bool
 pub fn open(folder: Path) -> Decisions {
   // It holds whatever was saved in the file. It starts empty only if there's no file.
   claim if succeeds {
-    result.folder == folder
+    result.file.folder == folder
       and ((any io.read(path, _) returned contents {
         path == file_in(folder) and every saved: Saved {
           if json.spells(contents, saved) { result.saved == saved }
@@ -124,14 +105,17 @@ pub fn open(folder: Path) -> Decisions {
 
   path = file_in(folder)
   contents = io.read(path) catch io.Error { reason: :missing, .. } {
-    return Decisions { folder, saved: Saved {}, contents: json.encode(Saved {}).into_bytes() }
+    return Decisions {
+      file: DecisionsFile.new(folder, json.encode(Saved {}).into_bytes()),
+      saved: Saved {},
+    }
   }
 
   saved = json.decode_saved<Saved>(contents) catch e {
     fail Damaged { message: "{path.display()} is damaged: {e}" }
   }
 
-  Decisions { folder, saved, contents }
+  Decisions { file: DecisionsFile.new(folder, contents), saved }
 }
 
 // The span is as it was loaded. A gap has the decision that's saved for its meter and its facts,
@@ -201,7 +185,7 @@ pub fn Decisions.restore(self, edit meters: List<Meter>) -> Set<Place> {
         repair.decide(entry.decision, entry.batch) catch _ {
           if not could_have_been_accepted(repair.span, entry.decision) {
             fail Damaged {
-              message: "{file_in(@folder).display()} is damaged: a fill for meter {meter.name} doesn't add up",
+              message: "{file_in(@file.folder).display()} is damaged: a fill for meter {meter.name} doesn't add up",
             }
           }
 
@@ -221,7 +205,7 @@ pub fn Decisions.record(edit self, meter_name: Str, span: Span, decision: Decisi
   // The file was replaced, durably, by one that has all the decisions.
   claim if succeeds {
     last Snapshot.replace_if_unchanged(_, path, contents) returned _
-      and path == file_in(@folder)
+      and path == file_in(@file.folder)
       and json.spells(contents, @saved)
   }
 
@@ -239,7 +223,7 @@ pub fn Decisions.record(edit self, meter_name: Str, span: Span, decision: Decisi
     }
   }
 
-  claim @folder == old @folder
+  claim @file.folder == old @file.folder
   claim if fails { identical(@saved, old @saved) }
 
   var updated = @saved
@@ -289,7 +273,7 @@ spec fn Saved.follows(
 pub fn Decisions.record_all(edit self, meters: [Meter], changes: [Change]) {
   claim if succeeds {
     last Snapshot.replace_if_unchanged(_, path, contents) returned _
-      and path == file_in(@folder)
+      and path == file_in(@file.folder)
       and json.spells(contents, @saved)
   }
 
@@ -301,7 +285,7 @@ pub fn Decisions.record_all(edit self, meters: [Meter], changes: [Change]) {
     }
   }
 
-  claim @folder == old @folder
+  claim @file.folder == old @file.folder
   claim if fails { identical(@saved, old @saved) }
 
   var updated = @saved
@@ -433,41 +417,9 @@ fn add_accepted(edit entries: List<Entry>, news: News) {
   }
 }
 
-// Returns the file as it is now, unless it holds something that this session didn't read or write.
-pub fn Decisions.check_unchanged(self) -> Snapshot {
-  claim if succeeds {
-    last file_changes.snapshot(path, _) returned found
-      and path == file_in(@folder)
-      and found.bytes == result.bytes
-  }
-
-  claim if succeeds and result.bytes is some(contents) {
-    contents == @contents or @leftovers.has(contents)
-  }
-
-  found = file_changes.snapshot(file_in(@folder))
-  if found.bytes is some(contents) and contents != @contents and not @leftovers.has(contents) {
-    fail ChangedOutside {}
-  }
-
-  found
-}
-
 fn Decisions.save(edit self, take updated: Saved) {
-  contents = json.encode(updated).into_bytes()
-  found = @check_unchanged()
-  found.replace_if_unchanged(file_in(@folder), contents) catch e {
-    if e.reason is :changed { fail ChangedOutside {} }
-
-    // It may have failed at its last sync, with the new file in place, which the next start would
-    // then read. If the old one can't be put back either, the first failure is the one to report.
-    @leftovers.retain(leftover => found.bytes == leftover)
-    @leftovers.push(contents)
-    @check_unchanged().replace_if_unchanged(file_in(@folder), @contents) catch _ {}
-    fail e
-  }
-
-  (@saved, @contents, @leftovers) = (updated, contents, [])
+  @file.replace(json.encode(updated).into_bytes())
+  @saved = updated
 }
 
 // Fills that are set aside count too, since they may come back, and mustn't join a later batch.

@@ -13,6 +13,7 @@ import zone { Zone }
 import extra/term_ui as ui
 import ./app { App }
 import ./decisions { Decisions }
+import ./decisions_file { DecisionsFile }
 import ./export
 import ./load
 import ./repair { MaxWh }
@@ -44,7 +45,7 @@ claim never uses files except [
 claim never uses io.save except [export.save]
 
 claim before Snapshot.replace_if_unchanged(expected, _, _) {
-  last Decisions.check_unchanged returned found and found.bytes == expected.bytes
+  last DecisionsFile.check_unchanged returned found and found.bytes == expected.bytes
 }
 
 // Shows the gaps in quarter-hour meter readings, and fills them to match the running totals.

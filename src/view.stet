@@ -5,6 +5,7 @@ import ./app { App }
 import ./batch
 import ./chart { Chart }
 import ./decisions { Decisions }
+import ./decisions_file { DecisionsFile }
 import ./export
 import ./narrowing { Narrowing }
 import ./question { BatchForm }
@@ -54,7 +55,7 @@ pub fn show(edit app: App, edit saved: Decisions) {
   }
 
   // Nothing is exported until the saved decisions have been found to be this session's.
-  claim before export.save(_, _, _) { last Decisions.check_unchanged returned _ }
+  claim before export.save(_, _, _) { last DecisionsFile.check_unchanged returned _ }
 
   // A notice lasts until the next key.
   ui.intercept_keys(_ => {
@@ -243,9 +244,9 @@ fn commit_all(edit app: App, edit saved: Decisions, changes: [Change], verb: Str
 }
 
 fn export_all(edit app: App, saved: Decisions) {
-  folder = saved.folder
+  folder = saved.file.folder
   {
-    _ = saved.check_unchanged()
+    _ = saved.file.check_unchanged()
     export.save(folder, app.meters, app.local)
   } catch e {
     app.export_failure = "{e}"
