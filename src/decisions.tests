@@ -11,10 +11,13 @@ const fill: Decision = :fill(Fill { explanation: :as_read, method: :shaped, esti
 
 fn gap() -> Span { span_of(100, [10, none, none], 120) }
 
+fn first_gap_of(meter_index: Size) -> Place { Place { meter_index, repair_index: 0 } }
+
 fn record(meter_name: Str, decision: Decision) {
   io.make_folders("work")
   var decisions = open("work")
-  decisions.record(meter_name, gap(), decision)
+  meter = Meter { name: meter_name, repairs: [Repair.new(gap())] }
+  decisions.record([meter], [Change { place: first_gap_of(0), decision, batch: none }])
 }
 
 // Returns the decision that meter M's span gets on the next run, and the count of changed gaps.
@@ -73,12 +76,12 @@ fn record_batch(meter_indexes: [Size]) {
   var decisions = open("work")
   batch = decisions.next_batch()
   changes = meter_indexes.map(meter_index => Change {
-    place: Place { meter_index, repair_index: 0 },
+    place: first_gap_of(meter_index),
     decision: fill,
     batch,
   })
 
-  decisions.record_all(three_meters(), changes)
+  decisions.record(three_meters(), changes)
 }
 
 fn restored_batches() -> List<BatchNumber?> {
@@ -128,19 +131,9 @@ fn Decisions.try_to_decide(
   decision: Decision,
   by_hand: Bool,
 ) -> Bool {
-  meters = three_meters()
-  change = Change { place: Place { meter_index, repair_index: 0 }, decision, batch: @next_batch() }
-
-  {
-    if by_hand {
-      @record(meters[meter_index].name, gap(), decision)
-    } else {
-      @record_all(meters, [change])
-    }
-  } catch _ {
-    return false
-  }
-
+  batch = if by_hand { none } else { some(@next_batch()) }
+  change = Change { place: first_gap_of(meter_index), decision, batch }
+  @record(three_meters(), [change]) catch _ { return false }
   true
 }
 
@@ -261,9 +254,8 @@ test "in any folder, a decision lasts just until it's undone, or another takes p
   for repair_index, sketch in today {
     if rng.below(2) == 0 { continue }
     decision: Decision = if rng.below(2) == 0 { :visit } else { :undecided }
-    changes.push(Change { place: Place { meter_index: 0, repair_index }, decision, batch: none })
-
-    if by_hand { session.record("M", span_for(sketch), decision) }
+    change = Change { place: Place { meter_index: 0, repair_index }, decision, batch: none }
+    if by_hand { session.record([meter_of("M", today)], [change]) } else { changes.push(change) }
     visits.retain(visit => visit != sketch)
     if decision is :visit {
       visits =
@@ -271,7 +263,7 @@ test "in any folder, a decision lasts just until it's undone, or another takes p
     }
   }
 
-  if not by_hand { session.record_all([meter_of("M", today)], changes) }
+  if not by_hand { session.record([meter_of("M", today)], changes) }
   expect_visits("M", visits, earlier + today)
   expect_visits("L", earlier, earlier + today)
 }

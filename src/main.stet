@@ -32,14 +32,7 @@ claim never uses App.decide except [view.show]
 claim never uses App.decide_all except [view.show]
 
 // Nothing else writes a file, so nothing goes round the claims on saving and exporting.
-claim never uses files except [
-  files.read,
-  io.make_folders,
-  io.lock,
-  Decisions.record,
-  Decisions.record_all,
-  export.save,
-]
+claim never uses files except [files.read, io.make_folders, io.lock, Decisions.record, export.save]
 
 // The decisions are replaced only if the file is as it was when it was found to be this session's.
 claim never uses io.save except [export.save]

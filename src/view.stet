@@ -7,6 +7,7 @@ import ./chart { Chart }
 import ./decisions { Decisions }
 import ./decisions_file { DecisionsFile }
 import ./export
+import ./meter { Meter }
 import ./narrowing { Narrowing }
 import ./question { BatchForm }
 import ./repair { Decision, State }
@@ -34,25 +35,21 @@ table state_color(state: State) -> Color {
 pub fn show(edit app: App, edit saved: Decisions) {
   // The screen shows a decision only once it's on the disk, for that meter and that gap.
   claim before App.decide(current, shown) {
-    last Decisions.record(_, meter_name, span, decision) returned _
-      and decision == shown
-      and meter_name == current.meter(current.selected).name
-      and span == current.repair(current.selected).span
+    last Decisions.record(_, meters, changes) returned _
+      and changes
+        == [Change { place: current.queue[current.selected].place, decision: shown, batch: none }]
+      and meters == current.meters
   }
 
   // So it is with a batch, or its undoing.
   claim before App.decide_all(current, shown) {
-    last Decisions.record_all(_, meters, changes) returned _
+    last Decisions.record(_, meters, changes) returned _
       and changes == shown
       and meters == current.meters
   }
 
-  // Whatever keys came before, undoing a batch never reopens a gap that was decided by hand.
-  claim before Decisions.record_all(_, meters, changes) {
-    every change in changes {
-      if change.decision is :undecided { batch.batch_at(meters, change.place) is not none }
-    }
-  }
+  // Nothing else saves, so nothing goes round those two functions' claims on undoing.
+  claim never uses Decisions.record except [commit_by_hand, commit_batch]
 
   // Nothing is exported until the saved decisions have been found to be this session's.
   claim before export.save(_, _, _) { last DecisionsFile.check_unchanged returned _ }
@@ -216,7 +213,7 @@ fn maximum(app: App) {
   ui.label(text, style: Style { color: :cyan })
 }
 
-fn commit(edit app: App, edit saved: Decisions, decision: Decision) {
+fn commit_by_hand(edit app: App, edit saved: Decisions, decision: Decision) {
   // Only a decision that the gap shows is undone, and never one that's set aside.
   spec shown = (old app).repair((old app).selected).decision
   claim if decision is :undecided and shown is :undecided { Decisions.record never called }
@@ -225,7 +222,8 @@ fn commit(edit app: App, edit saved: Decisions, decision: Decision) {
     return app.select(app.selected)
   }
 
-  saved.record(app.meter(app.selected).name, app.repair(app.selected).span, decision) catch e {
+  change = Change { place: app.queue[app.selected].place, decision, batch: none }
+  saved.record(app.meters, [change]) catch e {
     app.notice = :refused("Not saved: {e}")
     return
   }
@@ -233,8 +231,18 @@ fn commit(edit app: App, edit saved: Decisions, decision: Decision) {
   app.decide(decision)
 }
 
-fn commit_all(edit app: App, edit saved: Decisions, changes: [Change], verb: Str) {
-  saved.record_all(app.meters, changes) catch e {
+spec fn spares_hand_decisions(meters: [Meter], changes: [Change]) -> Bool {
+  every change in changes {
+    if change.decision is :undecided { batch.batch_at(meters, change.place) is not none }
+  }
+}
+
+fn commit_batch(edit app: App, edit saved: Decisions, changes: [Change], verb: Str) {
+  // Whatever keys came before, undoing a batch never reopens a gap that was decided by hand.
+  proved require spares_hand_decisions(app.meters, changes)
+  claim before Decisions.record(_, meters, recorded) { spares_hand_decisions(meters, recorded) }
+
+  saved.record(app.meters, changes) catch e {
     app.notice = :refused("Not saved: {e}")
     return
   }
@@ -278,10 +286,10 @@ fn gap_keys(edit app: App, edit saved: Decisions) {
   }
 
   if ui.is_pressed(:enter, help: "accept") and app.review is some(current) {
-    commit(edit app, edit saved, current.preview.decision)
+    commit_by_hand(edit app, edit saved, current.preview.decision)
   }
 
-  if ui.is_pressed(:char('u'), help: "undo") { commit(edit app, edit saved, :undecided) }
+  if ui.is_pressed(:char('u'), help: "undo") { commit_by_hand(edit app, edit saved, :undecided) }
   if ui.is_pressed(:char('n'), help: "next") { app.select_next() }
   if edit app.review is some(current) and current.days.size > 1 {
     if ui.is_pressed(:left, help: "earlier") { current.turn_day(-1) }
@@ -318,8 +326,8 @@ fn ask(edit app: App, edit saved: Decisions) {
   if answer is :canceled { return }
   match answered {
     :name(text) => app.narrow(Narrowing { ..app.narrowing, text })
-    :batch(form) => commit_all(edit app, edit saved, form.fills(saved.next_batch()), "Filled")
-    :undo(_) => commit_all(edit app, edit saved, batch.undo_latest(app.meters), "Reopened")
+    :batch(form) => commit_batch(edit app, edit saved, form.fills(saved.next_batch()), "Filled")
+    :undo(_) => commit_batch(edit app, edit saved, batch.undo_latest(app.meters), "Reopened")
   }
 }
 
