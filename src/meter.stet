@@ -1,5 +1,5 @@
 // Puts one meter's readings and totals in order, and cuts them into spans.
-import ./handover { Handover }
+import ./handover
 import ./neighbors
 import ./quarters { Quarter }
 import ./repair { Repair }
@@ -20,13 +20,6 @@ pub data Meter { name: Text, repairs: List<Repair> }
 // The files give two values for one time. Choosing either would drop a real one.
 pub data Conflict { at: Quarter, kind: ReportKind }
 pub type ReportKind = reading | total
-
-// The first and last time that each serial number was seen.
-type Service = Map<Text?, (Quarter, Quarter)>
-
-// How badly an order for a replacement's two totals fits. The earlier fields matter more.
-data Misfit { serial_changes: Int, is_out_of_service: Bool, falls: Int, counted: Int }
-Misfit is Ordered
 
 // The span's totals are ones that were reported for its start and its end, and none was reported
 // in between. It lacks one only if it comes before the first total or after the last.
@@ -248,30 +241,19 @@ fn in_order(timed_totals: [TimedTotal]) -> List<TimedTotal> {
 
   claim fails == totals_conflict(timed_totals)
 
-  var service = Service()
-  for timed in timed_totals {
-    edit seen = service.get_or_insert(timed.total.serial, (timed.at, timed.at))
-    seen = (min(seen.0, timed.at), max(seen.1, timed.at))
-  }
-
-  var sorted = by_time(timed_totals, service)
-  guess_old_meters(edit sorted, service)
-  follow_serial_numbers(edit sorted)
-  sorted
+  handover.old_meters_first(by_time(timed_totals))
 }
 
-// Totals that share a time are in the order of their meters' times of service.
-fn by_time(timed_totals: [TimedTotal], service: Service) -> List<TimedTotal> {
+// Drops the repeats. Totals that still share a time are different meters', by serial number.
+fn by_time(timed_totals: [TimedTotal]) -> List<TimedTotal> {
   claim if succeeds {
     is_in_time_order(result) and has_all_but_echoes(result, timed_totals)
   }
 
   claim fails == totals_conflict(timed_totals)
 
-  var sorted = without_echoes(timed_totals).sorted_by(timed => {
-    (timed.at, service[timed.total.serial], timed.total.serial else "")
-  })
-
+  var sorted =
+    without_echoes(timed_totals).sorted_by(timed => (timed.at, timed.total.serial else ""))
   sorted.dedup()
   for index in 1..sorted.size {
     invariant every later in 1..index {
@@ -299,76 +281,6 @@ fn by_time(timed_totals: [TimedTotal], service: Service) -> List<TimedTotal> {
   }
 
   sorted
-}
-
-// Overrules the guess wherever the serial numbers at other times settle the order.
-fn follow_serial_numbers(edit sorted: List<TimedTotal>) {
-  claim is_permutation(sorted, old sorted)
-  claim every index, timed in sorted { timed.at == (old sorted)[index].at }
-
-  handovers = handovers_in(sorted)
-  for index in 1..sorted.size {
-    if sorted[index - 1].at != sorted[index].at { continue }
-    incoming = handovers[sorted[index].at].incoming
-    if sorted[index - 1].total.serial == incoming { sorted.swap(index - 1, index) }
-  }
-
-  for index in reverse 1..sorted.size {
-    if sorted[index - 1].at != sorted[index].at { continue }
-    outgoing = handovers[sorted[index].at].outgoing
-    if sorted[index].total.serial == outgoing { sorted.swap(index - 1, index) }
-  }
-}
-
-// Totals that share a time all have serial numbers, so each such time is in the result.
-fn handovers_in(sorted: [TimedTotal]) -> Map<Quarter, Handover> {
-  together = sorted.chunks_by(timed => timed.at)
-  if together.size == sorted.size { return Map() }
-  named = together.filter(same => same[0].total.serial is not none)
-  settled = handover.settle(named.map(same => Set.of(same.filter_map(timed => timed.total.serial))))
-  Map.of_pairs(List.filled_by(named.size, index => (named[index][0].at, settled[index])))
-}
-
-// Times of service don't tell the old meter from the new if a meter comes back, or if only the
-// replacement has serial numbers. So this also looks at the totals on either side.
-fn guess_old_meters(edit sorted: List<TimedTotal>, service: Service) {
-  claim is_permutation(sorted, old sorted)
-  claim every index, timed in sorted { timed.at == (old sorted)[index].at }
-
-  for index in 1..sorted.size {
-    if sorted[index - 1].at != sorted[index].at { continue }
-    (first, second) = (sorted[index - 1].total, sorted[index].total)
-    (earlier, later) = (lone_total(sorted, index - 2), lone_total(sorted, index + 1))
-    as_they_are = misfit(earlier, first, second, later, service)
-    if misfit(earlier, second, first, later, service) < as_they_are {
-      sorted.swap(index - 1, index)
-    }
-  }
-}
-
-// Returns the total at `index`, unless it shares its time, when its own place would be a guess.
-fn lone_total(sorted: [TimedTotal], index: Int) -> Total? {
-  timed = try sorted.get(index)
-  if sorted.get(index - 1)?.at == timed.at or sorted.get(index + 1)?.at == timed.at { return none }
-  timed.total
-}
-
-fn misfit(
-  earlier: Total?,
-  outgoing: Total,
-  incoming: Total,
-  later: Total?,
-  service: Service,
-) -> Misfit {
-  var steps = List<(Total, Total)>()
-  if earlier is some(total) { steps.push((total, outgoing)) }
-  if later is some(total) { steps.push((incoming, total)) }
-  Misfit {
-    serial_changes: steps.count(((from, to)) => totals.is_another_meter(from, to)),
-    is_out_of_service: service[outgoing.serial].1 > service[incoming.serial].0,
-    falls: steps.count(((from, to)) => to.wh < from.wh),
-    counted: steps.sum(((from, to)) => to.wh - from.wh),
-  }
 }
 
 // The span has the part of `readings` that's for its own times.
