@@ -2,8 +2,8 @@ import random
 import tzdata
 import ./fixtures { household, quarter }
 import ./generated { pick }
-import ./meter { Reading, TimedTotal }
 import ./repair { Decision }
+import ./reports { Reading, TimedTotal }
 import ./totals { Total, Wh }
 
 const wednesday = Place { meter_index: 0, repair_index: 2 }

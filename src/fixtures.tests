@@ -1,7 +1,8 @@
 // Values that the tests of several modules share.
 import time
-import ./meter { Meter, Reading, TimedTotal }
+import ./meter { Meter }
 import ./quarters { Quarter }
+import ./reports { Reading, TimedTotal }
 import ./span { Span }
 import ./totals { Total, Wh }
 

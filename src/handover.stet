@@ -1,7 +1,7 @@
 // Decides which is the old meter when several are read at one time. The serial numbers at other
 // times tell that if they can, and only what they leave open is guessed.
-import ./meter { TimedTotal }
 import ./quarters { Quarter }
+import ./reports { TimedTotal }
 import ./totals { Total }
 
 // What the serial numbers tell about one time. A change is unexplained if the first meter at one

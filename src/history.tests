@@ -1,7 +1,7 @@
 import random
 import tzdata
 import ./fixtures { quarter }
-import ./meter { Reading, TimedTotal }
+import ./reports { Reading, TimedTotal }
 import ./totals { Total }
 
 const berlin: Zone = tzdata.load("Europe/Berlin") else panic("that's a zone")

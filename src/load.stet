@@ -3,8 +3,9 @@ import csv
 import io
 import zone
 import ./export
-import ./meter { Meter, Reading, TimedTotal }
+import ./meter { Meter }
 import ./quarters { Quarter }
+import ./reports { Reading, TimedTotal }
 import ./totals { Total, Wh }
 
 pub data BadInput { message: Text }
@@ -18,7 +19,7 @@ const total_columns = Columns { required: ["meter", "time", "total_wh"], optiona
 
 type Reports { readings: List<Reading> = [], totals: List<TimedTotal> = [] }
 
-fn Reports.end(self) -> Int? { (try meter.period(@readings, @totals)).1 }
+fn Reports.end(self) -> Int? { (try reports.period(@readings, @totals)).1 }
 
 // Returns the meters in order of name.
 pub fn meters(readings_file: Path, totals_file: Path) -> List<Meter> {

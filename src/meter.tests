@@ -1,4 +1,7 @@
 import random
+import ./quarters { Quarter }
+import ./reports { Conflict }
+import ./totals { Total, Wh }
 
 const start: Quarter = 2_000_000
 
