@@ -4,7 +4,6 @@ import ./history { Past }
 import ./meter { Meter }
 import ./repair { BatchNumber, Fill, MaxWh }
 import ./review { Review }
-import ./wording
 import ./place { Change, Place }
 
 // The most missing readings that a routine gap may have.
@@ -75,7 +74,7 @@ fn candidate(place: Place, has_changed: Bool, take current: Review) -> Candidate
   }
 
   :fill(shaped) = current.preview.decision else panic("a fill is being tried")
-  (_, has_warning) = wording.verdict(current)
+  has_warning = current.outlook().is_unusual()
   Candidate { place, has_changed, missing, shaped, capped: current.capped, has_warning }
 }
 

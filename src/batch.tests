@@ -91,6 +91,6 @@ test "each gap is judged as it would be if it were selected alone" (seed: Int) {
 
     alone.try_method(:shaped)
     expect gap.shaped.map(fill => Decision.fill(fill)) == alone.preview.decision
-    expect gap.has_warning == wording.verdict(alone).1 and gap.capped == alone.capped
+    expect gap.has_warning == alone.outlook().is_unusual() and gap.capped == alone.capped
   }
 }

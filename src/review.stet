@@ -20,6 +20,16 @@ pub table Refusal | message: Str {
   usually_zero    | "This customer usually uses nothing then, which gives a fill no shape."
 }
 
+// How what's left to fill compares with what this customer usually uses.
+pub type Comparison = far_less | near | far_more
+
+// What filling a gap comes to, or why it can't be filled.
+pub type Outlook =
+  | blocked(Refusal)
+  | nothing_to_estimate
+  | no_usual(left: Size)
+  | compared(left: Size, usual: Int, comparison: Comparison)
+
 pub type Review {
   // The span as it would be if she accepted what's on offer.
   pub readonly preview: Repair,
@@ -109,6 +119,27 @@ pub fn Review.offers_shape(self) -> Bool { @usual is some(usual) and usual.any(w
 pub fn Review.can_fill(self, explanation: Explanation) -> Bool {
   obstacle(@preview.span, explanation, @max_wh) is none
 }
+
+fn compare(left: Size, usual: Int) -> Comparison {
+  if left > 3 * i128(usual) { return :far_more }
+  if 3 * left < usual { :far_less } else { :near }
+}
+
+pub fn Review.outlook(self) -> Outlook {
+  span = @preview.span
+
+  // A saved fill stands, even if the maximum leaves no room for a new one.
+  max_wh = if @preview.decision is :fill(_) { none } else { @max_wh }
+  if obstacle(span, @explanation, max_wh) is some(refusal) { return :blocked(refusal) }
+  if span.missing() == 0 { return :nothing_to_estimate }
+  left = span.left_to_fill(@explanation) else panic("nothing stands in its way")
+  usual_readings = @usual else return :no_usual(left)
+  usual = usual_readings.sum(wh => Int(wh))
+  :compared(left, usual, compare(left, usual))
+}
+
+// An unusual fill gets a warning, and a batch leaves it out.
+pub fn Outlook.is_unusual(self) -> Bool { self is :compared(_, _, :far_less | :far_more) }
 
 fn Review.try_fill(edit self, explanation: Explanation, method: Method) {
   if obstacle(@preview.span, explanation, @max_wh) is some(refusal) { fail refusal }

@@ -48,6 +48,19 @@ test "an explanation is kept for the next fill, unless it's refused" {
   expect estimates(review) == [200, 200]
 }
 
+test "a fill is unusual above three times the usual, or below a third" {
+  (left, comparison) =
+    each((133, Comparison.far_less), (134, :near), (1200, :near), (1201, :far_more))
+  outlook = wednesday(household("M", 50_000, 59_400 + left)).outlook()
+  expect outlook == :compared(left, 400, comparison)
+  expect outlook.is_unusual() == (comparison is not :near)
+}
+
+test "a fill with no usual to compare isn't unusual" {
+  outlook = without_history(span_of(0, [none], 9000)).outlook()
+  expect outlook == :no_usual(9000) and not outlook.is_unusual()
+}
+
 test "each obstacle is named" {
   expect obstacle(span_of(0, [none], none), :as_read, none) == :unpinned
   expect obstacle(span_of(0, [none], 5), :rolled_over, none) == :does_not_fit

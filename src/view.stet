@@ -155,8 +155,11 @@ fn facts(app: App, current: Review) {
 
   ui.label(wording.counter(span, current.explanation))
   ui.label(wording.balance(span, current.explanation))
-  (verdict, is_warning) = wording.verdict(current)
-  ui.label(verdict, style: Style { color: if is_warning { :red } else { :usual } })
+  outlook = current.outlook()
+  is_warning = outlook is :blocked(_) or outlook.is_unusual()
+  ui.label(wording.outlook(span, outlook), style: Style {
+    color: if is_warning { :red } else { :usual },
+  })
 }
 
 // Lists what can be chosen for this gap, and marks what Enter would accept.

@@ -29,8 +29,10 @@ fn screen_after(keys: Str, max_wh: MaxWh? = none) -> Text {
   render(edit session, edit app)
 }
 
-fn review_of(opening: Wh, closing: Wh) -> Review {
-  App.new([household("M", opening, closing)], Zone.new_utc()).review else panic("it has a gap")
+// What the screen says about filling the meter's first gap.
+fn outlook_for(take meter: Meter) -> Text {
+  current = App.new([meter], Zone.new_utc()).review else panic("it has a gap")
+  wording.outlook(current.preview.span, current.outlook())
 }
 
 test "the queue lists each gap, and negative ones are already under investigation" {
@@ -57,16 +59,15 @@ test "trying a fill decides nothing until Enter, and u takes the decision back" 
 
 test "a fill is compared with the usual" {
   expect screen_after("").contains("800 Wh over 2 quarter-hours. The usual is 400 Wh.")
-  expect wording.verdict(review_of(50_000, 60_601)).0.ends_with("Far more than the usual 400 Wh.")
-  expect wording.verdict(review_of(50_000, 59_533)).0.ends_with("Far less than the usual 400 Wh.")
+  expect outlook_for(household("M", 50_000, 60_601)).ends_with("Far more than the usual 400 Wh.")
+  expect outlook_for(household("M", 50_000, 59_533)).ends_with("Far less than the usual 400 Wh.")
 }
 
 test "the usual of a long gap is added up, even from the largest readings" {
   past = Repair.new(span_of(none, List<Wh?>.filled(7 * 96, 999_999_999_999), 0))
   gap = Span { ..span_of(0, List<Wh?>.filled(100_000, none), 5), start: past.span.end() }
-  app = App.new([Meter { name: "M", repairs: [past, Repair.new(gap)] }], Zone.new_utc())
-  (verdict, _) = wording.verdict(app.review else panic("it has a gap"))
-  expect verdict.ends_with("Far less than the usual 99,999,999,999,900,000 Wh.")
+  meter = Meter { name: "M", repairs: [past, Repair.new(gap)] }
+  expect outlook_for(meter).ends_with("Far less than the usual 99,999,999,999,900,000 Wh.")
 }
 
 test "no key fills a negative gap, and Enter orders a visit" {

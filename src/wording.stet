@@ -1,7 +1,7 @@
 // The words that explain a gap to the analyst.
 import zone { Zone }
 import ./quarters
-import ./review { Review }
+import ./review { Comparison, Outlook }
 import ./span { Span }
 import ./totals { Explanation, Total }
 
@@ -38,11 +38,14 @@ pub fn balance(span: Span, explanation: Explanation) -> Text {
   "{wh(counted)} counted - {wh(real)} in real readings = {wh(counted - real)} left"
 }
 
-// Compares a fill with what this customer usually uses, and says whether that deserves a warning.
-fn against_usual(left: Size, usual: Int) -> (Text, Bool) {
-  if left > 3 * i128(usual) { return ("Far more than the usual {wh(usual)}.", true) }
-  if 3 * left < usual { return ("Far less than the usual {wh(usual)}.", true) }
-  ("The usual is {wh(usual)}.", false)
+table lead_in(comparison: Comparison) -> Str {
+  :far_less => "Far less than the usual"
+  :near     => "The usual is"
+  :far_more => "Far more than the usual"
+}
+
+fn to_fill(span: Span, left: Size) -> Text {
+  "{wh(left)} over {span.missing().with_noun("quarter-hour", "quarter-hours")}."
 }
 
 // This has a line to itself, since long serial numbers could push it off the line of totals.
@@ -56,24 +59,12 @@ fn suspicion(span: Span) -> Text? {
   }
 }
 
-// Says what filling the gap comes to, or why it can't be filled, and whether that's a warning.
-pub fn verdict(current: Review) -> (Text, Bool) {
-  span = current.preview.span
-  if suspicion(span) is some(which) { return ("{which}, so it can't be filled.", true) }
-
-  // A saved fill stands, even if the maximum leaves no room for a new one.
-  max_wh = if current.preview.decision is :fill(_) { none } else { current.max_wh }
-  if review.obstacle(span, current.explanation, max_wh) is some(refusal) {
-    return (refusal.message, true)
+pub fn outlook(span: Span, found: Outlook) -> Text {
+  if suspicion(span) is some(which) { return "{which}, so it can't be filled." }
+  match found {
+    :blocked(refusal) => refusal.message
+    :nothing_to_estimate => "That accounts for the totals, with nothing to estimate."
+    :no_usual(left) => "{to_fill(span, left)} There's no usual to compare."
+    :compared(left, usual, comparison) => "{to_fill(span, left)} {lead_in(comparison)} {wh(usual)}."
   }
-
-  if span.missing() == 0 {
-    return ("That accounts for the totals, with nothing to estimate.", false)
-  }
-
-  left = span.left_to_fill(current.explanation) else panic("nothing stands in its way")
-  fill = "{wh(left)} over {span.missing().with_noun("quarter-hour", "quarter-hours")}."
-  usual = current.usual else return ("{fill} There's no usual to compare.", false)
-  (comparison, is_warning) = against_usual(left, usual.sum(each => Int(each)))
-  ("{fill} {comparison}", is_warning)
 }
