@@ -204,7 +204,7 @@ pub fn App.candidates(self) -> List<Candidate> {
   }
 
   claim every each in result {
-    if each.shaped is some(fill) { repair.is_within(fill, @max_wh) }
+    if each.shaping is :unusual(offer) | :ordinary(offer) { repair.is_within(offer.fill, @max_wh) }
   }
 
   open = @listed.map(row => @queue[row]).filter(gap => gap.state is :open)

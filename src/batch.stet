@@ -2,7 +2,7 @@
 import zone { Zone }
 import ./history { Past }
 import ./meter { Meter }
-import ./repair { BatchNumber, Fill, MaxWh }
+import ./repair { BatchNumber, MaxWh, Offer }
 import ./review { Review }
 import ./place { Change, Place }
 
@@ -17,16 +17,17 @@ pub table Reason | title: Str {
   unusual        | "unusual"
 }
 
+// What comes of trying a shaped fill. An offer is what `s` and Enter would decide.
+pub type Shaping = over_max | no_usual | unusual(Offer) | ordinary(Offer)
+
 // An open gap, with all that's needed to judge it under any limit.
-pub data Candidate {
-  place: Place,
-  has_changed: Bool,
-  missing: Size,
-  // What `s` and Enter would decide. It's none if there's no shaped fill.
-  shaped: Fill?,
-  capped: Size = 0,
-  has_warning: Bool = false,
-  is_over_max: Bool = false,
+pub data Candidate { place: Place, has_changed: Bool, missing: Size, shaping: Shaping }
+
+pub fn Shaping.offer(self) -> read Offer? {
+  match self {
+    :unusual(offer) | :ordinary(offer) => offer
+    :over_max | :no_usual => none
+  }
 }
 
 // `places` are the open gaps to judge, in the order of the queue.
@@ -47,7 +48,7 @@ pub fn candidates(
   }
 
   claim every gap in result {
-    if gap.shaped is some(fill) { repair.is_within(fill, max_wh) }
+    if gap.shaping is :unusual(offer) | :ordinary(offer) { repair.is_within(offer.fill, max_wh) }
   }
 
   var found = List<Candidate>(), past = Past.empty()
@@ -59,34 +60,43 @@ pub fn candidates(
       past = history.real_days(meter, Int.max_value(), local)
     }
 
-    current = Review.with_past(past, meter.repairs[place.repair_index], local, max_wh)
-    found.push(candidate(place, changed.has(place), current))
+    gap = meter.repairs[place.repair_index]
+    found.push(Candidate {
+      place,
+      has_changed: changed.has(place),
+      missing: gap.span.missing(),
+      shaping: try_shape(Review.with_past(past, gap, local, max_wh)),
+    })
   }
 
   found
 }
 
-fn candidate(place: Place, has_changed: Bool, take current: Review) -> Candidate {
-  missing = current.preview.span.missing()
+fn try_shape(take current: Review) -> Shaping {
   current.try_method(:shaped) catch refusal {
-    is_over_max = refusal is :over_max
-    return Candidate { place, has_changed, missing, shaped: none, is_over_max }
+    return if refusal is :over_max { :over_max } else { :no_usual }
   }
 
-  :fill(shaped) = current.preview.decision else panic("a fill is being tried")
-  has_warning = current.outlook().is_unusual()
-  Candidate { place, has_changed, missing, shaped, capped: current.capped, has_warning }
+  :fill(fill) = current.preview.decision else panic("a fill is being tried")
+  offer = Offer { fill, capped: current.capped }
+  if current.outlook().is_unusual() { :unusual(offer) } else { :ordinary(offer) }
 }
 
 // Returns why the gap is left out, or none if it's routine.
 pub fn Candidate.reason(self, limit: Limit) -> Reason? {
   if @has_changed { return :changed }
   if @missing > limit { return :too_long }
-  if @shaped is none {
-    return if @is_over_max { :over_max } else { :no_usual }
+  match @shaping {
+    :over_max => :over_max
+    :no_usual => :no_usual
+    :unusual(_) => :unusual
+    :ordinary(_) => none
   }
+}
 
-  if @has_warning { :unusual } else { none }
+// Returns the fill that a batch gives the gap, or none if it's left out.
+fn Candidate.routine_offer(self, limit: Limit) -> read Offer? {
+  if @reason(limit) is none { @shaping.offer() } else { none }
 }
 
 pub fn count(gaps: [Candidate], limit: Limit, reason: Reason?) -> Size {
@@ -94,25 +104,22 @@ pub fn count(gaps: [Candidate], limit: Limit, reason: Reason?) -> Size {
 }
 
 pub fn estimated_wh(gaps: [Candidate], limit: Limit) -> Int {
-  gaps.sum(gap => if gap.reason(limit) is none and gap.shaped is some(fill) {
-    Int(fill.estimates.sum())
-  } else {
-    0
-  })
+  gaps.sum(gap => Int(gap.routine_offer(limit)?.fill.estimates.sum() else 0))
 }
 
 pub fn capped(gaps: [Candidate], limit: Limit) -> Size {
-  gaps.sum(gap => if gap.reason(limit) is none { gap.capped } else { 0 })
+  gaps.sum(gap => gap.routine_offer(limit)?.capped else 0)
 }
 
 spec fn is_routine(gap: Candidate, limit: Int) -> Bool {
-  not gap.has_changed and gap.missing <= limit and gap.shaped is not none and not gap.has_warning
+  not gap.has_changed and gap.missing <= limit and gap.shaping is :ordinary(_)
 }
 
 spec fn gives_shaped_fill(change: Change, gap: Candidate, number: Int) -> Bool {
   change.place == gap.place
     and change.decision is :fill(fill)
-    and gap.shaped == fill
+    and gap.shaping is :ordinary(offer)
+    and offer.fill == fill
     and change.batch is some(given)
     and given == number
 }
@@ -137,7 +144,7 @@ pub fn fills(gaps: [Candidate], limit: Limit, number: BatchNumber) -> List<Chang
 
   gaps.filter(gap => gap.reason(limit) is none).map(gap => Change {
     place: gap.place,
-    decision: :fill(gap.shaped else panic("a routine gap has a shaped fill")),
+    decision: :fill(gap.shaping.offer()?.fill else panic("a routine gap has a shaped fill")),
     batch: number,
   })
 }

@@ -21,8 +21,8 @@ test "a gap is routine from a third of the usual to three times it" {
 test "a gap is left out for the first reason that applies" {
   expect leaving(0, Set.of([wednesday])).reason(1) == :changed
   expect leaving(0).reason(1) == :too_long
-  expect Candidate { ..leaving(0), shaped: none }.reason(1) == :too_long
-  expect Candidate { ..leaving(0), shaped: none }.reason(2) == :no_usual
+  expect Candidate { ..leaving(0), shaping: :no_usual }.reason(1) == :too_long
+  expect Candidate { ..leaving(0), shaping: :no_usual }.reason(2) == :no_usual
 }
 
 test "a capped gap is routine, and one with too much left for the maximum is over max" {
@@ -33,7 +33,7 @@ test "a capped gap is routine, and one with too much left for the maximum is ove
 
 test "only the routine gaps' capped quarter-hours are counted" {
   gaps = [800, 1200, 1201].map(wh => leaving(wh, max_wh: 601))
-  expect gaps.map(gap => gap.capped) == [0, 1, 1] and capped(gaps, 2) == 1
+  expect gaps.map(gap => gap.shaping.offer()?.capped) == [0, 1, 1] and capped(gaps, 2) == 1
 }
 
 // Ten days across a change of the clocks. Its totals come at any time, and are often a little high.
@@ -83,14 +83,15 @@ test "each gap is judged as it would be if it were selected alone" (seed: Int) {
   for gap in found {
     meter = meters[gap.place.meter_index]
     var alone = Review.new(meter, meter.repairs[gap.place.repair_index], local, max_wh)
-    expect gap.is_over_max == not alone.can_fill(:as_read)
-    if gap.is_over_max or not alone.offers_shape() {
-      expect gap.shaped is none
-      continue
+    if not alone.can_fill(:as_read) {
+      expect gap.shaping is :over_max
+    } else if not alone.offers_shape() {
+      expect gap.shaping is :no_usual
+    } else {
+      alone.try_method(:shaped)
+      expect gap.shaping.offer().map(offer => Decision.fill(offer.fill)) == alone.preview.decision
+      expect gap.shaping.offer()?.capped == alone.capped
+      expect (gap.shaping is :unusual(_)) == alone.outlook().is_unusual()
     }
-
-    alone.try_method(:shaped)
-    expect gap.shaped.map(fill => Decision.fill(fill)) == alone.preview.decision
-    expect gap.has_warning == alone.outlook().is_unusual() and gap.capped == alone.capped
   }
 }
