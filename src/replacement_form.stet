@@ -14,11 +14,11 @@ pub type Form {
 
 type Mistake { message: Text }
 
-// Returns none if nothing suggests that this gap's meter was replaced, or if it can't be explained.
-pub fn open(current: Review) -> Form? {
+// Fails with the refusal if no replacement can explain this gap.
+pub fn open(current: Review) -> Form {
   span = current.preview.span
-  (opening, closing) = try span.judged_totals()
-  if span.context.has_suspect() or not totals.may_be_replaced(opening, closing) { return none }
+  if review.replacement_obstacle(span) is some(refusal) { fail refusal }
+  (opening, closing) = span.judged_totals() else panic("nothing stands in its way")
   var form = Form { opening, closing }
   if current.explanation is :replaced(old_final, new_first) {
     (form.old_final, form.new_first) = ("{old_final}", "{new_first}")

@@ -102,6 +102,13 @@ pub fn obstacle(span: Span, explanation: Explanation, max_wh: MaxWh?) -> Refusal
   if span.counted(explanation) is some(wh) and wh > span.measured() { :no_room } else { :negative }
 }
 
+// Returns why no replacement can explain the span, whatever its two totals, or none if one may.
+pub fn replacement_obstacle(span: Span) -> Refusal? {
+  if span.context.has_suspect() { return :suspect_total }
+  (opening, closing) = span.judged_totals() else return :does_not_fit
+  if totals.may_be_replaced(opening, closing) { none } else { :does_not_fit }
+}
+
 fn Review.weights(self, method: Method) -> List<Size> {
   match method {
     :flat => List<Size>.filled(@preview.span.missing(), 1)

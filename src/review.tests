@@ -1,4 +1,5 @@
 import ./fixtures { household, span_of }
+import ./neighbors { Context }
 
 fn wednesday(meter: Meter, max_wh: MaxWh? = none) -> Review {
   Review.new(meter, meter.repairs[2], Zone.new_utc(), max_wh)
@@ -67,6 +68,15 @@ test "each obstacle is named" {
   expect obstacle(span_of(0, [4], 5), :as_read, none) == :no_room
   expect obstacle(span_of(9, [none], 5), :as_read, none) == :negative
   expect obstacle(span_of(0, [none], 5), :as_read, 4) == :over_max
+}
+
+test "a replacement needs a sign of a new meter, between two totals that aren't suspect" {
+  fell = span_of(9, [none], 5)
+  expect replacement_obstacle(fell) is none
+  expect replacement_obstacle(span_of(0, [none], 5)) == :does_not_fit
+  expect replacement_obstacle(span_of(0, [none], none)) == :does_not_fit
+  expect replacement_obstacle(Span { ..fell, context: Context { is_closing_suspect: true } })
+    == :suspect_total
 }
 
 test "with nothing missing, a shaped fill isn't refused for what the customer usually uses" {

@@ -184,7 +184,7 @@ fn choices(current: Review, accepted: Decision) {
     runs.push(choice("r rolled over", is_rolled_over))
   }
 
-  if replacement_form.open(current) is not none {
+  if review.replacement_obstacle(span) is none {
     is_chosen = decision is :fill(_) and current.explanation is :replaced(_, _)
     runs.push(choice("m meter replaced", is_chosen))
   }
@@ -280,11 +280,9 @@ fn gap_keys(edit app: App, edit saved: Decisions) {
   }
 
   if ui.is_pressed(:char('m')) and app.review is some(current) {
-    app.form = replacement_form.open(current)
-    if app.form is none {
-      has_suspect = current.preview.span.context.has_suspect()
-      refusal: review.Refusal = if has_suspect { :suspect_total } else { :does_not_fit }
+    app.form = replacement_form.open(current) catch refusal {
       app.notice = :refused(refusal.message)
+      none
     }
   }
 
