@@ -1,6 +1,6 @@
 // Which gaps are routine, and so can be filled together, and which are reopened to take that back.
 import zone { Zone }
-import ./history { Past }
+import ./history
 import ./meter { Meter }
 import ./repair { BatchNumber, MaxWh, Offer }
 import ./review { Review }
@@ -23,11 +23,27 @@ pub type Shaping = over_max | no_usual | unusual(Offer) | ordinary(Offer)
 // An open gap, with all that's needed to judge it under any limit.
 pub data Candidate { place: Place, has_changed: Bool, missing: Size, shaping: Shaping }
 
-pub fn Shaping.offer(self) -> read Offer? {
+fn Shaping.offer(self) -> read Offer? {
   match self {
     :unusual(offer) | :ordinary(offer) => offer
     :over_max | :no_usual => none
   }
+}
+
+// The candidate has the facts of the gap at its place, and any fill in it is within the maximum.
+spec fn is_true_to_gap(
+  gap: Candidate,
+  meters: [Meter],
+  changed: Set<Place>,
+  max_wh: MaxWh?,
+) -> Bool {
+  gap.has_changed == changed.has(gap.place)
+    and meters.get(gap.place.meter_index) is some(meter)
+    and meter.repairs.get(gap.place.repair_index) is some(current)
+    and gap.missing == current.span.readings.count(reading => reading is none)
+    and if gap.shaping is :unusual(offer) | :ordinary(offer) {
+      repair.is_within(offer.fill, max_wh)
+    }
 }
 
 // `places` are the open gaps to judge, in the order of the queue.
@@ -38,41 +54,35 @@ pub fn candidates(
   local: Zone,
   max_wh: MaxWh?,
 ) -> List<Candidate> {
-  claim result.size == places.size
-  claim every at, gap in result {
-    gap.place == places[at]
-      and gap.has_changed == changed.has(gap.place)
-      and meters.get(gap.place.meter_index) is some(meter)
-      and meter.repairs.get(gap.place.repair_index) is some(repair)
-      and gap.missing == repair.span.readings.count(reading => reading is none)
-  }
+  claim result.map(gap => gap.place) == places
+  claim every gap in result { is_true_to_gap(gap, meters, changed, max_wh) }
 
-  claim every gap in result {
-    if gap.shaping is :unusual(offer) | :ordinary(offer) { repair.is_within(offer.fill, max_wh) }
-  }
-
-  var found = List<Candidate>(), past = Past.empty()
-  for at, place in places {
-    meter = meters[place.meter_index]
+  var found = List<Candidate>()
+  by_meter = places.chunks_by(place => place.meter_index)
+  for index, on_one_meter in by_meter {
+    invariant found.map(gap => gap.place) == by_meter[..index].flat_map(done => done)
 
     // Sorting a year into days takes far longer than one fill, so a meter's gaps share them.
-    if at == 0 or places[at - 1].meter_index != place.meter_index {
-      past = history.real_days(meter, Int.max_value(), local)
-    }
-
-    gap = meter.repairs[place.repair_index]
-    found.push(Candidate {
-      place,
-      has_changed: changed.has(place),
-      missing: gap.span.missing(),
-      shaping: try_shape(Review.with_past(past, gap, local, max_wh)),
-    })
+    past = history.real_days(meters[on_one_meter[0].meter_index], local)
+    found.append(on_one_meter.map(place => {
+      gap = meters[place.meter_index].repairs[place.repair_index]
+      Candidate {
+        place,
+        has_changed: changed.has(place),
+        missing: gap.span.missing(),
+        shaping: try_shape(Review.with_past(past, gap, local, max_wh)),
+      }
+    }))
   }
 
   found
 }
 
 fn try_shape(take current: Review) -> Shaping {
+  claim if result is :unusual(offer) | :ordinary(offer) {
+    repair.is_within(offer.fill, (old current).max_wh)
+  }
+
   current.try_method(:shaped) catch refusal {
     return if refusal is :over_max { :over_max } else { :no_usual }
   }

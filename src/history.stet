@@ -21,8 +21,6 @@ type DaysOfKind {
 
 pub type Past { weekdays: DaysOfKind = DaysOfKind {}, weekends: DaysOfKind = DaysOfKind {} }
 
-pub fn Past.empty() -> Past { Past {} }
-
 // A day that a gap falls on. `slots` has the slot of each of the gap's missing readings on that
 // day, and `comparable` begins with the most recent day.
 pub data GapDay { date: Date, slots: List<Slot>, comparable: List<Frozen<Day>> = [] }
@@ -47,11 +45,12 @@ pub fn gap_days(past: Past, span: Span, local: Zone) -> List<GapDay> {
   days
 }
 
-// Returns the meter's days that have any real reading before `end`.
-pub fn real_days(meter: Meter, end: Int, local: Zone) -> Past {
+// Returns the meter's days that have any real reading. With `until`, it saves time by leaving out
+// the spans that start then or later.
+pub fn real_days(meter: Meter, local: Zone, until: Int? = none) -> Past {
   var days = List<Day>()
   for repair in meter.repairs {
-    if repair.span.start >= end { break }
+    if until is some(end) and repair.span.start >= end { break }
     for offset, reading in repair.span.readings {
       wh = reading else continue
       (date, slot) = quarters.on_the_clock(repair.span.start + offset, local)

@@ -17,7 +17,7 @@ fn days_in(month: Int, reading: fn(Int, Slot) -> Wh?) -> List<GapDay> {
 
   one = Meter.new("M", readings, []) catch _ { panic("nothing conflicts") }
   only = one.repairs[0].span
-  gap_days(real_days(one, only.end(), berlin), only, berlin)
+  gap_days(real_days(one, berlin, until: only.end()), only, berlin)
 }
 
 fn compared(day: GapDay) -> List<Int> { day.comparable.map(each => Int(each.date.day)) }
@@ -84,7 +84,7 @@ test "the comparable days are the ones that going through every day would find" 
   })
 
   one = Meter.new("M", readings, timed)
-  past = real_days(one, Int.max_value(), st_johns)
+  past = real_days(one, st_johns)
   for day in one.repairs.flat_map(repair => gap_days(past, repair.span, st_johns)) {
     fitting = days.filter(other => {
       other.date < day.date

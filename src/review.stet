@@ -66,7 +66,8 @@ spec fn begins_with(review: Review, current: Repair, max_wh: MaxWh?) -> Bool {
 pub fn Review.new(meter: Meter, current: Repair, local: Zone, max_wh: MaxWh?) -> Review {
   claim begins_with(result, current, max_wh)
 
-  Review.with_past(history.real_days(meter, current.span.end(), local), current, local, max_wh)
+  past = history.real_days(meter, local, until: current.span.end())
+  Review.with_past(past, current, local, max_wh)
 }
 
 pub fn Review.with_past(past: Past, current: Repair, local: Zone, max_wh: MaxWh?) -> Review {
