@@ -116,18 +116,8 @@ pub fn propose(
         == Shares { parts: offer.fill.estimates, capped: offer.capped }
   }
 
-  // A gap between two totals of one meter can be filled whenever they leave room for it, and
-  // neither is suspect.
-  claim if span.judged_totals() is some((opening, closing)) {
-    if explanation is :as_read and opening.serial == closing.serial and span.readings.has(none) {
-      (result is not none)
-        == (opening.wh + span.measured() <= closing.wh
-          and can_carry(span, closing.wh - opening.wh, max_wh)
-          and not span.context.has_suspect())
-    }
-  }
-
-  // So can any gap, under an explanation that fits its totals and leaves room.
+  // A gap can be filled just when the explanation fits its totals and leaves room, and neither
+  // total is suspect.
   claim if span.judged_totals() is some((opening, closing)) {
     has_room = span.measured() <= totals.difference(opening, closing, explanation)
     if span.readings.has(none) {
