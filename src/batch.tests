@@ -1,7 +1,7 @@
 import random
 import tzdata
 import ./fixtures { household, quarter }
-import ./generated { pick }
+import ./meter_generator { pick }
 import ./repair { Decision }
 import ./reports { Reading, TimedTotal }
 import ./totals { Total, Wh }

@@ -1,6 +1,6 @@
 import random
 import system { FakeDisk }
-import ./generated { Count, Stretch }
+import ./meter_generator { Count, Stretch }
 
 with Fs, Disk, FileInfo, FileControl = FakeDisk.new()
 
@@ -66,17 +66,17 @@ test "an estimate from an earlier export counts as missing" {
 test "shuffled rows of several meters, in any offsets, give each meter its own spans" (seed: Int) {
   set_time_limit(120s)
   var rng = random.new(seed)
-  everyone = generated.customers(edit rng)
-  generated.write_files(edit rng, everyone)
+  everyone = meter_generator.customers(edit rng)
+  meter_generator.write_files(edit rng, everyone)
   loaded = meters("r.csv", "t.csv").flat_map(meter => meter.repairs.map(repair => Stretch {
     meter: meter.name,
-    from: repair.span.start - generated.instant(0).seconds() / 900,
+    from: repair.span.start - meter_generator.instant(0).seconds() / 900,
     readings: repair.span.readings.map(reading => reading.map(wh => Int(wh))),
     opening: repair.span.opening.map(total => Count { wh: total.wh, serial: total.serial }),
     closing: repair.span.closing.map(total => Count { wh: total.wh, serial: total.serial }),
   }))
 
-  expect loaded == generated.stretches_of(everyone).map(gap => gap.unjudged())
+  expect loaded == meter_generator.stretches_of(everyone).map(gap => gap.unjudged())
 }
 
 test "a row marked Estimated isn't a real reading" {

@@ -6,10 +6,10 @@ import random { Rng }
 import system { FakeDisk }
 import tzdata
 import zone
-import ./capping
-import ./generated { Customer, Stretch, instant, pick }
+import ./capping_model
 import ./headless { Headless }
 import ./load
+import ./meter_generator { Customer, Stretch, instant, pick }
 import ./repair { MaxWh }
 import ./share { Shares }
 
@@ -219,7 +219,7 @@ fn left(gap: Stretch) -> Int { (counted(gap, "") else panic("it's open")) - real
 
 fn capped_shape(gap: Stretch, explanation: Str, most: Int, place: Place) -> Shares {
   amount = (counted(gap, explanation) else panic("it can be filled")) - real(gap)
-  capping.one_at_a_time(amount, usual(gap, place).map(wh => Size(wh)), most)
+  capping_model.one_at_a_time(amount, usual(gap, place).map(wh => Size(wh)), most)
 }
 
 fn Model.judge(self, gap: Stretch, limit: Int, place: Place) -> Str {
@@ -422,8 +422,8 @@ fn Model.check_export(edit self, stretches: [Stretch], place: Place) {
 // Starts the program, types some keys and exports.
 fn Model.run(edit self, edit rng: Rng, everyone: [Customer], place: Place, maxima: [MaxWh?]) {
   @max_wh = pick(edit rng, maxima)
-  generated.write_files(edit rng, everyone)
-  stretches = generated.stretches_of(everyone)
+  meter_generator.write_files(edit rng, everyone)
+  stretches = meter_generator.stretches_of(everyone)
   @queue = stretches.filter(gap => undecided_state(gap) != "sound")
 
   @changed = @reopened()
@@ -455,7 +455,7 @@ fn Model.run(edit self, edit rng: Rng, everyone: [Customer], place: Place, maxim
 // Each run starts with one of `maxima`.
 fn run_on_changing_files(seed: Int, place: Place, maxima: [MaxWh?]) {
   var rng = random.new(seed), model = Model {}
-  original = generated.customers(edit rng)
+  original = meter_generator.customers(edit rng)
   model.run(edit rng, original, place, maxima)
 
   var everyone = copy original

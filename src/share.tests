@@ -1,4 +1,4 @@
-import ./capping { one_at_a_time }
+import ./capping_model { one_at_a_time }
 
 fn shares(parts: [Size], capped: Size) -> Shares { Shares { parts, capped } }
 

@@ -3,7 +3,7 @@ import io
 import server/scenarios { HostProcess, becomes_true }
 import /src/main { with_inputs }
 import ./helpers/analyst { export_now, press, screen, session, start, start_again }
-import ./helpers/inputs { Inputs, a_and_b, earlier_decisions, oak }
+import ./helpers/inputs { Inputs, a_and_b, decisions_before_nearest_serials, oak }
 import ./helpers/outputs { referrals, series }
 
 const series_is_folder = "metergaps: the export failed: \"work/series.csv\": it's a folder"
@@ -30,7 +30,7 @@ fn export_despite(process: HostProcess, obstacle: Obstacle) -> Text? {
 
   io.remove(path)
   if obstacle is :backup_restored {
-    io.save(path, earlier_decisions)
+    io.save(path, decisions_before_nearest_serials)
   } else {
     io.make_folders(path)
   }

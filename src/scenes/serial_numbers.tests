@@ -3,7 +3,9 @@ import server/scenarios
 import /src/fixtures { monday }
 import /src/main { with_inputs }
 import ./helpers/analyst { session }
-import ./helpers/inputs { Inputs, Total, earlier_decisions, hours, oak, tuesday, wednesday, write }
+import ./helpers/inputs {
+  Inputs, Total, decisions_before_nearest_serials, hours, oak, tuesday, wednesday, write,
+}
 import ./helpers/outputs { decided, estimates, on_the_hour, referred, state_by_hour }
 
 const first_total = Total { meter: "Oak", time: monday, wh: 1000, serial: "A" }
@@ -76,7 +78,7 @@ test "blanks before the first serial number or after the last aren't judged" wit
 
 test "an earlier version's visits and allowed fills are kept" with scenarios {
   with_inputs(hours(["100 A", "20", "40 A", "9000", "9020 B"]), () => {
-    scenarios.write_file("work/decisions.json", earlier_decisions)
+    scenarios.write_file("work/decisions.json", decisions_before_nearest_serials)
     expect session("").contains("The data has changed for 2 gaps")
     expect state_by_hour() == ["investigating", "filled", "investigating", "visit"]
     expect on_the_hour().map(row => row.decided) == ["", "hand", "", "hand"]

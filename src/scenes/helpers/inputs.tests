@@ -5,11 +5,11 @@ import /src/fixtures { monday }
 pub const tuesday = monday + 24h
 pub const wednesday = monday + 48h
 
-// This was saved by a version that judged each span alone. It has a replacement, two fills and a
-// visit.
-pub const earlier_decisions: [u8] = embed "../../golden/decisions.json"
+// The version before commit ffb2f1f saved this. It judged each span by its own two totals, and not
+// by the nearest serial numbers. The file has a replacement, two fills and a visit.
+pub const decisions_before_nearest_serials: [u8] = embed "../../golden/before_nearest_serials.json"
 
-// The version before batches saved this, for a flat fill of Ash.
+// The version before commit f53f81c, which had no batches, saved this for a flat fill of Ash.
 pub const decisions_before_batches: [u8] = embed "../../golden/before_batches.json"
 
 pub data Reading { meter: Text, start: Moment, wh: Int }
