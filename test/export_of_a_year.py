@@ -6,38 +6,40 @@ Set METERS for a larger run.
 """
 import csv
 import os
-from datetime import datetime, timedelta, timezone
+from datetime import datetime
+from itertools import accumulate
 
 from on_terminal import press, session
+from program_files import DAY, QUARTER, meter_names, midnight, times_from, write_readings, write_totals
 
-METERS = int(os.environ.get("METERS", 20))
-QUARTERS = 365 * 96
+NAMES = meter_names(int(os.environ.get("METERS", 20)))
+QUARTERS = 365 * DAY
 ACCEPTED = 400
-START = datetime(2026, 1, 1, tzinfo=timezone.utc)
-TIMES = [(START + timedelta(minutes=15 * q)).isoformat() for q in range(QUARTERS + 1)]
+START = midnight(2026, 1, 1)
+TIMES = times_from(START, QUARTERS)
 
 
 def used(meter, quarter):
-    return 20 + quarter % 96 * 3 + (quarter * 7919 + meter) % 41
+    return 20 + quarter % DAY * 3 + (quarter * 7919 + meter) % 41
 
 
 def is_missing(quarter):
     return quarter % 1000 < 13
 
 
+def readings_of(meter):
+    return ((TIMES[at], used(meter, at)) for at in range(QUARTERS) if not is_missing(at))
+
+
+def totals_of(meter):
+    counter = list(accumulate((used(meter, at) for at in range(QUARTERS)), initial=0))
+    return zip(TIMES[::DAY], counter[::DAY])
+
+
 def write_inputs():
-    with open("r.csv", "w") as readings, open("t.csv", "w") as totals:
-        readings.write("meter,start,wh\n")
-        totals.write("meter,time,total_wh\n")
-        for meter in range(METERS):
-            counter = 0
-            for quarter in range(QUARTERS + 1):
-                if quarter % 96 == 0:
-                    totals.write(f"M{meter:04},{TIMES[quarter]},{counter}\n")
-                if quarter < QUARTERS and not is_missing(quarter):
-                    readings.write(f"M{meter:04},{TIMES[quarter]},{used(meter, quarter)}\n")
-                counter += used(meter, quarter)
-        totals.write(f"Silent,2000-01-01T00:00:00Z,0\nSilent,{TIMES[0]},999999999999\n")
+    write_readings({name: readings_of(meter) for meter, name in enumerate(NAMES)})
+    silent = {"Silent": [("2000-01-01T00:00:00Z", 0), (TIMES[0], 999999999999)]}
+    write_totals({name: totals_of(meter) for meter, name in enumerate(NAMES)} | silent)
 
 
 def run_program():
@@ -63,26 +65,26 @@ def check_export():
                 continue
             meter, quarter = divmod(count, QUARTERS)
             count += 1
-            assert row["meter"] == f"M{meter:04}"
-            assert datetime.fromisoformat(row["start"]) == START + timedelta(minutes=15 * quarter)
+            assert row["meter"] == NAMES[meter]
+            assert datetime.fromisoformat(row["start"]) == START + QUARTER * quarter
             assert (row["quality"] != "real") == is_missing(quarter)
             if row["quality"] == "real":
                 assert int(row["wh"]) == used(meter, quarter)
-            day = (meter, quarter // 96)
+            day = (meter, quarter // DAY)
             exported[day] = exported.get(day, 0) + int(row["wh"] or 0)
             if row["quality"] == "estimated":
                 filled[day] = row["decided"]
 
-    assert count == METERS * QUARTERS and silent == 999999999999
+    assert count == len(NAMES) * QUARTERS and silent == 999999999999
 
     # The batch takes every other gap, except that a meter's first day has no usual.
-    days = sorted({quarter // 96 for quarter in range(QUARTERS) if is_missing(quarter)})
-    gaps = [(meter, day) for meter in range(METERS) for day in days]
+    days = sorted({quarter // DAY for quarter in range(QUARTERS) if is_missing(quarter)})
+    gaps = [(meter, day) for meter in range(len(NAMES)) for day in days]
     by_hand = {gap: "hand" for gap in gaps[:ACCEPTED]}
     assert filled == by_hand | {gap: "batch" for gap in gaps[ACCEPTED:] if gap[1] > 0}
-    assert silent_day == [START + timedelta(minutes=15 * q) for q in range(96)]
+    assert silent_day == [START + QUARTER * q for q in range(DAY)]
     for meter, day in filled:
-        assert exported[meter, day] == sum(used(meter, q) for q in range(day * 96, day * 96 + 96))
+        assert exported[meter, day] == sum(used(meter, q) for q in range(day * DAY, (day + 1) * DAY))
 
 
 write_inputs()

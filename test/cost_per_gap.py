@@ -9,14 +9,12 @@ import os
 import random
 import resource
 import shutil
-from datetime import datetime, timedelta, timezone
 
 from on_terminal import press, session
+from program_files import DAY, WEEK, meter_names, midnight, times_from, write_readings, write_totals
 
 DAYS = int(os.environ.get("DAYS", 6000))
-WEEK = 7 * 96
-START = datetime(2026, 3, 2, tzinfo=timezone.utc)
-TIMES = [(START + timedelta(minutes=15 * q)).isoformat() for q in range(DAYS * 96 + 1)]
+TIMES = times_from(midnight(2026, 3, 2), DAYS * DAY)
 
 # Whether a reading after the first week is missing, and how many quarter-hours apart the totals are.
 PATTERNS = {
@@ -26,22 +24,18 @@ PATTERNS = {
 }
 
 
-def write_readings(meters, is_missing):
+def readings_of(meters, is_missing):
     random.seed(1)
-    with open("r.csv", "w") as file:
-        file.write("meter,start,wh\n")
-        for meter in range(meters):
-            for quarter in range(DAYS // meters * 96):
-                if quarter < WEEK or not is_missing(quarter):
-                    file.write(f"M{meter},{TIMES[quarter]},10\n")
+    quarters = range(DAYS // meters * DAY)
+    return {
+        name: [(TIMES[at], 10) for at in quarters if at < WEEK or not is_missing(at)]
+        for name in meter_names(meters)
+    }
 
 
-def write_totals(meters, apart, first):
-    with open("t.csv", "w") as file:
-        file.write("meter,time,total_wh\n")
-        for meter in range(meters):
-            for quarter in range(0, DAYS // meters * 96 + 1, apart):
-                file.write(f"M{meter},{TIMES[quarter]},{first + 10 * quarter}\n")
+def totals_of(meters, apart, first):
+    rows = [(TIMES[at], first + 10 * at) for at in range(0, DAYS // meters * DAY + 1, apart)]
+    return {name: rows for name in meter_names(meters)}
 
 
 def cpu_seconds(keys, expected):
@@ -54,12 +48,12 @@ def cpu_seconds(keys, expected):
 
 def costs(meters, is_missing, apart):
     shutil.rmtree("work", ignore_errors=True)
-    write_readings(meters, is_missing)
-    write_totals(meters, apart, 0)
+    write_readings(readings_of(meters, is_missing))
+    write_totals(totals_of(meters, apart, 0))
     found = {"accept": cpu_seconds(b"a\r", b"Filled"), "start": cpu_seconds(b"", b"")}
-    write_totals(meters, apart, 1)
+    write_totals(totals_of(meters, apart, 1))
     found["start on changed data"] = cpu_seconds(b"", b"")
-    write_totals(meters, apart, 0)
+    write_totals(totals_of(meters, apart, 0))
     found["undo"] = cpu_seconds(b"U\r", b"Reopened")
     return found
 
