@@ -39,12 +39,7 @@ None.
 - Keys that are typed before the first screen appears are ignored.
 
 ### Gaps and totals
-- A gap is everything between two consecutive totals, so all the missing readings there share one
-  remainder and one decision.
-- Complete readings that don't match their totals are under investigation, even by 1 Wh, and so is a
-  change of serial number. A rollover or a replacement that makes them match exactly settles it.
-- Missing readings before a meter's first total or after its last are `waiting`. They can't be
-  filled, but a visit can be ordered. Complete readings there count as `sound`.
+- All of a gap's missing readings share one remainder and one decision.
 - A meter that fell silent gets exactly 96 more missing quarter-hours, even if all it sent was one total.
   They belong to the span after its last total, or to its only span, which is `waiting`.
 - A blank serial number is judged by the nearest one on each side. If they're the same, it counts as
@@ -69,7 +64,6 @@ None.
   real readings at the local times that it lacks. Holidays aren't known.
 - The usual day is the median of those. A shaped fill isn't offered if any day of the gap has no
   comparable day, or if the usual is zero throughout the gap.
-- A fill of more than three times the usual, or less than a third, gets a warning but is allowed.
 - `--max-wh` goes by exact shares, before rounding, and a share that equals it isn't capped. What's lost
   goes evenly to the others if their usual is all zero, and may cap them in turn. The count of capped
   quarter-hours isn't saved, so it's shown only for a new fill or batch. A gap with too much left gets no

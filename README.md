@@ -1,7 +1,17 @@
 # Fill the Meter Gaps
 
-A repair queue for missing electricity readings, in the terminal. It draws each gap above comparable
-past days, and offers estimates that are pinned to the meter's running totals.
+Smart meters sometimes miss their quarter-hour readings, although their running totals keep counting.
+This terminal program lists those gaps for an analyst, and draws each one above comparable past days.
+She accepts a set of estimates or orders a visit, and then exports a series with every estimate marked.
+
+A *span* is the quarter-hours from one of a meter's totals to the next. It's a *gap* if it has missing
+readings, or doesn't agree with its totals. Estimates are *pinned* to those two totals, which means that
+they and the real readings add up to exactly what the meter counted. If the total rose by 1,000 Wh and
+the real readings come to 800, the estimates share the other 200. A *flat* fill shares that evenly, and
+a *shaped* one follows the customer's usual day.
+
+## An example
+These commands build the program, make three weeks of data for five customers, and open it.
 
     stet build
     python3 sample/make.py tmp/sample
@@ -10,6 +20,41 @@ past days, and offers estimates that are pinned to the meter's running totals.
 The third argument is a folder for your decisions and the export. `--zone` is the customers' time
 zone, and defaults to this computer's. The screen needs 80 by 24, and at 120 columns it has a bar
 for every quarter-hour.
+
+1. The first of seven gaps is selected. Alder Road 4 has 6,391 Wh left for 22 missing readings, and a
+   shaped fill is on offer. Press Enter to accept it, which also saves it.
+2. Press `a` to fill the other open gaps as a batch. Both have more missing readings than the limit of 8,
+   so press Backspace and type `99`. The screen now counts 2 routine gaps. Press Enter to fill them.
+3. Press `e` to export, and `q` to quit.
+
+These rows of tmp/sample/work/series.csv show where the first two fills begin:
+
+    meter,start,wh,quality,method,explanation,state,decided
+    Alder Road 4,2026-03-17T16:15:00+01:00,146,real,,,filled,hand
+    Alder Road 4,2026-03-17T16:30:00+01:00,165,estimated,shaped,,filled,hand
+    Alder Road 4,2026-03-21T07:45:00+01:00,99,real,,,filled,batch
+    Alder Road 4,2026-03-21T08:00:00+01:00,148,estimated,shaped,,filled,batch
+
+Beside it, referrals.csv lists three gaps that are under investigation. Elm Farm's can't be filled,
+since its total rose by only 9,205 Wh, and its real readings come to 11,843:
+
+    meter,from,to,action,problem,missing,opening_wh,closing_wh,real_wh
+    Elm Farm,2026-03-20T00:00:00+01:00,2026-03-21T00:00:00+01:00,investigate,readings over total,8,1108702,1117907,11843
+
+The other two can be explained if you start again and select them. Cedar Court's counter rolled over,
+so press `r` and then Enter. Dock Street's meter was replaced, so press `m`, and type the old meter's
+final total, 7500000, and the new one's first, 0, each followed by Enter. Another Enter accepts the fill.
+
+## Working through the queue
+| State | What it means |
+|-|-|
+| `open` | Readings are missing, and the totals leave room for them without an explanation. |
+| `investigating` | The totals are in doubt. They fell, disagree with the readings by even 1 Wh, come from different meters or are suspect. Only an explanation that fits lets the gap be filled. |
+| `waiting` | Readings are missing before the meter's first total or after its last, so there's nothing to pin them to. You can only order a visit. |
+| `filled` | You accepted estimates, by hand or in a batch. |
+| `explained` | Nothing was missing, and you accepted an explanation under which the totals match exactly. |
+| `visit` | You ordered a visit, and nothing is estimated. |
+| `sound` | The span is complete and agrees with any totals that it has, so it isn't in the queue. |
 
 | Key | What it does |
 |-|-|
@@ -26,12 +71,13 @@ for every quarter-hour.
 | `U` (Shift and `u`) | Undo the latest batch, even after a restart, and then the one before |
 | `e`, `q` | Export, or quit |
 
-In the sample, Cedar Court's counter rolled over, and Elm Farm would need negative consumption.
-Dock Street's meter was replaced: press `m`, and type 7500000 and 0, each followed by Enter.
+Your decisions come back at the next start. If newer files change a gap that you decided, its decision is
+set aside, and a *notice of changed data* on the first screen says how many gaps need deciding again.
 
-A gap is *routine* if it's `open`, has no more missing readings than the limit that you give, and has a
-shaped fill that gets no warning. One that the notice of changed data counted at this start never is.
-`a` shows how many there are, and why the others are left out, and Enter gives each its shaped fill.
+A gap is *routine* if it's `open`, wasn't counted in that notice, has no more missing readings than the
+limit that you give, and has a shaped fill that isn't *unusual*. That's a fill of more than three times
+the usual or less than a third, which gets a warning but can be accepted by hand. `a` shows how many
+listed gaps are routine, and why the others are left out, and Enter gives each its shaped fill.
 If you then accept or undo one of them by hand, it leaves the batch, and `U` won't touch it.
 
 `--max-wh N` keeps new estimates within what a connection can carry. N is in Wh a quarter-hour, from 1
@@ -69,8 +115,10 @@ screen has closed, however you leave it. `q` then exits with 1 and not 0. Ctrl-C
   can be filled. That won't find every wrong total. It misses a meter's first and last, one next to a
   change of serial number, one that's still between its neighbors, and some that are beside a rollover
   or another wrong one: after 61,000,000, 0, 20 and 61,000,060, the last gap offers the whole counter.
+- Totals that are rounded to kWh put most complete spans under investigation.
 - A meter is queued as `fell silent` if its reports end 24 hours or more before the latest of any
   meter's. Only its first silent day is listed, and a closed account looks the same.
+- One mistyped year can make every other meter silent, or export decades of missing rows.
 - A blank or `estimated` row counts as a report. So a meter that sends only those has `no total to pin
   to`, and not `fell silent`. And if an export is loaded again, a meter that's still a day behind gets
   a second silent day.
@@ -79,129 +127,62 @@ screen has closed, however you leave it. `q` then exits with 1 and not 0. Ctrl-C
   that counts less: 30 Wh and not 50.
 - Two meters that go on reporting side by side look like one change after another. If a total before or
   after them names one, and so leaves an order with no unexplained change, they're taken in turns.
+- `007` and `7` are two meters, and a renamed meter's decisions don't follow it.
+- 72,058 readings of 999,999,999,999 Wh in one span stop the program.
 - A file needn't end with a line break, so one that's cut inside its last number isn't noticed. It
   gives 15 for 153, as a real reading.
+- In a list of `open` gaps, a second Enter after a batch accepts the next gap, even an `unusual` one.
+- Nothing marks which gaps the notice of changed data means.
+- A rollover that leaves too much for `--max-wh` isn't listed as a choice.
+- At 80 columns the list cuts long names.
 - After a failed save, the old decisions are written back. If the disk fails again then, or the program
   is killed first, the next start may have the whole of the decision or batch that failed.
 - If another session or a restored backup changes the saved decisions, an open session refuses to save
   or export, and you have to start again. It looks just before it writes, so it can miss a backup that's
   copied in at that very instant, or a change that comes while an export is being written.
 
-## How far it's checked
-A *span* is the quarter-hours from one of a meter's totals to the next. The proofs are about calls
-that return, so they don't rule out a crash.
+A year of readings for 500 meters takes about 4 seconds to load and 8 to export, and a batch of 177,500
+gaps takes about 2. Such a session needs about half a gigabyte of memory.
 
-**Proved, from a meter's parsed rows to its spans** (src/meter.stet, src/neighbors.stet):
-- A span's totals were reported for its start and its end, and none was reported in between. The
-  spans follow each other, and cover every report's time.
-- The last span ends with the reports, or exactly 24 hours later if the meter fell silent.
-- Each reading is at its own time, and none is dropped or made up.
-- Each span between two totals has the nearest serial number on each side, and its totals are marked
-  as suspect just when the rule in NOTES.md says so. None is if the counter never goes down.
-- The rows are refused just when they give two numbers for one time, other than two meters' totals.
+## What's proved
+`stet prove` proves these of every call that returns, so it doesn't rule out a crash. NOTES.md has the
+rules in detail.
+- **Spans** (src/meter.stet). Each parsed reading is at its own time, and none is dropped or made up.
+  A span's totals are the ones that were reported for its ends, and the nearest serial numbers and suspect
+  totals are found by the rules. Rows are refused as a conflict just when they contradict each other.
+- **Fills** (src/repair.stet). A filled span adds up to what its meter counted, under the explanation
+  that was chosen. No estimate is negative, and no real reading changes. A fill for missing readings can
+  be worked out just when the explanation fits the totals, neither is suspect, and what's left is neither
+  negative nor too much for `--max-wh`. An undecided gap that would need negative consumption is under
+  investigation.
+- **Shares** (src/share.stet, src/review.stet). In a new fill, rounding moves an estimate by less than
+  1 Wh, capping works as described above, and no estimate is above the maximum. A decided gap is first
+  offered as it was saved, whatever the maximum.
+- **Decisions** (src/decisions/, src/view.stet). The screen makes a decision, or a whole batch, only after
+  one durable save of it. That save drops only the decisions that it undoes or overlaps, and first checks
+  that the file holds nothing but what the session keeps as its own. A gap gets a saved decision back only
+  if its times, totals, missing times and sum of real readings are the same.
+- **Batches** (src/batch.stet). A batch has a fill for each gap that was found to be routine, and for no
+  other. Undoing reopens just the latest batch's gaps, and never one that was decided by hand.
+- **The export** (src/export.stet). The text for series.csv has one row for each quarter-hour of each
+  span, in order. It has each real reading unchanged, and marks every other row as estimated or missing.
 
-Where two meters were read at the same time, which of them is the old one is only tested, against made-up
-histories and a search of every order. Finding the latest end of any meter's reports is only tested too.
+That a fill balances is also checked whenever one is accepted or read from the folder, and the proofs
+about a filled span rest on that check. The fills that the program offers are proved to pass it.
 
-**Proved, for each span** (src/repair.stet, src/totals.stet):
-- Once it's filled, its estimates and real readings add up to the difference between the totals,
-  allowing for the rollover or replacement that was chosen. No estimate is negative.
-- When a fill is worked out, rounding moves each estimate by less than 1 Wh from its exact share, after
-  any capping.
-- Each real reading comes out unchanged and in its place. Every other value is marked as an estimate
-  if a fill was accepted, and is otherwise missing.
-- If the total fell, or rose by less than the real readings, or the two totals have different serial
-  numbers, it's under investigation until the analyst decides something.
-- It's never filled or explained if a total is suspect. Across a change of serial number, even one
-  that blanks hide, only a replacement fills it.
-- Otherwise a fill can be worked out just when the explanation fits the totals, by the rules in
-  NOTES.md, leaves room for the real readings, and leaves no more than `--max-wh` for each missing one.
-- If one meter's total rose by less than its real readings, nothing lets the span be filled. If it fell
-  under one serial number, only a rollover can, and that counts less than a quarter of the fall.
-- It's `open` just when it's undecided, and has missing readings that need no explanation to be filled.
-  That takes no account of `--max-wh`.
-- It's left out of the queue only if it's complete and, if it has two totals, they agree with the
-  readings and don't have two different serial numbers of their own.
+## What's only tested
+`stet test --scripts` tests the rest, including the code that joins the proved parts. That covers:
+- reading the files and options, finding the latest end of any reports, and telling which of two meters
+  is the old one;
+- finding comparable days, sharing by the gap's own usual, and judging a fill unusual or a gap changed;
+- all that the screen says and offers, what each key does, and that Enter saves the fill on offer;
+- that a batch's fills are the ones that `s` would give;
+- that the export has the fill's own estimates, each at its own quarter-hour, as well as the spelling of
+  times, the `method` and `explanation` columns, and all of referrals.csv;
+- keeping a second session out, which contents a session keeps as its own, and reporting a failed export.
 
-These are only tested:
-- That the screen offers every fill that can be worked out.
-- That a flat fill is shared evenly, and a shaped one by the gap's own usual.
-- That the export has the fill's own estimates, each at its own quarter-hour. The proof says only that
-  they're marked and add up. So the rounding, and the maximum below, are proved of the fill and not of
-  series.csv.
+The tests in src/scenes/ run the whole program on a simulated machine, some with kills, power cuts and
+disk faults. Those in src/sessions.tests compare generated sessions with a plain model. The scripts in
+test/ run the built program on the example above and on large inputs.
 
-Nothing can check the two totals that the analyst types for a replacement, except that neither meter
-ran backward.
-
-**Proved, for `--max-wh`** (src/share.stet, src/repair.stet, src/review.stet, src/batch.stet):
-- No estimate is above the maximum in the fill that's first offered for an undecided gap, in any new
-  one that's tried on a gap, or in those that are worked out for a batch.
-- A quarter-hour is capped just when its share, in proportion to the uncapped ones', would be above the
-  maximum. It gets exactly that, and is counted. The others share the rest by their usual, or evenly if
-  that's all zero. If no share is above the maximum, the fill is the same as without one.
-- Starting with a maximum changes no gap's decision, and a decided gap is first offered as it was saved.
-
-These are only tested: reading the option, that the selected gap is given that maximum, that Enter saves
-the fill on offer, and what the screen says.
-
-**Proved, for decisions** (src/decisions.stet, src/app.stet, src/view.stet, src/main.stet):
-- The screen makes a decision only after a durable save of it has succeeded, for that meter and that
-  gap. The decision changes no other gap on the screen, and no reading or total.
-- The saved file has that decision, as one by hand. Unless it's an undo, the file has no other of that
-  meter's that overlaps it in time. Every other decision is as this session last read or saved it. The
-  file reads back as it was written.
-- An undo by hand saves nothing if its gap shows no decision.
-- Before each save and each export, the file is read, and has to be missing or hold bytes that the session
-  keeps as its own. A save is then made on condition that the file is still the same.
-- A gap gets back the decision that was saved for its meter, with its batch, and only if its times, its
-  totals with their serial numbers, its missing times and the sum of its real readings are all the
-  same. A fill that the gap no longer allows is left out.
-
-These are only tested: which key makes a decision, that it's the one on the screen, the count of decisions
-that were set aside, that an intact file is never refused as damaged, and that the bytes which a session
-keeps as its own are just those that it read or tried to write.
-
-**Proved, for batches and the list** (src/batch.stet, and the same three files):
-- The screen fills or reopens a batch's gaps only after one durable save of them all has succeeded.
-  No other gap's decision changes on the screen, and no reading or total does. The file loses the earlier
-  decisions that the fills overlap, on their own meters, and no other changes there.
-- The gaps that are judged for a batch are just the listed `open` ones. The batch has a fill for each
-  that isn't `changed`, is within the limit and was found to have a shaped fill with no warning, and
-  for no other. That's as many as are counted as routine.
-- A new batch's number is higher than any saved one's, even one that's set aside.
-- Undoing reopens all the gaps that have a fill of the latest batch, and no others. Whatever keys came
-  before, it never reopens one that was decided by hand.
-- When the list is worked out, it has just the gaps that match the narrowing. The selection stays if
-  it's listed, and otherwise goes to the first.
-
-These are only tested: that a batch's fills and warnings are the ones that `s` would give, which gaps
-count as `changed`, the Wh and the counts by reason, that the screen passes on the gaps, the limit and
-the batch's number as above, what matches a narrowing, and when the list is worked out.
-
-**Proved, for the export** (src/export.stet): the text of series.csv is its header and then one row for
-each value of each span, in order, with that value's meter, time, number and mark, and its span's
-state and `decided`. The proof stops where the text is handed over to be saved. How a time is spelled
-in the customers' zone, the `method` and `explanation` columns and all of referrals.csv are only tested.
-
-**Checked at run time:** a fill is tested against its totals whenever it's accepted or read from the
-folder, and is refused if it doesn't balance. The proofs about a filled span rest on that test. The
-fills that the program offers are proved to pass it.
-
-**Also only tested:** reading the CSV files, refusing unknown marks and names that differ in capitals,
-grouping the rows by meter, naming each gap's problem, finding comparable days and the usual shape,
-drawing the screen, the reminder to export, saying on quitting that an export failed, ignoring keys that
-are typed during the load, keeping a second session out, and the code in main that joins the proved parts.
-- Generated sessions run from the input files to the export. Those in src/sessions.tests have up to
-  four meters, three time zones, a clock change, shuffled and repeated rows, blank serial numbers, wrong
-  totals, silent meters, narrowing, batches, and files and maxima that change between runs. A model says
-  which gaps may have estimates, what they add up to, how they're capped, and what each batch fills or
-  reopens.
-- Simulated kills, power cuts and disk faults during a save or an export check that no confirmed
-  decision is lost, that a batch is saved or undone whole, and that series.csv is never left half
-  written. Sessions that share a file, with backups restored into it, check that a save changes only its
-  own gap.
-
-A year of readings for 500 meters loads in about 4 seconds and 430 MB, and exports in about 8. A batch
-of 5,100 gaps from a year for 300 meters takes under a second, and one of 177,500 for 500 meters about 2.
-For 104,448 gaps on one meter, the batch, the next start and the undo each take under a second, and so
-does capping a gap of a hundred years.
+Nothing can check the two totals that you type for a replacement, except that neither meter ran backward.
