@@ -48,7 +48,7 @@ pub fn show(edit app: App, edit saved: Decisions) {
       and meters == current.meters
   }
 
-  // Nothing else saves, so nothing goes round those two functions' claims on undoing.
+  // Every save goes through one of these two, each of which has a claim on what it may undo.
   claim never uses Decisions.record except [commit_by_hand, commit_batch]
 
   // Nothing is exported until the saved decisions have been found to be this session's.
